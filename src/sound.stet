@@ -1,0 +1,141 @@
+// How a word is said, written as a newspaper would respell it: "FY-er", "per-SEF-uh-nee". Hyphens
+// divide the syllables, and capitals mark the stressed ones. The built-in list, the spelling rules
+// and the poet all use this one notation.
+
+// `same_as` is the vowel's usual spelling, for one that can be written in several ways.
+pub data Vowel { spelling: Str, example: Str, same_as: Str? = none }
+
+pub const vowels = [
+  Vowel { spelling: "a", example: "cat" },
+  Vowel { spelling: "ah", example: "spa" },
+  Vowel { spelling: "air", example: "care" },
+  Vowel { spelling: "ar", example: "far" },
+  Vowel { spelling: "aw", example: "saw" },
+  Vowel { spelling: "ay", example: "day" },
+  Vowel { spelling: "e", example: "bed" },
+  Vowel { spelling: "ee", example: "see" },
+  Vowel { spelling: "er", example: "her" },
+  Vowel { spelling: "i", example: "sit" },
+  Vowel { spelling: "y", example: "sky" },
+  Vowel { spelling: "o", example: "hot" },
+  Vowel { spelling: "oh", example: "go" },
+  Vowel { spelling: "oo", example: "moon" },
+  Vowel { spelling: "or", example: "more" },
+  Vowel { spelling: "ow", example: "now" },
+  Vowel { spelling: "oy", example: "boy" },
+  Vowel { spelling: "u", example: "cup" },
+  Vowel { spelling: "uu", example: "book" },
+  Vowel { spelling: "uh", example: "sofa", same_as: "u" },
+  Vowel { spelling: "eh", example: "bed", same_as: "e" },
+  Vowel { spelling: "ih", example: "sit", same_as: "i" },
+  Vowel { spelling: "eye", example: "sky", same_as: "y" },
+  Vowel { spelling: "ur", example: "her", same_as: "er" },
+  Vowel { spelling: "ahr", example: "far", same_as: "ar" },
+  Vowel { spelling: "ayr", example: "care", same_as: "air" },
+  Vowel { spelling: "ohr", example: "more", same_as: "or" },
+]
+
+// The consonants before the vowel, the vowel, and the consonants after it, all in lower case.
+pub data Syllable { onset: Text = "", vowel: Text, coda: Text = "", is_stressed: Bool = false }
+
+pub type Syllables = List<Syllable> where it.size > 0
+pub data Pronunciation { syllables: Syllables }
+
+// The ways to say one word, with the usual one first.
+pub type Pronunciations = List<Pronunciation> where it.size > 0
+
+pub type Problem = empty | bad_syllable(Text)
+
+pub fn Problem.message(self) -> Text {
+  match self {
+    :empty => "Type how the word is said."
+    :bad_syllable("") => "A hyphen needs a syllable on each side."
+    :bad_syllable(text) => "Spell \"{text}\" in letters, with one vowel from the key."
+  }
+}
+
+pub fn is_vowel_letter(letter: u8) -> Bool { letter is 'a' | 'e' | 'i' | 'o' | 'u' }
+
+fn parse_syllable(text: Str) -> Syllable? {
+  if not text.bytes.all(letter => letter.is_letter()) { return none }
+  lower = text.lower_ascii()
+
+  // A y is the vowel only if there's no other, so that "yes" and "sky" both work.
+  start = try (lower.bytes.find_where(is_vowel_letter) else lower.find_last('y'))
+  matches = vowels.filter(vowel => lower[start..].starts_with(vowel.spelling))
+  longest = try matches.max_by(vowel => vowel.spelling.size)
+  coda = lower[start + longest.spelling.size..]
+  if coda.bytes.any(letter => is_vowel_letter(letter) or letter is 'y' | 'w') { return none }
+
+  Syllable { onset: lower[..start], vowel: longest.spelling, coda, is_stressed: text != lower }
+}
+
+pub fn parse(text: Str) -> Pronunciation {
+  var syllables = List<Syllable>()
+  for part in text.split('-') {
+    syllables.push(parse_syllable(part) else fail Problem.bad_syllable(part))
+  }
+
+  Pronunciation { syllables }
+}
+
+// Reads pronunciations that are divided by spaces or commas, as in "FY-er, FYR".
+pub fn parse_all(text: Str) -> Pronunciations {
+  var all = List<Pronunciation>()
+  spaced = text.replace(",", " ")
+  for part in spaced.words() { all.push_unique(parse(part)) }
+  if all.is_empty() { fail Problem.empty }
+  all
+}
+
+pub fn format_all(all: [Pronunciation]) -> Text { all.map(said => "{said}").join(", ") }
+
+fn Syllable.respelling(self) -> Text {
+  letters = "{@onset}{@vowel}{@coda}"
+  if @is_stressed { letters.upper_ascii() } else { letters }
+}
+
+pub Pronunciation is Shown {
+  fn text(self) -> Text { @syllables.map(syllable => syllable.respelling()).join("-") }
+}
+
+pub fn Pronunciation.count(self) -> Size { @syllables.size }
+
+pub fn Syllable.usual_vowel(self) -> Text {
+  vowels.first_where(vowel => vowel.spelling == @vowel)?.same_as else @vowel
+}
+
+// Returns a text that two pronunciations share exactly when they rhyme.
+//
+// A word that's stressed on its next to last syllable rhymes from there, as "ocean" does with
+// "motion". Any other rhymes on its last, which lets "eternity" rhyme with "me", as verse does.
+pub fn Pronunciation.rhyme(self) -> Text {
+  last = @syllables[@count() - 1]
+  if last.is_stressed or @count() == 1 or not @syllables[@count() - 2].is_stressed {
+    return last.usual_vowel() + plain_consonants(last.coda)
+  }
+
+  stressed = @syllables[@count() - 2]
+  strong = stressed.usual_vowel() + plain_consonants(stressed.coda + last.onset)
+  var weak = last.usual_vowel()
+
+  // "Higher" rhymes with "fire", and "flower" with "hour", however they're counted.
+  if (strong == "y" or strong == "ow") and weak == "er" { weak = "r" }
+
+  // Short vowels sound alike when they have no stress.
+  if weak == "a" or weak == "e" or weak == "i" or weak == "o" { weak = "u" }
+  divider = if weak == "r" { "" } else { "-" }
+  "{strong}{divider}{weak}{plain_consonants(last.coda)}"
+}
+
+// Spells each consonant sound in one way, so that "BACK" rhymes with "LAK".
+fn plain_consonants(consonants: Str) -> Text {
+  if consonants.size <= 1 and consonants != "c" and consonants != "x" { return consonants }
+  respelled = consonants.replace("tch", "ch").replace("c", "k").replace("kh", "ch")
+  var plain = ""
+  for letter in respelled.replace("x", "ks").chars {
+    if not plain.ends_with("{letter}") { plain.push_char(letter) }
+  }
+
+  plain
+}

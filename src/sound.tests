@@ -1,0 +1,49 @@
+fn rhymes(a: Str, b: Str) -> Bool { parse(a).rhyme() == parse(b).rhyme() }
+
+test "hyphens divide syllables, and capitals stress them" {
+  said = parse("per-SEF-uh-nee")
+  expect said.syllables.map(syllable => syllable.is_stressed) == [false, true, false, false]
+  expect "{said}" == "per-SEF-uh-nee"
+}
+
+test "y is a consonant before a vowel, and otherwise a vowel" {
+  expect parse("fyoo").syllables == [Syllable { onset: "fy", vowel: "oo" }]
+  expect parse("fyr").syllables == [Syllable { onset: "f", vowel: "y", coda: "r" }]
+  expect parse("yyks").syllables == [Syllable { onset: "y", vowel: "y", coda: "ks" }]
+}
+
+test "a word can have several pronunciations, each listed once" {
+  expect format_all(parse_all(" FY-er,FYR  FY-er")) == "FY-er, FYR"
+}
+
+test "what isn't a respelling is refused" {
+  expect parse_all(" , ") fails :empty
+  expect parse_all("FY-") fails :bad_syllable("")
+  bad = each("FIRE", "st", "café", "a1", "rain", "new")
+  expect parse_all("uh-{bad}") fails :bad_syllable(_)
+}
+
+test "words rhyme from their last stressed vowel" {
+  expect rhymes("DAY", "uh-WAY") and rhymes("OH-shun", "di-VOH-shun")
+  expect not rhymes("LUV", "MOOV") and not rhymes("SING-ing", "WAWK-ing")
+  expect not rhymes("HAP-ee", "SEE")
+}
+
+test "a last syllable that's far from the stress carries the rhyme" {
+  expect rhymes("i-TER-ni-tee", "mee")
+}
+
+test "fire rhymes with higher however it's counted" {
+  expect rhymes("FYR", "HY-er") and rhymes("OWRZ", "FLOW-erz")
+}
+
+test "a rhyme doesn't depend on how a sound was respelled" {
+  expect rhymes("BACK", "LAK") and rhymes("FOX", "ROKS") and rhymes("WITCH", "RICH")
+  expect rhymes("HEV-un", "SEH-vin") and rhymes("BURD", "WERD") and rhymes("EYE", "SKY")
+  expect rhymes("BET-ter", "LET-er") and not rhymes("RICH", "SIK")
+}
+
+test "any text is refused, or reads back as it's printed" (text: Text) {
+  all = parse_all(text) catch _ { return }
+  expect parse_all(format_all(all)) == all
+}
