@@ -1,0 +1,77 @@
+// Finds the words in a line, and says how each is said and how we know.
+import unicode
+import ./guess
+import ./sound { Pronunciations }
+import ./word_list
+
+// The poet's own pronunciations, by each word's `key`.
+pub type Corrections = Map<Text, Pronunciations>
+
+pub table Source | label: Str {
+  corrected      | "yours"
+  listed         | "listed"
+  guessed        | "a guess"
+}
+
+pub data Entry { source: Source, pronunciations: Pronunciations }
+
+// `start` and `end` are byte offsets in the word's line.
+pub data Word { start: Size, end: Size, entry: Entry }
+
+pub fn Word.is_guessed(self) -> Bool { @entry.source is :guessed }
+
+// A word is the same word whatever its case, and however its accents and apostrophes were typed.
+pub fn key(written: Str) -> Text {
+  if written.is_ascii() { return written.lower_ascii() }
+  unicode.nfc(unicode.lower(written.replace("’", "'")))
+}
+
+fn known(corrections: Corrections, word: Str) -> Pronunciations? {
+  corrections.get(word) else word_list.words.get(word)
+}
+
+pub fn look_up(corrections: Corrections, written: Str) -> Entry {
+  // A correction overrides all else, and nothing but the list passes for the list.
+  claim if corrections.get(key(written)) is some(hers) {
+    result.source is :corrected and result.pronunciations == hers
+  } else if word_list.words.get(key(written)) is some(listed) {
+    result.source is :listed and result.pronunciations == listed
+  } else {
+    result.source is :guessed
+  }
+
+  word = key(written)
+  if corrections.get(word) is some(hers) {
+    return Entry { source: :corrected, pronunciations: hers }
+  }
+
+  if word_list.words.get(word) is some(listed) {
+    return Entry { source: :listed, pronunciations: listed }
+  }
+
+  Entry { source: :guessed, pronunciations: guess.guess(word, stem => known(corrections, stem)) }
+}
+
+// A word is a run of letters and digits, which may have apostrophes inside it.
+fn word_spans(line: Str) -> List<(Size, Size)> {
+  var spans = List<(Size, Size)>(), at: Size = 0, is_in_word = false
+  for grapheme in unicode.graphemes(line) {
+    end = at + grapheme.size
+    if grapheme.chars.any(char => unicode.is_letter(char) or char.is_digit()) {
+      if is_in_word { spans[spans.size - 1].1 = end } else { spans.push((at, end)) }
+      is_in_word = true
+    } else {
+      follows_letter = spans.last() is some(span) and span.1 == at
+      is_in_word = follows_letter and (grapheme == "'" or grapheme == "’")
+    }
+
+    at = end
+  }
+
+  spans
+}
+
+pub fn words_in(corrections: Corrections, line: Str) -> List<Word> {
+  word_spans(line)
+    .map(((start, end)) => Word { start, end, entry: look_up(corrections, line[start..end]) })
+}

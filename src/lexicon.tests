@@ -1,0 +1,33 @@
+fn written(line: Str) -> List<Text> {
+  words_in(Map(), line).map(word => "{line[word.start..word.end]}")
+}
+
+fn correcting(word: Str, respellings: Str) -> Corrections {
+  Map.of_pairs([(key(word), sound.parse_all(respellings))])
+}
+
+test "punctuation divides words, apart from an apostrophe inside one" {
+  expect written("'Tis o’er—the sun-lit ‘day’, 2 * naïve")
+    == ["Tis", "o’er", "the", "sun", "lit", "day", "2", "naïve"]
+  expect written("* * * ''") == []
+}
+
+test "only a word in the list counts as listed" {
+  expect look_up(Map(), "FIRE").source is :listed
+  expect look_up(Map(), "fired").source is :guessed
+}
+
+test "a correction covers every way of typing the word" {
+  corrections = correcting("Zoë’s", "ZOH-eez")
+  [word] = words_in(corrections, each("ZOË'S", "zoe\u{308}’s!")) else panic("not one word")
+  expect word.entry == Entry { source: :corrected, pronunciations: sound.parse_all("ZOH-eez") }
+}
+
+test "a correction replaces what's listed" {
+  expect look_up(correcting("fire", "FYR"), "fire").pronunciations == sound.parse_all("FYR")
+}
+
+test "a correction improves the guesses that are built on the word" {
+  entry = look_up(correcting("Persephone", "per-SEF-uh-nee"), "Persephone's")
+  expect entry == Entry { source: :guessed, pronunciations: sound.parse_all("per-SEF-uh-neez") }
+}
