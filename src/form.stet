@@ -1,0 +1,126 @@
+// Verse forms: how long each line should be, and which lines should rhyme.
+
+type Length = Int where it >= 1
+
+// `lengths` go round until the rhyme `pattern` ends. Either may be empty, and then asks nothing. A
+// form that `repeats` starts again, with new rhymes, after its last line.
+pub type Form {
+  pub readonly name: Text,
+  lengths: List<Length> = [],
+  pub readonly pattern: Text = "",
+  pub readonly repeats: Bool = false,
+}
+
+// What a form asks of one line. Letters are numbered from 0, which is A.
+pub data Slot { length: Int? = none, letter: Int? = none, is_extra: Bool = false }
+
+pub table Problem | message: Str {
+  no_name         | "Give the form a name."
+  bad_name        | "A name can't have a semicolon or a control character."
+  bad_length      | "Lengths are whole numbers from 1 up, such as 5 7 5."
+  bad_pattern     | "A rhyme pattern has only the letters A to Z, such as ABAB CC."
+  uneven          | "The lengths have to go evenly into the pattern's lines."
+}
+
+pub const free_verse = Form { name: "free verse" }
+
+pub const built_in: List<Form> = [
+  free_verse,
+  Form { name: "sonnet", lengths: [10], pattern: "ABAB CDCD EFEF GG" },
+  Form { name: "Petrarchan sonnet", lengths: [10], pattern: "ABBA ABBA CDE CDE" },
+  Form { name: "haiku", lengths: [5, 7, 5] },
+  Form { name: "tanka", lengths: [5, 7, 5, 7, 7] },
+  Form { name: "cinquain", lengths: [2, 4, 6, 8, 2] },
+  Form { name: "limerick", lengths: [8, 8, 5, 5, 8], pattern: "AABBA" },
+  Form { name: "villanelle", lengths: [10], pattern: "ABA ABA ABA ABA ABA ABAA" },
+  Form { name: "ballad", lengths: [8, 6], pattern: "ABCB", repeats: true },
+  Form { name: "heroic couplets", lengths: [10], pattern: "AA", repeats: true },
+  Form { name: "blank verse", lengths: [10], repeats: true },
+]
+
+// Makes a form from what the poet typed.
+pub fn define(name: Str, lengths: Str, pattern: Str, repeats: Bool) -> Form {
+  if name.is_blank() { fail Problem.no_name }
+  if name.chars.any(char => char == ';' or char.is_unsafe_to_print()) { fail Problem.bad_name }
+  if not pattern.bytes.all(byte => byte.is_letter() or byte == ' ') { fail Problem.bad_pattern }
+
+  form = Form {
+    name: name.trim(),
+    lengths: parse_lengths(lengths),
+    pattern: pattern.trim().upper_ascii(),
+    repeats,
+  }
+
+  if form.lengths.size > 0 and form.letters().size % form.lengths.size != 0 { fail Problem.uneven }
+  form
+}
+
+// Reads "5 7 5", "5, 7, 5" or "5-7-5".
+fn parse_lengths(text: Str) -> List<Length> {
+  var lengths = List<Length>()
+  spaced = text.replace(",", " ")
+  for group in spaced.words() {
+    for digits in group.split('-') {
+      number = digits.to_int() else fail Problem.bad_length
+      lengths.push(Length.of(number) else fail Problem.bad_length)
+    }
+  }
+
+  lengths
+}
+
+pub fn Form.lengths_text(self) -> Text { @lengths.map(length => "{length}").join(" ") }
+
+pub fn Form.letters(self) -> List<Int> {
+  @pattern.bytes.filter(byte => byte != ' ').map(letter => Int(letter) - Int('A'))
+}
+
+// The lines in one round of the form. It's 0 for a form that asks nothing.
+pub fn Form.line_count(self) -> Size { max(@lengths.size, @letters().size) }
+
+// `index` counts the lines of verse from 0.
+pub fn Form.slot(self, index: Size) -> Slot {
+  count = @line_count()
+  if count == 0 { return Slot {} }
+  if index >= count and not @repeats { return Slot { is_extra: true } }
+
+  letters = @letters()
+  Slot {
+    length: if @lengths.is_empty() { none } else { @lengths[index % @lengths.size] },
+    letter: letters.max().map(last => index / count * (last + 1) + letters[index % letters.size]),
+  }
+}
+
+// After Z come A2, B2 and so on.
+pub fn letter_name(letter: Int) -> Text {
+  require letter >= 0
+
+  char = Char(u8('A' + letter % 26))
+  if letter < 26 { "{char}" } else { "{char}{letter / 26 + 1}" }
+}
+
+// A form is saved as text, such as "ballad; 8 6; ABCB; repeats".
+pub Form is Shown {
+  fn text(self) -> Text {
+    var parts: List<Text> = [
+      @name,
+      @lengths_text(),
+      @pattern,
+      if @repeats { "repeats" } else { "" },
+    ]
+    while parts.last() == "" { _ = parts.pop() }
+    parts.join("; ")
+  }
+}
+
+pub Form is FromText {
+  misfit = "must be a form, such as \"ballad; 8 6; ABCB; repeats\""
+
+  fn read(text: Str) -> Form? {
+    var parts = text.split(';').map(part => "{part.trim()}")
+    while parts.size < 4 { parts.push("") }
+    [name, lengths, pattern, ending] = parts else return none
+    if ending != "" and ending != "repeats" { return none }
+    define(name, lengths, pattern, ending == "repeats") catch _ { none }
+  }
+}

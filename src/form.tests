@@ -1,0 +1,49 @@
+fn named(name: Str) -> Form {
+  built_in.first_where(form => form.name == name) else panic("no such form")
+}
+
+test "a haiku has three lines, and asks for no rhyme" {
+  expect [0, 1, 2, 3].map(index => named("haiku").slot(index))
+    == [Slot { length: 5 }, Slot { length: 7 }, Slot { length: 5 }, Slot { is_extra: true }]
+}
+
+test "a sonnet's one length serves for all fourteen lines" {
+  expect named("sonnet").slot(13) == Slot { length: 10, letter: 6 }
+  expect named("sonnet").slot(14) == Slot { is_extra: true }
+}
+
+test "a ballad starts each stanza with new rhymes" {
+  slots = List.filled_by(8, index => named("ballad").slot(index))
+  expect slots.filter_map(slot => slot.letter).map(letter_name).join("") == "ABCBDEFE"
+  expect slots.filter_map(slot => slot.length) == [8, 6, 8, 6, 8, 6, 8, 6]
+}
+
+test "free verse asks nothing" (index: Size) { expect free_verse.slot(index) == Slot {} }
+
+test "letters go on past Z" {
+  expect [0, 25, 26, 53].map(letter_name) == ["A", "Z", "A2", "B3"]
+}
+
+test "a poet can define a form" {
+  lengths = each("5 7 5", "5-7-5", " 5, 7,5")
+  expect "{define(" mine ", lengths, "aba ", false)}" == "mine; 5 7 5; ABA"
+  expect define("pairs", "", "AA", true).slot(2) == Slot { letter: 1 }
+}
+
+test "a form that makes no sense is refused" {
+  expect define(" ", "5", "", false) fails :no_name
+  expect define(each("a;b", "a\nb"), "5", "", false) fails :bad_name
+  expect define("a", each("0", "-5", "five", "99999999999999999999"), "", false) fails :bad_length
+  expect define("a", "5", "A1", false) fails :bad_pattern
+  expect define("a", "5 7 5", each("AB", "ABAB"), false) fails :uneven
+}
+
+test "the built-in forms read back as they're saved" {
+  for form in built_in { expect Form.read("{form}") == form }
+}
+
+test "a poet's form reads back as it's saved" (name: Text, lengths: List<u8>, repeats: Bool) {
+  typed = lengths.map(length => "{length}").join(" ")
+  form = define(name, typed, each("", " ab ba "), repeats) catch _ { return }
+  expect Form.read("{form}") == form
+}
