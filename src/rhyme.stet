@@ -1,0 +1,57 @@
+// Letters the rhymes. A letter says what a line does rhyme with, and where the poem follows the
+// form's pattern, it's the form's own letter.
+
+// The rhymes that a line could end on, and the letter that the form wants there.
+pub data LineEnd { rhymes: List<Text>, wanted: Int? } where rhymes.size > 0
+
+// Returns the position of the rhyme that each line should end on. That's the one that most lines
+// with the same wanted letter could share. A tie goes to the first in the poem, so that they agree.
+pub fn choose(ends: [LineEnd]) -> List<Size> {
+  var tallies = Map<(Int?, Text), Tally>()
+  for end in ends {
+    for rhyme in end.rhymes {
+      tallies.get_or_insert((end.wanted, rhyme), Tally { order: tallies.size }).lines += 1
+    }
+  }
+
+  ends.map(end => {
+    offers = end.rhymes.map(rhyme => tallies[(end.wanted, rhyme)])
+    offers.find_min_by(tally => (-tally.lines, tally.order)) else panic("a line has no rhyme")
+  })
+}
+
+data Tally { order: Int, lines: Int = 0 }
+
+// The letters that have been given out. No two rhymes have the same one.
+type Lettering { letters: Map<Text, Int> = Map(), used: Set<Int> = Set(), next_spare: Int }
+  claim every _, letter in @letters { @used.has(letter) }
+  claim every letter in @used { letter < @next_spare }
+  claim every a, first in @letters {
+    every b, second in @letters { first != second or a == b }
+  }
+
+// Gives the rhyme this letter, unless either is spoken for.
+fn Lettering.offer(edit self, rhyme: Str, letter: Int) {
+  if @letters.has(rhyme) or @used.has(letter) { return }
+  @letters[rhyme] = letter
+  @used.add(letter)
+  @next_spare = max(@next_spare, letter + 1)
+}
+
+// Each of the form's letters goes to the first new rhyme on a line that wants it. Other rhymes get
+// spare letters, from `first_spare` or after the form's.
+pub fn letters(rhymes: [Text], wanted: [Int?], first_spare: Int) -> List<Int> {
+  require wanted.size == rhymes.size
+  claim result.size == rhymes.size
+  claim every a in 0..rhymes.size {
+    every b in 0..rhymes.size { (result[a] == result[b]) == (rhymes[a] == rhymes[b]) }
+  }
+
+  var lettering = Lettering { next_spare: first_spare }
+  for at, rhyme in rhymes {
+    if wanted[at] is some(letter) { lettering.offer(rhyme, letter) }
+  }
+
+  for rhyme in rhymes { lettering.offer(rhyme, lettering.next_spare) }
+  rhymes.map(rhyme => lettering.letters[rhyme])
+}

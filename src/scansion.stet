@@ -1,0 +1,62 @@
+// Measures a whole poem against its form.
+import ./form { Form, Slot }
+import ./lexicon { Corrections }
+import ./line { Line }
+import ./rhyme { LineEnd }
+
+// A line of verse, what the form asks of it, and the letter of its rhyme.
+pub data Verse { line: Line, slot: Slot, letter: Int }
+
+// A line of the poem's text, which begins at the byte offset `start`. It isn't verse if it has no
+// words, or is a note. `verses_before` counts the lines of verse above it.
+pub data TextLine { text: Text, start: Size, verses_before: Size, is_verse: Bool }
+
+pub data Scansion { lines: List<TextLine>, verses: List<Verse> }
+
+// A title or a remark, which isn't measured.
+pub fn is_note(text: Str) -> Bool { text.starts_with("#") }
+
+pub fn scan(poem: Str, shape: Form, corrections: Corrections) -> Scansion {
+  var lines = List<TextLine>(), slots = List<Slot>(), choices = List<List<Line>>(), start: Size = 0
+  for text in poem.split('\n') {
+    words = if is_note(text) { [] } else { lexicon.words_in(corrections, text) }
+    lines.push(TextLine { text, start, verses_before: slots.size, is_verse: words.size > 0 })
+    start += text.size + 1
+    if words.size > 0 {
+      slot = shape.slot(slots.size)
+      slots.push(slot)
+      choices.push(Line(words, slot.length).rhyme_choices())
+    }
+  }
+
+  Scansion { lines, verses: with_rhymes(choices, slots, shape) }
+}
+
+// Settles on one reading of each line, and letters them.
+fn with_rhymes(choices: [List<Line>], slots: [Slot], shape: Form) -> List<Verse> {
+  wanted = slots.map(slot => slot.letter)
+  picks = rhyme.choose(List.filled_by(slots.size, at => LineEnd {
+    rhymes: choices[at].map(choice => choice.rhyme()),
+    wanted: wanted[at],
+  }))
+
+  chosen = List.filled_by(slots.size, at => choices[at][picks[at]])
+
+  // A stray rhyme mustn't take a letter that the form has a use for.
+  reserved = shape.letters() + wanted.filter_map(letter => letter)
+  first_spare = reserved.max().map(last => last + 1) else 0
+  letters = rhyme.letters(chosen.map(choice => choice.rhyme()), wanted, first_spare)
+  List.filled_by(slots.size, at => Verse { line: chosen[at], slot: slots[at], letter: letters[at] })
+}
+
+pub fn Verse.breaks_pattern(self) -> Bool { @slot.letter is some(wanted) and wanted != @letter }
+
+pub fn Scansion.verse_on(self, index: Size) -> read Verse? {
+  if not @lines[index].is_verse { return none }
+  @verses[@lines[index].verses_before]
+}
+
+// Returns the index of the line that has this byte offset in it, or at its end.
+pub fn Scansion.line_at(self, offset: Size) -> Size {
+  @lines.partition_point(text_line => text_line.start <= offset) - 1
+}

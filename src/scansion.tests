@@ -1,0 +1,69 @@
+const sonnet_18 = """
+  # Sonnet 18
+
+  Shall I compare thee to a summer's day?
+  Thou art more lovely and more temperate:
+  Rough winds do shake the darling buds of May,
+  And summer's lease hath all too short a date;
+  Sometime too hot the eye of heaven shines,
+  And often is his gold complexion dimm'd;
+  And every fair from fair sometime declines,
+  By chance or nature's changing course untrimm'd;
+
+  But thy eternal summer shall not fade,
+  Nor lose possession of that fair thou ow'st;
+  Nor shall death brag thou wander'st in his shade,
+  When in eternal lines to time thou grow'st:
+    So long as men can breathe or eyes can see,
+    So long lives this, and this gives life to thee.
+  """
+
+fn verses(poem: Str, shape: Str) -> List<Verse> {
+  scan(poem, Form.read(shape) else panic("not a form"), Map()).verses
+}
+
+// The letters of a poem that has one of these words on each line.
+fn lettered(words: Str, pattern: Str) -> Text {
+  verses(words.replace(" ", "\n"), "test; ; {pattern}")
+    .map(verse => form.letter_name(verse.letter))
+    .join("")
+}
+
+test "Shakespeare can write a sonnet" {
+  all = verses(sonnet_18, "sonnet; 10; ABAB CDCD EFEF GG")
+  expect all.map(verse => verse.line.count()) == List.filled(14, 10)
+  expect all.all(verse => verse.line.fits() and not verse.breaks_pattern())
+}
+
+test "notes, blank lines and ornaments take no place in the form" {
+  all = verses("# Pond\nan old silent pond\n\n* * *\nfrog\nsplash\nagain", "haiku; 5 7 5")
+  expect all.map(verse => verse.slot.length) == [5, 7, 5, none] and all[3].slot.is_extra
+}
+
+test "without a pattern, rhymes are lettered as they come" {
+  expect lettered("day night grey moon white", "") == "ABACB"
+}
+
+test "a line that breaks the pattern doesn't shift the letters after it" {
+  expect lettered("day night moon white sea free", "ABABCC") == "ABDBCC"
+  expect lettered("day grey say night", "ABAB") == "AAAB"
+}
+
+test "a word with two sounds takes the one that the pattern needs" {
+  expect lettered("wind find", "AA") == "AA" and lettered("wind sinned", "AA") == "AA"
+  expect lettered("find sinned mind wind", "ABAB") == "ABAB"
+  expect lettered("find sinned wind pinned", "ABAB") == "ABAB"
+  expect lettered("wind find", "") == "AA"
+}
+
+test "a word with two sounds doesn't make two other words rhyme" {
+  expect lettered("find wind sinned", "AAA") == "AAB"
+}
+
+type Letter = Int where 0 <= it < 4
+
+test "a poem that follows a pattern gets that pattern's letters" (pattern: List<Letter>) {
+  typed = pattern.map(letter => form.letter_name(letter)).join("")
+  words = pattern.map(letter => ["day", "night", "sea", "moon"][letter]).join(" ")
+  expect lettered(words, typed) == typed
+}
