@@ -1,0 +1,138 @@
+// Lays a line of text out in rows, with a stress mark placed over each syllable.
+import unicode
+import extra/tui
+import ./line { Line }
+
+// One character as the poet sees it. `offset` is its place in the line, in bytes, and `word` is the
+// position of the word that it's in.
+pub data Cell { text: Text, offset: Size, width: Size = 1, word: Size? = none, mark: Mark? = none }
+
+pub table Mark | symbol: Str {
+  stressed     | "/"
+  unstressed   | "˘"
+}
+
+pub type Row = List<Cell>
+
+const tab = "    "
+
+// Returns at least one row. The last ends in a blank cell, where the cursor can be.
+pub fn rows(text: Str, measured: Line?, columns: Int) -> List<Row> {
+  var cells = List<Cell>(), done: Size = 0
+  if measured is some(verse) {
+    for index, word in verse.words {
+      cells.append(plain_cells(text, done, word.start))
+      cells.append(word_cells(text, verse, index))
+      done = word.end
+    }
+  }
+
+  cells.append(plain_cells(text, done, text.size))
+  cells.push(Cell { text: " ", offset: text.size })
+  wrap(cells, columns)
+}
+
+fn plain_cells(text: Str, start: Size, end: Size) -> List<Cell> {
+  var cells = List<Cell>(), offset = start
+  for grapheme in unicode.graphemes(text[start..end]) {
+    shown = if grapheme == "\t" { tab } else { grapheme }
+    cells.push(Cell { text: shown, offset, width: max(tui.display_width(shown), 1) })
+    offset += grapheme.size
+  }
+
+  cells
+}
+
+fn word_cells(text: Str, verse: Line, index: Size) -> List<Cell> {
+  word = verse.words[index]
+  syllables = verse.reading[index].syllables
+  var cells = plain_cells(text, word.start, word.end)
+
+  // "7" needs room for two marks.
+  while cells.size < syllables.size { cells.push(Cell { text: " ", offset: word.end }) }
+  for edit cell in cells { cell.word = index }
+  for at, place in mark_places(cells.map(cell => base_letter(cell.text)), syllables.size) {
+    cells[place].mark = if syllables[at].is_stressed { Mark.stressed } else { Mark.unstressed }
+  }
+
+  cells
+}
+
+fn base_letter(grapheme: Str) -> u8 { unicode.nfd(grapheme)[0].lower_ascii() }
+
+fn is_vowel(letters: [u8], at: Int) -> Bool {
+  match letters.get(at) {
+    some('y') => at > 0
+    some('u') => letters.get(at - 1) != 'q'
+    some('a' | 'e' | 'i' | 'o') => true
+    else => false
+  }
+}
+
+// Returns the positions of `count` different letters, in order. They're the starts of the word's
+// groups of vowels, as far as the count allows.
+fn mark_places(letters: [u8], count: Size) -> List<Int> {
+  require count <= letters.size
+
+  first_vowel = List.filled_by(letters.size, at => is_vowel(letters, at)).find(true)
+  var places: List<Int> = List.filled_by(letters.size, at => at)
+  places.sort_by(
+    at => Int(if at == first_vowel { Standing.first_vowel } else { standing(letters, at) })
+  )
+  places.first_items(count).sorted()
+}
+
+// How likely a letter is to be a syllable's vowel, from the most to the least.
+type Standing = first_vowel | new_vowel | inner_e | final_e | second_vowel | last_letter | consonant
+
+fn standing(letters: [u8], at: Int) -> Standing {
+  rest = letters[at..]
+  if not is_vowel(letters, at) {
+    return if rest.size == 1 { :last_letter } else { :consonant }
+  }
+
+  if is_vowel(letters, at - 1) { return :second_vowel }
+  if rest == "e" or rest == "es" or rest == "ed" { return :final_e }
+  if rest[0] == 'e' and not is_vowel(letters, at + 1) { :inner_e } else { :new_vowel }
+}
+
+// Breaks after a space where it can, and otherwise where the row is full.
+fn wrap(take cells: List<Cell>, columns: Int) -> List<Row> {
+  var wrapped = List<Row>(), row = List<Cell>(), width = 0
+  for cell in take cells {
+    while width + cell.width > columns and not row.is_empty() {
+      space = row.find_last_where(before => before.text == " " and before.word is none)
+      carried = row.split_off(space.map(at => at + 1) else row.size)
+      wrapped.push(replace(edit row, carried))
+      width = row.sum(kept => kept.width)
+    }
+
+    width += cell.width
+    row.push(cell)
+  }
+
+  wrapped.push(row)
+  wrapped
+}
+
+// Returns the row and column of a byte offset in the line.
+pub fn locate(wrapped: [Row], offset: Size) -> (Size, Size) {
+  for index, row in wrapped {
+    if row.find_where(cell => cell.offset >= offset) is some(at) {
+      return (index, row[..at].sum(cell => cell.width))
+    }
+  }
+
+  panic("the offset is past the line's end")
+}
+
+// Returns the byte offset at a column, or at the row's end if it's shorter.
+pub fn offset_at(row: Row, column: Size) -> Size {
+  var right = 0
+  for cell in row {
+    right += cell.width
+    if right > column { return cell.offset }
+  }
+
+  row[row.size - 1].offset
+}

@@ -1,0 +1,44 @@
+import ./lexicon
+
+fn measured(text: Str, target: Int?) -> Line? {
+  words = lexicon.words_in(Map(), text)
+  if words.is_empty() { none } else { Line(words, target) }
+}
+
+fn marks(text: Str, target: Int? = none) -> Text {
+  cells = rows(text, measured(text, target), 80)[0]
+  cells.map(cell => (cell.mark?.symbol else " ").pad_end(cell.width)).join("").trim_end()
+}
+
+fn wrapped_text(text: Str, columns: Int) -> List<Text> {
+  rows(text, measured(text, none), columns).map(row => row.map(cell => cell.text).join(""))
+}
+
+test "marks stand over the vowels that are sounded" {
+  expect marks("a lovely quiet poem") == "˘  /   ˘   /˘   /˘"
+  expect marks("sometimes whispered rhythm") == " /   /      /  ˘      /  ˘"
+}
+
+test "the marks follow the reading that fits" {
+  expect marks("the fire", 3) == "  ˘  / ˘" and marks("the fire", 2) == "  ˘  /"
+}
+
+test "a word with more syllables than letters is given room" { expect marks("7 up") == "/˘ /" }
+
+test "a long line wraps between words if it can" {
+  expect wrapped_text("the long day wanes", 10) == ["the long ", "day wanes "]
+  expect wrapped_text("nightingale", 5) == ["night", "ingal", "e "]
+}
+
+test "columns allow for wide characters" {
+  laid_out = rows("月é a", none, 80)
+  expect locate(laid_out, 5) == (0, 3)
+  expect [1, 2, 50].map(column => offset_at(laid_out[0], column)) == [0, 3, 7]
+}
+
+test "every syllable has its mark, at any width" (text: Text, target: u8, columns: u8) {
+  verse = measured(text, Int(target)) else return
+  shown = rows(text, verse, columns).flat_map(row => row.filter_map(cell => cell.mark))
+  expect shown.map(mark => mark is :stressed)
+    == verse.reading.flat_map(said => said.syllables.map(syllable => syllable.is_stressed))
+}
