@@ -1,0 +1,73 @@
+// The poem as it's being written, with its measurements.
+import extra/tui { Editor }
+import ./form { Form }
+import ./lexicon { Corrections }
+import ./scansion { Scansion }
+
+// The scansion is frozen because the whole state is copied for each key.
+pub type Draft {
+  editor: Editor,
+  pub readonly text: Text,
+  pub readonly shape: Form,
+  pub readonly corrections: Corrections,
+  pub readonly scanned: Frozen<Scansion>,
+}
+  // The margin is never out of date, whether it's the text, the form or a correction that changed.
+  claim @scanned == scan(@text, @shape, @corrections)
+
+fn scan(text: Str, shape: Form, corrections: Corrections) -> Frozen<Scansion> {
+  Frozen.of(scansion.scan(text, shape, corrections))
+}
+
+pub fn Draft.new(text: Str, take shape: Form, take corrections: Corrections) -> Draft {
+  scanned = scan(text, shape, corrections)
+  Draft { editor: Editor.with_text(text, []), text, shape, corrections, scanned }
+}
+
+pub fn Draft.set_form(edit self, take shape: Form) {
+  @shape = shape
+  @scanned = scan(@text, @shape, @corrections)
+}
+
+pub fn Draft.set_corrections(edit self, take corrections: Corrections) {
+  @corrections = corrections
+  @scanned = scan(@text, @shape, @corrections)
+}
+
+// Applies a key or a paste, and returns false if it isn't one for editing.
+pub fn Draft.handle_event(edit self, event: tui.Event) -> Bool {
+  match event {
+    :key(:enter, :plain) => _ = @editor.handle_event(:key(:enter, :shift))
+    :key(:char('z'), :ctrl) => _ = @editor.undo()
+    :key(:char('r'), :ctrl) => _ = @editor.redo()
+    else => if not @editor.handle_event(event) { return false }
+  }
+
+  edited = @editor.text()
+  if edited != @text {
+    @text = edited
+    @scanned = scan(@text, @shape, @corrections)
+  }
+
+  true
+}
+
+// A line of the text, and a byte offset in it.
+pub data Cursor { line: Size, offset: Size }
+
+pub fn Draft.cursor(self) -> Cursor {
+  line = @scanned.line_at(@editor.before_cursor.size)
+  Cursor { line, offset: @editor.before_cursor.size - @scanned.lines[line].start }
+}
+
+pub fn Draft.move_to(edit self, cursor: Cursor) {
+  @editor.set_cursor(@scanned.lines[cursor.line].start + cursor.offset)
+}
+
+test "undo and redo are measured like any other change" {
+  var draft = Draft("fire", form.free_verse, Map())
+  expect draft.handle_event(:paste("\rice")) and draft.scanned.verses.size == 2
+  expect draft.cursor() == Cursor { line: 1, offset: 3 }
+  expect draft.handle_event(:key(:char('z'), :ctrl)) and draft.scanned.verses.size == 1
+  expect draft.handle_event(:key(:char('r'), :ctrl)) and draft.text == "fire\nice"
+}
