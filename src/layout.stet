@@ -2,6 +2,7 @@
 import unicode
 import extra/tui
 import ./line { Line }
+import ./scansion { Verse }
 
 // One character as the poet sees it. `offset` is its place in the line, in bytes, and `word` is the
 // position of the word that it's in.
@@ -17,12 +18,12 @@ pub type Row = List<Cell>
 const tab = "    "
 
 // Returns at least one row. The last ends in a blank cell, where the cursor can be.
-pub fn rows(text: Str, measured: Line?, columns: Int) -> List<Row> {
+pub fn rows(text: Str, measured: read Verse?, columns: Int) -> List<Row> {
   var cells = List<Cell>(), done: Size = 0
   if measured is some(verse) {
-    for index, word in verse.words {
+    for index, word in verse.line.words {
       cells.append(plain_cells(text, done, word.start))
-      cells.append(word_cells(text, verse, index))
+      cells.append(word_cells(text, verse.line, index))
       done = word.end
     }
   }

@@ -1,8 +1,13 @@
+import ./form { Slot }
 import ./lexicon
 
-fn measured(text: Str, target: Int?) -> Line? {
+fn measured(text: Str, target: Int?) -> Verse? {
   words = lexicon.words_in(Map(), text)
-  if words.is_empty() { none } else { Line(words, target) }
+  if words.is_empty() {
+    none
+  } else {
+    Verse { line: Line(words, target), slot: Slot {}, letter: 0 }
+  }
 }
 
 fn marks(text: Str, target: Int? = none) -> Text {
@@ -40,5 +45,5 @@ test "every syllable has its mark, at any width" (text: Text, target: u8, column
   verse = measured(text, Int(target)) else return
   shown = rows(text, verse, columns).flat_map(row => row.filter_map(cell => cell.mark))
   expect shown.map(mark => mark is :stressed)
-    == verse.reading.flat_map(said => said.syllables.map(syllable => syllable.is_stressed))
+    == verse.line.reading.flat_map(said => said.syllables.map(syllable => syllable.is_stressed))
 }

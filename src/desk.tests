@@ -1,0 +1,35 @@
+// Runs the view with no terminal, for the tests of each part of the screen.
+import extra/term_ui as ui
+import extra/tui { Frame }
+import ./app { App }
+import ./draft { Draft }
+import ./form { Form }
+import ./view
+
+pub const up = "\x1b[A"
+pub const down = "\x1b[B"
+pub const left = "\x1b[D"
+pub const page_up = "\x1b[5~"
+
+pub data Desk { state: App, session: ui.Session }
+
+pub fn Desk.new(text: Str = "", shape: Str = "free verse", size: (Int, Int) = (80, 24)) -> Desk {
+  poem = Draft(text, Form.read(shape) else panic("not a form"), Map())
+  var desk = Desk { state: App { poem }, session: ui.Session.new(size) }
+  _ = desk.frame()
+  desk
+}
+
+pub fn Desk.frame(edit self) -> Frame {
+  @session.render((edit provider) => with ui.View = edit provider { view.show(edit @state) })
+}
+
+// Types the keys, and returns the text on the screen.
+pub fn Desk.press(edit self, keys: Str) -> Text {
+  @session.send_keys(keys)
+  @frame().text()
+}
+
+pub fn Desk.underlined(edit self) -> List<Text> {
+  @frame().runs().flat_map(row => row.filter(run => run.style.underline).map(run => run.text))
+}
