@@ -6,6 +6,7 @@ pub const plain = Style {}
 pub const quiet = Style { dim: true }
 pub const strong = Style { bold: true }
 pub const good = Style { color: :green }
+pub const doubtful = Style { color: :yellow }
 pub const bad = Style { color: :red }
 
 // The style of a word, and of a respelling of it.

@@ -1,8 +1,10 @@
-// The part of the screen that shows the poem, with the stresses above it.
-import extra/tui { Frame, Style }
+// The part of the screen that shows the poem, with the stresses above it and the margin beside it.
+import extra/tui { Frame, Run, Style }
 import ./draft { Cursor, Draft }
+import ./form { Slot }
 import ./layout { Row }
 import ./looks
+import ./margin { Margin }
 import ./scansion
 
 // A line of the text, and one of the rows that it wraps to.
@@ -49,7 +51,7 @@ fn Sheet.top_for(self, poem: Draft, bottom: Place) -> Place {
 
 // Takes this size, and scrolls to keep the cursor in view with no room wasted below the poem.
 pub fn Sheet.arrange(edit self, poem: Draft, columns: Size, height: Size) {
-  (@columns, @height) = (columns, height)
+  (@columns, @height) = (columns - Margin(poem).width(), height)
   (cursor, _) = @locate_cursor(poem)
   last = poem.scanned.lines.size - 1
   lowest = @top_for(poem, (last, @rows_of(poem, last).size - 1))
@@ -97,7 +99,10 @@ fn Sheet.move_cursor(edit self, edit poem: Draft, distance: Int) {
 }
 
 pub fn Sheet.draw(self, poem: Draft, edit frame: Frame) {
-  left = frame.columns - @columns
+  gutter = Margin(poem)
+  left = gutter.width()
+  for y in 0..frame.rows { frame.put_row(0, y, gutter.beside_blank(Slot {})) }
+
   (cursor, cursor_column) = @locate_cursor(poem)
   var y = -1
   for line in @top.0..poem.scanned.lines.size {
@@ -105,10 +110,20 @@ pub fn Sheet.draw(self, poem: Draft, edit frame: Frame) {
       if (line, index) < @top { continue }
       y += row_height(poem, line)
       if y >= frame.rows { return }
+      if index == 0 { frame.put_row(0, y, margin_runs(gutter, poem, line)) }
       draw_row(poem, line, row, left, y, edit frame)
       if (line, index) == cursor { frame.cursor = (left + cursor_column, y) }
     }
   }
+}
+
+fn margin_runs(gutter: Margin, poem: Draft, line: Size) -> List<Run> {
+  if poem.scanned.verse_on(line) is some(verse) { return gutter.beside_verse(verse) }
+  text_line = poem.scanned.lines[line]
+  is_being_written = line == poem.cursor().line and not scansion.is_note(text_line.text)
+  gutter.beside_blank(
+    if is_being_written { poem.shape.slot(text_line.verses_before) } else { Slot {} }
+  )
 }
 
 fn draw_row(poem: Draft, line: Size, row: Row, left: Int, y: Int, edit frame: Frame) {

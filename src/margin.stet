@@ -1,0 +1,84 @@
+// The margin beside each line, such as "✓ 10/10  A" or "✗  9/10? H→B".
+import extra/tui { Run }
+import ./draft { Draft }
+import ./form { Slot, letter_name }
+import ./looks
+import ./scansion { Verse }
+
+// How wide its numbers and its letters are, so that they line up down the whole poem.
+pub type Margin { digits: Size, letter_width: Size }
+
+pub fn Margin.new(poem: Draft) -> Margin {
+  next = poem.shape.slot(poem.scanned.verses.size)
+  var count = next.length else 0, letter = next.letter else 0
+  for verse in poem.scanned.verses {
+    count = max(count, max(verse.line.count(), verse.slot.length else 0))
+    letter = max(letter, max(verse.letter, verse.slot.letter else 0))
+  }
+
+  Margin { digits: max("{count}".size, 2), letter_width: letter_name(letter).size }
+}
+
+pub fn Margin.width(self) -> Size { tui.row_width(@beside_blank(Slot {})) }
+
+// A line that isn't written yet shows what the form will ask of it.
+pub fn Margin.beside_blank(self, slot: Slot) -> List<Run> {
+  @lined_up(Columns {
+    count: Run { text: @count_text("", slot), style: looks.quiet },
+    letter: Run { text: slot.letter.map(letter_name) else "", style: looks.quiet },
+  })
+}
+
+pub fn Margin.beside_verse(self, verse: Verse) -> List<Run> {
+  judged = verdict(verse)
+  @lined_up(Columns {
+    verdict: judged,
+    count: Run { text: @count_text("{verse.line.count()}", verse.slot), style: judged.style },
+    count_is_guessed: verse.line.has_guess(),
+    letter: Run {
+      text: letter_name(verse.letter),
+      style: if verse.breaks_pattern() { looks.bad } else { looks.strong },
+    },
+    letter_is_guessed: verse.line.last_word().is_guessed(),
+    missed_letter: if verse.breaks_pattern() { verse.slot.letter } else { none },
+  })
+}
+
+fn verdict(verse: Verse) -> Run {
+  if verse.line.fits() { return Run { text: "✓", style: looks.good } }
+  if verse.slot.length is none and not verse.slot.is_extra { return Run { text: "" } }
+  Run { text: "✗", style: looks.bad }
+}
+
+fn Margin.count_text(self, count: Str, slot: Slot) -> Text {
+  wanted = if slot.length is some(length) { "/{length}" } else if slot.is_extra { "/-" } else { "" }
+  count.pad_start(@digits) + wanted.pad_end(@digits + 1)
+}
+
+data Columns {
+  verdict: Run = Run { text: "" },
+  count: Run,
+  count_is_guessed: Bool = false,
+  letter: Run,
+  letter_is_guessed: Bool = false,
+  missed_letter: Int? = none,
+}
+
+fn Margin.lined_up(self, columns: Columns) -> List<Run> {
+  missed = columns.missed_letter.map(letter => "→{letter_name(letter)}") else ""
+  [
+    padded(columns.verdict, 2),
+    columns.count,
+    padded(doubt(columns.count_is_guessed), 2),
+    padded(columns.letter, @letter_width),
+    padded(doubt(columns.letter_is_guessed), 1),
+    padded(Run { text: missed, style: looks.bad }, @letter_width + 1),
+    Run { text: " │ ", style: looks.quiet },
+  ]
+}
+
+fn doubt(is_guessed: Bool) -> Run {
+  Run { text: if is_guessed { "?" } else { "" }, style: looks.doubtful }
+}
+
+fn padded(run: Run, width: Size) -> Run { Run { ..run, text: run.text.pad_end(width) } }

@@ -1,0 +1,40 @@
+import ./desk { Desk }
+
+// The margin of the row that has this text, with single spaces.
+fn beside(screen: Str, text: Str) -> Text {
+  rows = screen.lines()
+  row = rows.first_where(each => each.ends_with("│ {text}")) else panic("it isn't shown")
+  row.cut_text("│").0.words().list().join(" ")
+}
+
+test "the count follows the typing" {
+  var editor = Desk(shape: "haiku; 5 7 5")
+  expect beside(editor.press("an old"), "an old") == "✗ 2/5 A"
+  expect beside(editor.press(" silent pond"), "an old silent pond") == "✓ 5/5 A"
+  expect editor.press("\r").contains(" /7 ")
+}
+
+test "free verse is counted, and not judged" {
+  var editor = Desk("the fire")
+  expect beside(editor.press(""), "the fire") == "3 A"
+}
+
+test "a count or a letter that rests on a guess has a question mark" {
+  var editor = Desk("slithy night\nthe toves", "pair; 3 2")
+  expect beside(editor.press(""), "slithy night") == "✓ 3/3 ? A"
+  expect beside(editor.press(""), "the toves") == "✓ 2/2 ? B?"
+}
+
+test "a missed rhyme shows the letter that was wanted, and an extra line has no length" {
+  var editor = Desk("day\nnight\nmoon", "couplet; 1; AA")
+  expect beside(editor.press(""), "night") == "✓ 1/1 B →A"
+  expect beside(editor.press(""), "moon") == "✗ 1/- C"
+}
+
+test "the margin widens for large numbers" {
+  var editor = Desk("day\n", "epic; 1 12345; AB")
+  screen = editor.press("")
+  rules =
+    screen.lines().filter(row => row.contains("│")).map(row => row.cut_text("│").0.char_count())
+  expect screen.contains("/12345") and Set.of(rules).size == 1
+}
