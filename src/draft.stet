@@ -1,8 +1,9 @@
 // The poem as it's being written, with its measurements.
 import extra/tui { Editor }
 import ./form { Form }
-import ./lexicon { Corrections }
+import ./lexicon { Corrections, Entry }
 import ./scansion { Scansion }
+import ./sound { Pronunciation }
 
 // The scansion is frozen because the whole state is copied for each key.
 pub type Draft {
@@ -62,6 +63,19 @@ pub fn Draft.cursor(self) -> Cursor {
 
 pub fn Draft.move_to(edit self, cursor: Cursor) {
   @editor.set_cursor(@scanned.lines[cursor.line].start + cursor.offset)
+}
+
+// A word as it stands in the poem, and the pronunciation that its line is read with.
+pub data ReadWord { written: Text, entry: Entry, said: Pronunciation }
+
+// Between two words, this returns the one before the cursor.
+pub fn Draft.word_at_cursor(self) -> ReadWord? {
+  cursor = @cursor()
+  verse = try @scanned.verse_on(cursor.line)
+  at = verse.line.words.find_last_where(word => word.start <= cursor.offset) else 0
+  word = verse.line.words[at]
+  written = @scanned.lines[cursor.line].text[word.start..word.end]
+  ReadWord { written, entry: word.entry, said: verse.line.reading[at] }
 }
 
 test "undo and redo are measured like any other change" {

@@ -1,12 +1,19 @@
 // What the screen shows, and what each key does.
 import extra/term_ui as ui
 import ./app { App }
+import ./looks
+import ./status
 
 pub fn show(edit state: App) {
+  ui.label(status.about_poem(state.poem), style: looks.strong)
   ui.with_size((columns, rows) => {
     state.page.arrange(state.poem, columns, rows)
     ui.canvas((edit frame) => state.page.draw(state.poem, edit frame))
   })
+
+  ui.separator()
+  ui.column(height: :at_most(3), () => ui.text(status.about_line(state.poem)))
+  ui.styled_text(status.about_word(state.poem), wraps: false)
 
   if ui.is_pressed(:char('q'), mods: :ctrl, help: "quit") { ui.quit() }
   ui.on_event(event => state.page.handle_event(edit state.poem, event))
