@@ -2,4 +2,5 @@
 import ./draft { Draft }
 import ./sheet { Sheet }
 
-pub data App { poem: Draft, page: Sheet = Sheet() }
+// `warning` says what couldn't be saved.
+pub data App { poem: Draft, page: Sheet = Sheet(), warning: Text? = none }

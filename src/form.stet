@@ -38,6 +38,10 @@ pub const built_in: List<Form> = [
   Form { name: "blank verse", lengths: [10], repeats: true },
 ]
 
+pub fn built_in_named(name: Str) -> Form? {
+  built_in.first_where(form => form.name.equals_no_case_ascii(name))
+}
+
 // Makes a form from what the poet typed.
 pub fn define(name: Str, lengths: Str, pattern: Str, repeats: Bool) -> Form {
   if name.is_blank() { fail Problem.no_name }

@@ -1,30 +1,32 @@
-// verse
+// verse POEM
 //
 // A poetry editor that counts syllables, marks stresses and letters rhymes.
 import cli
 import io
 import screen_io { ScreenIo }
+import system
 import terminal
 import extra/term_ui as ui
-import ./app { App }
-import ./draft { Draft }
-import ./form
+import ./saving { Paths, Workspace }
 import ./view
 
-// Edits a poem, and measures it against a form.
-data Options is cli.Cli {}
+// Edits the poem in the file POEM, and measures it against a form. F1 shows the keys.
+data Options { poem: cli.File }
+
+Options is cli.Cli { poem as "POEM" }
 
 // How long the program has to finish after a signal such as SIGTERM.
 const time_to_stop = 5s
 
 // Takes over the terminal, runs the view until it ends, and then puts the terminal back.
-fn run_on_screen(edit app: App) -> ui.Ending {
+fn run_on_screen(edit work: Workspace, paths: Paths) -> ui.Ending {
+  // With the mouse off, the terminal can still select text to copy.
+  options = ui.Options { uses_mouse: false }
   (ending, received) = terminal.full_screen(time_to_stop, screen => with ScreenIo = screen.io() {
-    ui.run(
-      edit app,
-      ui.Options { uses_mouse: false },
-      (edit current, edit provider) => with ui.View = edit provider { view.show(edit current) },
-    )
+    ui.run(edit work, options, (edit current, edit provider) => with ui.View = edit provider {
+      view.show(edit current.state)
+      current.autosave(paths)
+    })
   })
 
   // If a signal stopped the program, it exits by that signal once main has returned.
@@ -32,16 +34,16 @@ fn run_on_screen(edit app: App) -> ui.Ending {
   ending
 }
 
-fn main() -> u8 {
-  _ = cli.read<Options>("verse") catch e { return cli.report(e) }
-  var app = App { poem: Draft("", form.free_verse, Map()) }
-  ending = run_on_screen(edit app) catch e {
-    return io.report(1, "verse: can't use the terminal: {e}")
+pub fn main() -> u8 {
+  options = cli.read<Options>("verse") catch e { return cli.report(e) }
+  paths = Paths { poem: options.poem.path() }
+  var work = saving.open(paths) catch e { return io.report(1, "verse: {e}") }
+  code: u8 = (if run_on_screen(edit work, paths) is :quit { 0 } else { 130 }) catch e {
+    io.report(1, "verse: can't use the terminal: {e}")
   }
 
-  // Save the user's work however it ended, but act on what they chose only after a quit.
-  match ending {
-    :quit => 0
-    :interrupted => 130  // as a shell reports Ctrl-C
-  }
+  // The poet's work is saved however the screen ended.
+  problem = work.save(paths) else return code
+  Console.print(work.unsaved_text())
+  io.report(1, "verse: {system.unquoted_line(problem)}. What wasn't saved is printed above.")
 }

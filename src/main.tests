@@ -1,9 +1,10 @@
 // These tests run the real main on a fake terminal. Time is simulated, so waiting takes no time.
 import sockets { FakeSignals }
-import system { FakeEnv, FakeLog, FakeStdin, FakeStdout }
+import system { FakeDisk, FakeEnv, FakeLog, FakeStdin, FakeStdout }
 import unix { FakeTerminal }
 
-with Env = FakeEnv.new(),
+with Env = FakeEnv { vars: Map(), arguments: ["poem.txt"] },
+  Fs, Disk, FileInfo, FileControl = FakeDisk.new(),
   Log = FakeLog.new(),
   Signals = FakeSignals.new(),
   Stdin = FakeStdin { input: [], stays_open: true },
@@ -35,4 +36,39 @@ test "the terminal is put back after SIGTERM" {
 test "it says so if there's no terminal" {
   Terminal.attached = false
   expect main() == 1 and Log.lines.any(line => line.contains("can't use the terminal"))
+}
+
+test "the poem is saved however the program ends" {
+  run_as_written()
+  Stdin.after(1200ms, "night")
+  match each(0..3) {
+    0 => Stdin.after(1300ms, "\x11")
+    1 => Stdin.after(1300ms, "\x03")
+    else => Signals.after(1300ms, :hup)
+  }
+
+  _ = main()
+  expect Fs.files["poem.txt"] == "night\n"
+}
+
+test "a poem that's only read isn't rewritten" {
+  run_as_written()
+  Fs.files["poem.txt"] = copy "old\r\npond".bytes
+  Stdin.after(3s, "\x11")
+  expect main() == 0 and Fs.files["poem.txt"] == "old\r\npond"
+}
+
+test "a poem that can't be saved is printed at the end" {
+  run_as_written()
+  Fs.free_bytes = 0
+  Stdin.after(1s, "my only copy")
+  Stdin.after(3s, "\x11")
+  expect main() == 1
+  expect Stdout.out.contains("isn't saved") and Stdout.out.ends_with("my only copy\n")
+}
+
+test "a file that isn't text is left alone" {
+  run_as_written()
+  Fs.files["poem.txt"] = [0xff]
+  expect main() == 1 and Fs.files["poem.txt"] == [0xff]
 }

@@ -1,0 +1,61 @@
+// A poem's file. It's plain text, and its first line may give the form, as in "# form: haiku; 5 7
+// 5".
+import io
+import ./form { Form }
+
+const header = "# form: "
+
+pub data Poem { text: Text = "", shape: Form = form.free_verse }
+
+fn parse(contents: Str) -> Poem {
+  unix = contents.trim_prefix("\u{feff}").replace("\r\n", "\n").replace("\r", "\n")
+  text = unix.trim_suffix("\n")
+  (first, rest) = text.cut('\n')
+  definition = first.strip_prefix(header) else return Poem { text }
+  shape = (form.built_in_named(definition) else Form.read(definition)) else return Poem { text }
+  Poem { text: rest else "", shape }
+}
+
+fn Poem.contents(self) -> Text {
+  plain = "{@text}\n"
+  if parse(plain) == self { plain } else { "{header}{@shape}\n{plain}" }
+}
+
+// What we know of the file. `saved` is the poem that it holds, and `seen` is its exact bytes. A
+// save that fails may still have replaced the file, so the bytes that were `attempted` are ours
+// too.
+pub type PoemFile {
+  pub readonly saved: Poem = Poem {},
+  seen: List<u8> = [],
+  attempted: List<u8>? = none,
+}
+
+// Something else has written to the file since we did.
+pub data Conflict {}
+
+// A missing file is an empty poem, and isn't created until there's something to save.
+pub fn open(path: Path) -> PoemFile {
+  seen = io.read(path) catch io.Error { reason: :missing, .. } { return PoemFile {} }
+  contents = seen.utf8() else fail io.error(path, :not_utf8)
+  PoemFile { saved: parse(contents), seen }
+}
+
+pub fn PoemFile.holds(self, text: Str, shape: Form) -> Bool {
+  @attempted is none and @saved.text == text and @saved.shape == shape
+}
+
+pub fn PoemFile.save(edit self, path: Path, take poem: Poem, may_overwrite: Bool = false) {
+  contents = poem.contents().into_bytes()
+  io.update(path, wait: 1s, found => {
+    if found is some(bytes) {
+      is_ours = bytes == @seen or (@attempted is some(ours) and bytes == ours)
+      if not is_ours and not may_overwrite { fail Conflict {} }
+      @seen = copy bytes
+    }
+
+    @attempted = contents
+    contents
+  })
+
+  self = PoemFile { saved: poem, seen: contents }
+}

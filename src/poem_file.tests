@@ -1,0 +1,50 @@
+import system { FakeDisk }
+
+with Fs, Disk, FileInfo, FileControl = FakeDisk.new()
+
+test "the form goes on the first line, unless it's free verse" {
+  haiku = form.built_in_named("haiku") else panic("there's no haiku")
+  expect Poem { text: "pond", shape: haiku }.contents() == "# form: haiku; 5 7 5\npond\n"
+  expect Poem { text: "pond" }.contents() == "pond\n"
+  expect parse("\u{feff}# form: Haiku\r\nold\r\npond") == Poem { text: "old\npond", shape: haiku }
+}
+
+test "a first line that isn't a form stays in the poem" {
+  expect parse("# form: odd; five\npond\n") == Poem { text: "# form: odd; five\npond" }
+}
+
+// The editor turns each CR into a line break, so a poem never has one.
+test "a poem reads back as it was saved" (text: Text) {
+  start = each("", "# form: haiku\n", "\u{feff}")
+  poem = Poem { text: start + text.replace("\r", "\n"), shape: form.built_in[each(0, 1, 8)] }
+  expect parse(poem.contents()) == poem
+}
+
+test "someone else's change isn't overwritten unless she asks" {
+  var file = open("poem")
+  io.save("poem", "theirs")
+  expect file.save("poem", Poem { text: "mine" }) fails Conflict {}
+  expect io.read_text("poem") == "theirs"
+  file.save("poem", Poem { text: "mine" }, may_overwrite: true)
+  expect io.read_text("poem") == "mine\n"
+}
+
+test "a save that fails partway isn't taken for someone else's" {
+  var file = open("poem")
+  file.save("poem", Poem { text: "one" })
+  Fs.failing_changes = [each(0..10)]
+  file.save("poem", Poem { text: "two" }) catch io.Error(_) {}
+  Fs.failing_changes = []
+  file.save("poem", Poem { text: "three" })
+  expect open("poem").saved.text == "three"
+}
+
+test "a power cut leaves the old poem or the new one" {
+  var file = open("poem")
+  file.save("poem", Poem { text: "old" })
+  Disk.power_loss_after = each(0..10)
+  file.save("poem", Poem { text: "new" }) catch io.Error(_) {}
+  Disk.restart(each(0..10))
+  found = open("poem").saved.text
+  expect found == "new" or found == file.saved.text
+}
