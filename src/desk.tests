@@ -2,20 +2,22 @@
 import extra/term_ui as ui
 import extra/tui { Frame }
 import ./app { App }
-import ./draft { Draft }
 import ./form { Form }
+import ./notebook { Notebook }
 import ./view
 
 pub const up = "\x1b[A"
 pub const down = "\x1b[B"
 pub const left = "\x1b[D"
+pub const escape = "\x1b"
+pub const clear = "\x15"
 pub const page_up = "\x1b[5~"
 
 pub data Desk { state: App, session: ui.Session }
 
 pub fn Desk.new(text: Str = "", shape: Str = "free verse", size: (Int, Int) = (80, 24)) -> Desk {
-  poem = Draft(text, Form.read(shape) else panic("not a form"), Map())
-  var desk = Desk { state: App { poem }, session: ui.Session.new(size) }
+  state = App(text, Form.read(shape) else panic("not a form"), Notebook {})
+  var desk = Desk { state, session: ui.Session.new(size) }
   _ = desk.frame()
   desk
 }

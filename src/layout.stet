@@ -3,6 +3,7 @@ import unicode
 import extra/tui
 import ./line { Line }
 import ./scansion { Verse }
+import ./sound { Syllable }
 
 // One character as the poet sees it. `offset` is its place in the line, in bytes, and `word` is the
 // position of the word that it's in.
@@ -11,6 +12,10 @@ pub data Cell { text: Text, offset: Size, width: Size = 1, word: Size? = none, m
 pub table Mark | symbol: Str {
   stressed     | "/"
   unstressed   | "˘"
+}
+
+pub fn Mark.over(syllable: Syllable) -> Mark {
+  if syllable.is_stressed { :stressed } else { :unstressed }
 }
 
 pub type Row = List<Cell>
@@ -53,7 +58,7 @@ fn word_cells(text: Str, verse: Line, index: Size) -> List<Cell> {
   while cells.size < syllables.size { cells.push(Cell { text: " ", offset: word.end }) }
   for edit cell in cells { cell.word = index }
   for at, place in mark_places(cells.map(cell => base_letter(cell.text)), syllables.size) {
-    cells[place].mark = if syllables[at].is_stressed { Mark.stressed } else { Mark.unstressed }
+    cells[place].mark = Mark.over(syllables[at])
   }
 
   cells

@@ -2,7 +2,7 @@
 import io
 import extra/term_ui as ui
 import ./app { App }
-import ./draft { Draft }
+import ./notebook { Notebook }
 import ./poem_file { Conflict, Poem, PoemFile }
 
 const save_interval = 1s
@@ -14,7 +14,7 @@ pub type Workspace { pub state: App, file: PoemFile, has_conflict: Bool = false 
 
 pub fn open(paths: Paths) -> Workspace {
   file = poem_file.open(paths.poem)
-  Workspace { state: App { poem: Draft(file.saved.text, file.saved.shape, Map()) }, file }
+  Workspace { state: App(file.saved.text, file.saved.shape, Notebook {}), file }
 }
 
 // This is part of the view. After a failure the poet goes on writing, and the save is tried again.

@@ -2,8 +2,9 @@
 // divide the syllables, and capitals mark the stressed ones. The built-in list, the spelling rules
 // and the poet all use this one notation.
 
-// `same_as` is the vowel's usual spelling, for one that can be written in several ways.
-pub data Vowel { spelling: Str, example: Str, same_as: Str? = none }
+// `same_as` is the vowel's usual spelling, for one that can be written in several ways. Those with
+// an `example` are in the key that the poet sees.
+pub data Vowel { spelling: Str, example: Str? = none, same_as: Str? = none }
 
 pub const vowels = [
   Vowel { spelling: "a", example: "cat" },
@@ -26,13 +27,13 @@ pub const vowels = [
   Vowel { spelling: "u", example: "cup" },
   Vowel { spelling: "uu", example: "book" },
   Vowel { spelling: "uh", example: "sofa", same_as: "u" },
-  Vowel { spelling: "eh", example: "bed", same_as: "e" },
-  Vowel { spelling: "ih", example: "sit", same_as: "i" },
-  Vowel { spelling: "eye", example: "sky", same_as: "y" },
-  Vowel { spelling: "ur", example: "her", same_as: "er" },
-  Vowel { spelling: "ahr", example: "far", same_as: "ar" },
-  Vowel { spelling: "ayr", example: "care", same_as: "air" },
-  Vowel { spelling: "ohr", example: "more", same_as: "or" },
+  Vowel { spelling: "eh", same_as: "e" },
+  Vowel { spelling: "ih", same_as: "i" },
+  Vowel { spelling: "eye", example: "ice", same_as: "y" },
+  Vowel { spelling: "ur", same_as: "er" },
+  Vowel { spelling: "ahr", same_as: "ar" },
+  Vowel { spelling: "ayr", same_as: "air" },
+  Vowel { spelling: "ohr", same_as: "or" },
 ]
 
 // The consonants before the vowel, the vowel, and the consonants after it, all in lower case.

@@ -3,6 +3,7 @@ import extra/term_ui as ui
 import ./app { App }
 import ./looks
 import ./status
+import ./word_dialog
 
 pub fn show(edit state: App) {
   ui.label(status.about_poem(state.poem), style: looks.strong)
@@ -16,7 +17,12 @@ pub fn show(edit state: App) {
   ui.column(height: :at_most(3), () => ui.text(status.about_line(state.poem)))
   ui.styled_text(status.about_word(state.poem), wraps: false)
 
+  if ui.is_pressed(:tab, help: "correct word") { word_dialog.open(edit state) }
   if ui.is_pressed(:char('q'), mods: :ctrl, help: "quit") { ui.quit() }
   ui.on_event(event => state.page.handle_event(edit state.poem, event))
-  ui.key_help()
+
+  match state.dialog {
+    none => ui.key_help()
+    some(:correction(fields)) => word_dialog.show(edit state, fields)
+  }
 }

@@ -1,0 +1,34 @@
+import ./desk { Desk, clear, escape }
+
+test "a correction changes every use of the word" {
+  var editor = Desk("PERSEPHONE, come back to me\nthe sea\no Persephone", "x; 8 2 5; AAA")
+  expect editor.press("").contains("1 fit · 1 rhyme missed")
+  screen = editor.press("\t{clear}per-SEF-uh-nee\r")
+  expect screen.contains("3 fit\n") and screen.contains("Persephone (yours): per-SEF-uh-nee")
+  expect editor.underlined() == [] and not screen.contains("?")
+}
+
+test "the dialog starts from the guess, which Enter confirms" {
+  var editor = Desk("spire")
+  screen = editor.press("\t")
+  expect screen.contains("SPY-er, SPYR") and screen.contains("2 syllables  / ˘  rhymes with admire")
+  expect editor.press("\r").contains("spire (yours)")
+}
+
+test "a bad respelling is explained, and Escape changes nothing" {
+  var editor = Desk("toves")
+  expect editor.press("\t{clear}TOVES\r").contains("with one vowel from the key")
+  expect editor.press(escape).contains("toves (a guess)")
+  expect editor.state.book.corrections.is_empty() and editor.state.poem.text == "toves"
+}
+
+test "a correction can be forgotten" {
+  var editor = Desk("fire")
+  expect editor.press("\t{clear}FYR\r").contains("fire (yours): FYR")
+  expect editor.press("\t\x18").contains("fire (listed): [FY-er] FYR")
+}
+
+test "there's nothing to correct on a blank line" {
+  var editor = Desk("fire\n")
+  expect not editor.press("\t").contains("How do you say")
+}
