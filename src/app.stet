@@ -5,13 +5,15 @@ import ./lexicon { Source }
 import ./notebook { Change, Notebook }
 import ./sheet { Sheet }
 
-// `warning` says what couldn't be saved.
+// `warnings` say what couldn't be saved, and `unsaved` has the changes that aren't yet in the
+// notebook's file.
 pub type App {
   pub poem: Draft,
   pub page: Sheet = Sheet(),
   pub dialog: Dialog? = none,
-  pub warning: Text? = none,
+  pub warnings: List<Text> = [],
   pub readonly book: Notebook,
+  pub readonly unsaved: List<Change> = [],
 }
 
 pub type Dialog = correction(WordFields)
@@ -26,4 +28,12 @@ pub fn App.new(text: Str, take shape: Form, take book: Notebook) -> App {
 pub fn App.change_notebook(edit self, take change: Change) {
   @book.apply(change)
   @poem.set_corrections(@book.corrections)
+  @unsaved.push(change)
+}
+
+// Takes the notebook from its file, which has to have all of our changes in it by now.
+pub fn App.adopt_saved(edit self, take saved: Notebook) {
+  if saved.corrections != @book.corrections { @poem.set_corrections(saved.corrections) }
+  @book = saved
+  @unsaved.clear()
 }

@@ -7,6 +7,7 @@ import screen_io { ScreenIo }
 import system
 import terminal
 import extra/term_ui as ui
+import ./notebook
 import ./saving { Paths, Workspace }
 import ./view
 
@@ -36,14 +37,17 @@ fn run_on_screen(edit work: Workspace, paths: Paths) -> ui.Ending {
 
 pub fn main() -> u8 {
   options = cli.read<Options>("verse") catch e { return cli.report(e) }
-  paths = Paths { poem: options.poem.path() }
+  notebook_folder = notebook.find_folder() catch e { return io.report(2, "verse: {e}") }
+  paths = Paths { poem: options.poem.path(), notebook_folder }
   var work = saving.open(paths) catch e { return io.report(1, "verse: {e}") }
   code: u8 = (if run_on_screen(edit work, paths) is :quit { 0 } else { 130 }) catch e {
     io.report(1, "verse: can't use the terminal: {e}")
   }
 
   // The poet's work is saved however the screen ended.
-  problem = work.save(paths) else return code
-  Console.print(work.unsaved_text())
-  io.report(1, "verse: {system.unquoted_line(problem)}. What wasn't saved is printed above.")
+  problems = work.save(paths).join(" ")
+  unsaved = work.unsaved_work()
+  if unsaved.is_empty() { return code }
+  for text in unsaved { Console.print(text) }
+  io.report(1, "verse: {system.unquoted_line(problems)} What wasn't saved is printed above.")
 }

@@ -3,7 +3,7 @@ import sockets { FakeSignals }
 import system { FakeDisk, FakeEnv, FakeLog, FakeStdin, FakeStdout }
 import unix { FakeTerminal }
 
-with Env = FakeEnv { vars: Map(), arguments: ["poem.txt"] },
+with Env = FakeEnv { vars: Map.of_pairs([("XDG_DATA_HOME", "/data")]), arguments: ["poem.txt"] },
   Fs, Disk, FileInfo, FileControl = FakeDisk.new(),
   Log = FakeLog.new(),
   Signals = FakeSignals.new(),
@@ -71,4 +71,21 @@ test "a file that isn't text is left alone" {
   run_as_written()
   Fs.files["poem.txt"] = [0xff]
   expect main() == 1 and Fs.files["poem.txt"] == [0xff]
+}
+
+test "a correction that can't be saved is printed at the end" {
+  run_as_written()
+  Fs.files["poem.txt"] = copy "toves".bytes
+  Fs.free_bytes = 0
+  Stdin.after(1s, "\t\x15TUVZ\r")
+  Stdin.after(3s, "\x11")
+  expect main() == 1 and Stdout.out.ends_with("toves: TUVZ\n")
+}
+
+test "a damaged notebook is reported, and left alone" {
+  run_as_written()
+  damaged = each("shopping", `{"corrections":{"a":[]}}`, `{"corrections":{"a":["FIRE"]}}`)
+  Fs.files["/data/verse/notebook.json"] = copy damaged.bytes
+  expect main() == 1 and Log.lines.any(line => line.contains("is damaged"))
+  expect Fs.files["/data/verse/notebook.json"] == damaged
 }

@@ -1,11 +1,23 @@
 // What the poet has taught the editor, which holds for all of her poems.
+import io
+import json { Json }
+import settings
 import ./lexicon { Corrections }
 import ./sound { Pronunciations }
 
 pub data Notebook { corrections: Corrections = Map() }
 
+pub Notebook is Json { is_saved = true }
+
 // Words are given as they're written in the poem.
 pub type Change = correct(word: Text, Pronunciations) | forget(word: Text)
+
+pub fn Change.describe(self) -> Text {
+  match self {
+    :correct(word, hers) => "{word}: {sound.format_all(hers)}"
+    :forget(word) => "{word}: forget the correction"
+  }
+}
 
 pub fn Notebook.apply(edit self, change: Change) {
   claim if change is :correct(word, hers) { @corrections.get(lexicon.key(word)) == hers }
@@ -20,4 +32,32 @@ pub fn Notebook.apply(edit self, change: Change) {
     :correct(word, hers) => @corrections[lexicon.key(word)] = hers
     :forget(word) => _ = @corrections.swap_remove(lexicon.key(word))
   }
+}
+
+pub fn find_folder() -> Path {
+  settings.path("XDG_DATA_HOME/verse")
+    else settings.path("HOME/.local/share/verse")
+    else fail settings.invalid("HOME", "it isn't set")
+}
+
+pub fn file_in(folder: Path) -> Path { "{folder}/notebook.json" }
+
+pub fn load(folder: Path) -> Notebook {
+  saved = io.read(file_in(folder)) catch io.Error { reason: :missing, .. } { return Notebook {} }
+  json.decode_saved<Notebook>(saved)
+}
+
+// Makes the changes to what the file holds now, so that those from another window are kept.
+pub fn save(folder: Path, changes: [Change]) {
+  io.make_private_folders(folder)
+  io.update(file_in(folder), wait: 1s, contents => {
+    var book = if contents is some(saved) {
+      json.decode_saved<Notebook>(saved)
+    } else {
+      Notebook {}
+    }
+
+    for change in changes { book.apply(change) }
+    (json.pretty(json.encode(book)) + "\n").into_bytes()
+  })
 }

@@ -16,7 +16,7 @@ fn parse(contents: Str) -> Poem {
   Poem { text: rest else "", shape }
 }
 
-fn Poem.contents(self) -> Text {
+pub fn Poem.contents(self) -> Text {
   plain = "{@text}\n"
   if parse(plain) == self { plain } else { "{header}{@shape}\n{plain}" }
 }
@@ -32,6 +32,10 @@ pub type PoemFile {
 
 // Something else has written to the file since we did.
 pub data Conflict {}
+
+pub Conflict is Shown {
+  fn text(self) -> LogLine { "something else changed its file" }
+}
 
 // A missing file is an empty poem, and isn't created until there's something to save.
 pub fn open(path: Path) -> PoemFile {

@@ -1,20 +1,25 @@
 // Loads the poet's work, and saves it as she goes.
-import io
+import error
+import json
 import extra/term_ui as ui
 import ./app { App }
-import ./notebook { Notebook }
+import ./notebook
 import ./poem_file { Conflict, Poem, PoemFile }
 
 const save_interval = 1s
 
-pub data Paths { poem: Path }
+pub data Paths { poem: Path, notebook_folder: Path }
 
 // The editor's state, and what we know of its files.
 pub type Workspace { pub state: App, file: PoemFile, has_conflict: Bool = false }
 
 pub fn open(paths: Paths) -> Workspace {
   file = poem_file.open(paths.poem)
-  Workspace { state: App(file.saved.text, file.saved.shape, Notebook {}), file }
+  book = notebook.load(paths.notebook_folder) catch json.Error(e) {
+    fail error.other("{notebook.file_in(paths.notebook_folder).display()} is damaged: {e}")
+  }
+
+  Workspace { state: App(file.saved.text, file.saved.shape, book), file }
 }
 
 // This is part of the view. After a failure the poet goes on writing, and the save is tried again.
@@ -23,30 +28,42 @@ pub fn Workspace.autosave(edit self, paths: Paths) {
   if not ui.every("save", save_interval) and not is_asked { return }
 
   // She has to have been warned before Ctrl-S overwrites anything.
-  problem = @save(paths, may_overwrite: is_asked and @has_conflict)
-  @state.warning =
-    problem.map(text => if @has_conflict { "{text}. Ctrl-S overwrites it." } else { text })
+  @state.warnings = @save(paths, may_overwrite: is_asked and @has_conflict)
+  if @has_conflict { @state.warnings.push("Ctrl-S overwrites it.") }
+}
+
+// Saves whatever has changed, and returns what went wrong.
+pub fn Workspace.save(edit self, paths: Paths, may_overwrite: Bool = false) -> List<Text> {
+  var problems = List<Text>()
+  @sync_notebook(paths.notebook_folder) catch e {
+    problems.push("Your notebook can't be kept up to date: {e}.")
+  }
+
+  @has_conflict = false
+  @save_poem(paths.poem, may_overwrite) catch e {
+    @has_conflict = e is Conflict(_)
+    problems.push("The poem isn't saved: {e}.")
+  }
+
+  problems
+}
+
+// This also picks up what she has corrected in another window.
+fn Workspace.sync_notebook(edit self, folder: Path) {
+  if not @state.unsaved.is_empty() { notebook.save(folder, @state.unsaved) }
+  @state.adopt_saved(notebook.load(folder))
 }
 
 fn Workspace.is_poem_saved(self) -> Bool { @file.holds(@state.poem.text, @state.poem.shape) }
+fn Workspace.poem(self) -> Poem { Poem { text: @state.poem.text, shape: @state.poem.shape } }
 
-// Saves whatever has changed, and returns what went wrong, if anything did.
-pub fn Workspace.save(edit self, paths: Paths, may_overwrite: Bool = false) -> Text? {
-  @has_conflict = false
-  if @is_poem_saved() { return none }
-  poem = Poem { text: @state.poem.text, shape: @state.poem.shape }
-  @file.save(paths.poem, poem, may_overwrite) catch e {
-    @has_conflict = e is Conflict(_)
-    return match e {
-      Conflict(_) => "The poem isn't saved: something else changed its file"
-      io.Error(reason) => "The poem isn't saved: {reason}"
-    }
-  }
-
-  none
+fn Workspace.save_poem(edit self, path: Path, may_overwrite: Bool) {
+  if not @is_poem_saved() { @file.save(path, @poem(), may_overwrite) }
 }
 
 // What would be lost if the program ended now.
-pub fn Workspace.unsaved_text(self) -> Text {
-  if @is_poem_saved() { "" } else { @state.poem.text }
+pub fn Workspace.unsaved_work(self) -> List<Text> {
+  var work = @state.unsaved.map(change => change.describe())
+  if not @is_poem_saved() { work.push(@poem().contents().trim_suffix("\n")) }
+  work
 }

@@ -38,3 +38,36 @@ test "two editors don't silently overwrite each other's poem" with scenarios {
     expect second.wait_for_exit(2s) == 0 and read_file("poem") == "day\n"
   })
 }
+
+test "a correction is remembered in the next poem" with scenarios {
+  scenarios.run(program.main, autostart: false, settings: ["HOME=home"], () => {
+    first = start_editor("one")
+    first.type_text("toves\t\x15TUV-iz\r\x11")
+    expect first.wait_for_exit(2s) == 0
+    power_loss()
+    press(start_editor("two"), "Toves", "Toves (yours): TUV-iz")
+  })
+}
+
+test "two windows that correct words at once keep and share both" with scenarios {
+  scenarios.run(program.main, autostart: false, settings: ["HOME=home"], () => {
+    (first, second) = (start_editor("one"), start_editor("two"))
+    first.type_text("toves\t\x15TUVZ\r")
+    second.type_text("wabe\t\x15WAH-bay\r")
+    press(first, " wabe", "wabe (yours): WAH-bay")
+    press(second, " toves", "toves (yours): TUVZ")
+  })
+}
+
+test "work that met a full disk is saved once there's room" with scenarios {
+  scenarios.run(program.main, autostart: false, settings: ["HOME=home"], () => {
+    first = start_editor("poem")
+    scenarios.set_disk_fault(:full)
+    press(first, "toves\t\x15TUVZ\r", "isn't saved")
+    scenarios.set_disk_fault(:ok)
+    wait(2s)
+    expect not screen(first).contains("isn't saved")
+    first.signal(:kill)
+    press(start_editor("poem"), "", "toves (yours): TUVZ")
+  })
+}

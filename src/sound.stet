@@ -100,6 +100,14 @@ pub Pronunciation is Shown {
   fn text(self) -> Text { @syllables.map(syllable => syllable.respelling()).join("-") }
 }
 
+pub Pronunciation is FromText {
+  misfit = "must be a respelling, such as FY-er"
+
+  fn read(text: Str) -> Pronunciation? {
+    parse(text) catch _ { none }
+  }
+}
+
 pub fn Pronunciation.count(self) -> Size { @syllables.size }
 
 pub fn Syllable.usual_vowel(self) -> Text {

@@ -7,7 +7,7 @@ import ./word_dialog
 
 pub fn show(edit state: App) {
   ui.label(status.about_poem(state.poem), style: looks.strong)
-  if state.warning is some(warning) { ui.text(warning, style: looks.bad) }
+  for warning in state.warnings { ui.text(warning, style: looks.bad) }
   ui.with_size((columns, rows) => {
     state.page.arrange(state.poem, columns, rows)
     ui.canvas((edit frame) => state.page.draw(state.poem, edit frame))
