@@ -16,10 +16,17 @@ pub type App {
   pub readonly unsaved: List<Change> = [],
 }
 
-pub type Dialog = correction(WordFields)
+pub type Dialog = correction(WordFields) | forms(selected: Size) | definition(FormFields)
 
 // What's been typed in a dialog so far.
 pub data WordFields { word: Text, source: Source, respellings: Text }
+
+pub data FormFields {
+  name: Text = "",
+  lengths: Text = "",
+  pattern: Text = "",
+  repeats: Bool = false,
+}
 
 pub fn App.new(text: Str, take shape: Form, take book: Notebook) -> App {
   App { poem: Draft(text, shape, book.corrections), book }

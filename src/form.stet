@@ -17,6 +17,7 @@ pub data Slot { length: Int? = none, letter: Int? = none, is_extra: Bool = false
 pub table Problem | message: Str {
   no_name         | "Give the form a name."
   bad_name        | "A name can't have a semicolon or a control character."
+  built_in_name   | "A built-in form has that name."
   bad_length      | "Lengths are whole numbers from 1 up, such as 5 7 5."
   bad_pattern     | "A rhyme pattern has only the letters A to Z, such as ABAB CC."
   uneven          | "The lengths have to go evenly into the pattern's lines."
@@ -43,7 +44,12 @@ pub fn built_in_named(name: Str) -> Form? {
 }
 
 // Makes a form from what the poet typed.
-pub fn define(name: Str, lengths: Str, pattern: Str, repeats: Bool) -> Form {
+pub fn define_own(name: Str, lengths: Str, pattern: Str, repeats: Bool) -> Form {
+  if built_in_named(name.trim()) is not none { fail Problem.built_in_name }
+  define(name, lengths, pattern, repeats)
+}
+
+fn define(name: Str, lengths: Str, pattern: Str, repeats: Bool) -> Form {
   if name.is_blank() { fail Problem.no_name }
   if name.chars.any(char => char == ';' or char.is_unsafe_to_print()) { fail Problem.bad_name }
   if not pattern.bytes.all(byte => byte.is_letter() or byte == ' ') { fail Problem.bad_pattern }

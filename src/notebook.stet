@@ -2,20 +2,27 @@
 import io
 import json { Json }
 import settings
+import ./form { Form }
 import ./lexicon { Corrections }
 import ./sound { Pronunciations }
 
-pub data Notebook { corrections: Corrections = Map() }
+pub data Notebook { corrections: Corrections = Map(), forms: List<Form> = [] }
 
 pub Notebook is Json { is_saved = true }
 
 // Words are given as they're written in the poem.
-pub type Change = correct(word: Text, Pronunciations) | forget(word: Text)
+pub type Change =
+  | correct(word: Text, Pronunciations)
+  | forget(word: Text)
+  | define_form(Form)
+  | remove_form(name: Text)
 
 pub fn Change.describe(self) -> Text {
   match self {
     :correct(word, hers) => "{word}: {sound.format_all(hers)}"
     :forget(word) => "{word}: forget the correction"
+    :define_form(shape) => "{shape}"
+    :remove_form(name) => "{name}: remove the form"
   }
 }
 
@@ -31,6 +38,8 @@ pub fn Notebook.apply(edit self, change: Change) {
   match change {
     :correct(word, hers) => @corrections[lexicon.key(word)] = hers
     :forget(word) => _ = @corrections.swap_remove(lexicon.key(word))
+    :define_form(shape) => @forms = @forms.filter(own => own.name != shape.name) + [shape]
+    :remove_form(name) => @forms.retain(own => own.name != name)
   }
 }
 

@@ -71,3 +71,14 @@ test "work that met a full disk is saved once there's room" with scenarios {
     press(start_editor("poem"), "", "toves (yours): TUVZ")
   })
 }
+
+test "a poem keeps its form, and her own forms are there for the next poem" with scenarios {
+  scenarios.run(program.main, autostart: false, settings: ["HOME=home"], () => {
+    first = start_editor("one")
+    first.type_text("the day\x06nstep\t2 1\tAA\r\x11")
+    expect first.wait_for_exit(2s) == 0
+    expect read_file("one") == "# form: step; 2 1; AA\nthe day\n"
+    press(start_editor("one"), "", "step · 1 of 2 lines · 1 fit")
+    press(start_editor("two"), "\x06", "step")
+  })
+}

@@ -1,6 +1,7 @@
 // What the screen shows, and what each key does.
 import extra/term_ui as ui
 import ./app { App }
+import ./form_dialog
 import ./looks
 import ./status
 import ./word_dialog
@@ -18,11 +19,14 @@ pub fn show(edit state: App) {
   ui.styled_text(status.about_word(state.poem), wraps: false)
 
   if ui.is_pressed(:tab, help: "correct word") { word_dialog.open(edit state) }
+  if ui.is_pressed(:char('f'), mods: :ctrl, help: "form") { form_dialog.open(edit state) }
   if ui.is_pressed(:char('q'), mods: :ctrl, help: "quit") { ui.quit() }
   ui.on_event(event => state.page.handle_event(edit state.poem, event))
 
   match state.dialog {
     none => ui.key_help()
     some(:correction(fields)) => word_dialog.show(edit state, fields)
+    some(:forms(selected)) => form_dialog.show_list(edit state, selected)
+    some(:definition(fields)) => form_dialog.show_definition(edit state, fields)
   }
 }

@@ -1,0 +1,34 @@
+import ./desk { Desk, clear, down, escape }
+
+const forms_key = "\x06"
+const delete = "\x1b[3~"
+
+fn own_forms(editor: Desk) -> List<Text> { editor.state.book.forms.map(shape => "{shape}") }
+
+test "picking a form measures the poem against it" {
+  var editor = Desk("an old silent pond")
+  expect editor.press("{forms_key}{down.repeat(3)}\r").contains("haiku · 1 of 3 lines · 1 fit")
+  expect editor.press("{forms_key}{down}{escape}").contains("haiku · 1 of 3")
+  expect editor.state.poem.text == "an old silent pond"
+}
+
+test "a form that she defines is used, and joins the list" {
+  var editor = Desk("the day\ngrey")
+  expect editor.press("{forms_key}nstep\t2 1\taa\r").contains("step · 2 of 2 lines · 2 fit\n")
+  expect own_forms(editor) == ["step; 2 1; AA"]
+}
+
+test "she can change her form, and remove it" {
+  var editor = Desk()
+  _ = editor.press("{forms_key}nstep\t2 1\r{forms_key}e\t{clear}3\t\t \r")
+  expect own_forms(editor) == ["step; 3; ; repeats"]
+  _ = editor.press("{forms_key}{delete}{delete}{escape}")
+  expect own_forms(editor) == [] and editor.state.poem.shape.name == "step"
+}
+
+test "a form that makes no sense is explained, and not saved" {
+  var editor = Desk()
+  expect editor.press("{forms_key}nSonnet\r").contains("built-in form has that name")
+  expect editor.press("s\tten\r").contains("whole numbers")
+  expect own_forms(editor) == []
+}
