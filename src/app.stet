@@ -16,7 +16,7 @@ pub type App {
   pub readonly unsaved: List<Change> = [],
 }
 
-pub type Dialog = correction(WordFields) | forms(selected: Size) | definition(FormFields)
+pub type Dialog = correction(WordFields) | forms(selected: Size) | definition(FormFields) | help
 
 // What's been typed in a dialog so far.
 pub data WordFields { word: Text, source: Source, respellings: Text }

@@ -2,6 +2,7 @@
 import extra/term_ui as ui
 import ./app { App }
 import ./form_dialog
+import ./help
 import ./looks
 import ./status
 import ./word_dialog
@@ -20,12 +21,14 @@ pub fn show(edit state: App) {
 
   if ui.is_pressed(:tab, help: "correct word") { word_dialog.open(edit state) }
   if ui.is_pressed(:char('f'), mods: :ctrl, help: "form") { form_dialog.open(edit state) }
+  if ui.is_pressed(:function(1), help: "help") { state.dialog = :help }
   if ui.is_pressed(:char('q'), mods: :ctrl, help: "quit") { ui.quit() }
   ui.on_event(event => state.page.handle_event(edit state.poem, event))
 
   match state.dialog {
     none => ui.key_help()
     some(:correction(fields)) => word_dialog.show(edit state, fields)
+    some(:help) => help.show(edit state)
     some(:forms(selected)) => form_dialog.show_list(edit state, selected)
     some(:definition(fields)) => form_dialog.show_definition(edit state, fields)
   }

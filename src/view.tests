@@ -31,6 +31,12 @@ test "the page scrolls to the cursor" {
   expect editor.press(page_up.repeat(4)).contains("alpha")
 }
 
+test "F1 explains the margin, and keys don't reach the poem behind it" {
+  var editor = Desk("fire")
+  expect editor.press("\x1bOPx").contains("rests on a guess")
+  expect not editor.press("\x1b").contains("rests on a guess") and editor.state.poem.text == "fire"
+}
+
 type Step = key(tui.Key, tui.Mods) | paste(Text) | resize(u8, u8)
 
 test "whatever is typed, the cursor stays in view" (steps: List<Step>) {
