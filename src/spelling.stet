@@ -142,7 +142,8 @@ const stressing_endings = [
 
 const weak_prefixes = "a be com con de dis em en ex for im in mis re sub sur un"
 
-fn stressed_syllable(word: Str, count: Size) -> Int {
+fn stressed_syllable(word: Str, syllables: Syllables) -> Int {
+  count = syllables.size
   for from_end, endings in stressing_endings {
     if from_end < count and endings.words().any(ending => word.ends_with(ending)) {
       return count - 1 - from_end
@@ -151,7 +152,16 @@ fn stressed_syllable(word: Str, count: Size) -> Int {
 
   // "Expire" is stressed as a word of two syllables is, though it may be said in three.
   is_short = count == 2 or (count == 3 and word.ends_with("ire"))
-  if is_short and has_weak_prefix(word) { 1 } else { max(count - 3, 0) }
+  if is_short and (has_weak_prefix(word) or is_heavy(syllables[count - 1])) {
+    1
+  } else {
+    max(count - 3, 0)
+  }
+}
+
+// A long vowel before a consonant draws the stress, as in "serene".
+fn is_heavy(syllable: Syllable) -> Bool {
+  not syllable.coda.is_empty() and "ay ee y oh oo ow oy".words().has(syllable.vowel)
 }
 
 // "Beget" begins with a prefix, but "belly" and "beckon" only seem to.
@@ -183,7 +193,7 @@ pub fn sound_out(word: Str) -> Pronunciations {
   require word.bytes.all(letter => letter is 'a'..='z' | '\'')
 
   var syllables = syllables_of(word)
-  syllables[stressed_syllable(word, syllables.size)].is_stressed = true
+  syllables[stressed_syllable(word, syllables)].is_stressed = true
   var all: List<Pronunciation> = [Pronunciation { syllables }]
   if slurred(syllables) is some(shorter) { all.push(shorter) }
   all

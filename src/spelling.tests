@@ -11,6 +11,7 @@ test "endings and prefixes move the stress" {
   expect guess("lantern") == "LAN-tern"
   expect guess("vibration") == "vib-RAY-shun"
   expect guess("fragility") == "fra-JI-li-tee"
+  expect guess("serene") == "ser-EEN"
   expect guess("lagoon") == "la-GOON"
   expect guess("explode") == "eksp-LOHD"
 }
