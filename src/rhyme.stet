@@ -5,18 +5,24 @@
 pub data LineEnd { rhymes: List<Text>, wanted: Int? } where rhymes.size > 0
 
 // Returns the position of the rhyme that each line should end on. That's the one that most lines
-// with the same wanted letter could share. A tie goes to the first in the poem, so that they agree.
+// with the same wanted letter could share, and then the one that the fewest others could. A tie
+// goes to the first in the poem, so that the lines agree.
 pub fn choose(ends: [LineEnd]) -> List<Size> {
-  var tallies = Map<(Int?, Text), Tally>()
+  var by_letter = Map<(Int?, Text), Tally>(), in_poem = Map<Text, Int>()
   for end in ends {
     for rhyme in end.rhymes {
-      tallies.get_or_insert((end.wanted, rhyme), Tally { order: tallies.size }).lines += 1
+      by_letter.get_or_insert((end.wanted, rhyme), Tally { order: by_letter.size }).lines += 1
+      in_poem.increment(rhyme)
     }
   }
 
   ends.map(end => {
-    offers = end.rhymes.map(rhyme => tallies[(end.wanted, rhyme)])
-    offers.find_min_by(tally => (-tally.lines, tally.order)) else panic("a line has no rhyme")
+    best = end.rhymes.find_min_by(rhyme => {
+      tally = by_letter[(end.wanted, rhyme)]
+      (-tally.lines, in_poem[rhyme], tally.order)
+    })
+
+    best else panic("a line has no rhyme")
   })
 }
 

@@ -53,6 +53,7 @@ test "a word with two sounds takes the one that the pattern needs" {
   expect lettered("wind find", "AA") == "AA" and lettered("wind sinned", "AA") == "AA"
   expect lettered("find sinned mind wind", "ABAB") == "ABAB"
   expect lettered("find sinned wind pinned", "ABAB") == "ABAB"
+  expect lettered("sinned wind", "AB") == "AB"
   expect lettered("wind find", "") == "AA"
 }
 
