@@ -25,6 +25,13 @@ pub fn show(edit state: App) {
   if ui.is_pressed(:char('q'), mods: :ctrl, help: "quit") { ui.quit() }
   ui.on_event(event => state.page.handle_event(edit state.poem, event))
 
+  // A dialog takes every key, so this has to get ahead of it.
+  ui.intercept_keys(event => {
+    is_quit = state.dialog is not none and event is :key(:char('q'), :ctrl)
+    if is_quit { ui.quit() }
+    is_quit
+  })
+
   match state.dialog {
     none => ui.key_help()
     some(:correction(fields)) => word_dialog.show(edit state, fields)

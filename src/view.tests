@@ -37,6 +37,12 @@ test "F1 explains the margin, and keys don't reach the poem behind it" {
   expect not editor.press("\x1b").contains("rests on a guess") and editor.state.poem.text == "fire"
 }
 
+test "Ctrl-Q quits from any dialog" {
+  var editor = Desk("fire")
+  _ = editor.press(each("", "\t", "\x06", "\x06n", "\x1bOP") + "\x11")
+  expect editor.session.has_quit()
+}
+
 type Step = key(tui.Key, tui.Mods) | paste(Text) | resize(u8, u8)
 
 test "whatever is typed, the cursor stays in view" (steps: List<Step>) {
