@@ -38,3 +38,33 @@ test "the margin widens for large numbers" {
     screen.lines().filter(row => row.contains("│")).map(row => row.cut_text("│").0.char_count())
   expect screen.contains("/12345") and Set.of(rules).size == 1
 }
+
+// The counts are written out here, so that the model shares nothing with the code.
+table Sample | counts: [Int; 2] {
+  moon       | [1, 1]
+  silver     | [2, 2]
+  fire       | [2, 1]
+  memory     | [3, 2]
+  family     | [2, 3]
+  spire      | [2, 1]
+}
+
+type Samples = List<Sample> where 1 <= it.size <= 6
+type Target = Int where 1 <= it <= 14
+
+test "the screen agrees with trying every combination" (words: Samples, target: Target) {
+  var totals: List<Int> = [0]
+  for word in words {
+    totals = totals.flat_map(total => word.counts.map(count => total + count))
+  }
+
+  text = words.map(word => word.name).join(" ")
+  var editor = Desk(text, "one; {target}")
+  screen = editor.press("")
+  (verdict, count) = if totals.has(target) { ("✓", target) } else { ("✗", totals[0]) }
+  expect beside(screen, text).starts_with("{verdict} {count}/{target}")
+  expect beside(screen, text).contains("?") == words.has(:spire)
+
+  marks = screen.lines()[1]
+  expect marks.count("/") + marks.count("˘") == count
+}

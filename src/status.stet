@@ -13,11 +13,13 @@ pub fn about_poem(poem: Draft) -> Text {
   if poem.shape.repeats or poem.shape.line_count() == 0 {
     parts.push(verses.size.with_noun("line", "lines"))
   } else {
-    parts.push("{verses.size} of {poem.shape.line_count().with_noun("line", "lines")}")
+    parts.push(
+      "{verses.size.with_commas()} of {poem.shape.line_count().with_noun("line", "lines")}"
+    )
   }
 
   if poem.shape.slot(0).length is not none {
-    parts.push("{verses.count(verse => verse.line.fits())} fit")
+    parts.push("{verses.count(verse => verse.line.fits()).with_commas()} fit")
   }
 
   missed = verses.count(verse => verse.breaks_pattern())

@@ -1,7 +1,8 @@
 // Types into the built program, PROGRAM, on a terminal of its own, and checks what it draws.
 //
-// Keep this to starting, a key or two and quitting. Test whole screens with a ui.Session.
+// The poem is as long as Paradise Lost. Whole screens are tested with a ui.Session.
 import exec
+import io
 import net
 import settings
 import tasks
@@ -17,23 +18,34 @@ fn wait_for(terminal: net.Conn, edit screen: tui.Pane, text: Str) {
 
 fn main() {
   program = settings.program("PROGRAM") else panic("PROGRAM isn't set")
+  epic = "# form: blank verse; 10; ; repeats\n"
+    + "Of man's first disobedience, and the fruit\n".repeat(10_564)
+  io.save("poem.txt", epic)
   options = exec.Start {
     input: :terminal,
     output: :terminal,
     rows: 24,
     columns: 80,
+    settings: [exec.EnvVar { name: "XDG_DATA_HOME", value: "data" }],
     input_permit: exec.any_input(),
   }
 
   :started(child) = exec.start("{program} poem.txt", options) else panic("it didn't start")
   terminal = Exec.stream(child, :input) else panic("it has no terminal")
   var screen = tui.Pane.new(80, 24, 0)
-  wait_for(terminal, edit screen, "quit")
-  terminal.add("fire".bytes)
-  wait_for(terminal, edit screen, "/ ˘")
+  wait_for(terminal, edit screen, "10,564 lines · 10,564 fit")
+  last_line = "In adamantine chains and penal fire"
+  terminal.add("\x1b[200~\r{last_line}\x1b[201~".bytes)
+  wait_for(terminal, edit screen, "Fits, reading fire as FYR (1).")
+  terminal.add("\t\x15FYR\r".bytes)
+  wait_for(terminal, edit screen, "fire (yours): FYR")
   terminal.add("\x11".bytes)
 
   // Read to the end, since it can't end while the terminal's buffer is full.
   while tasks.limit_waits(10s, () => terminal.next()) is not none {}
   if not exec.wait_for_end(child) is :exited(0) { panic("it didn't end cleanly") }
+  if io.read_text("poem.txt") != "{epic}{last_line}\n" { panic("the poem wasn't saved") }
+  if not io.read_text("data/verse/notebook.json").contains("FYR") {
+    panic("the correction wasn't saved")
+  }
 }
