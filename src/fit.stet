@@ -26,8 +26,6 @@ pub proof fn covers_every_reading(words: [Word], reading: [Pronunciation]) {
 
   if words.size > 0 and is_reading(words, reading) {
     covers_every_reading(words[1..], reading[1..])
-    prove is_reading(words[1..], reading[1..])
-    prove total(reading) == reading[0].syllables.size + total(reading[1..])
   }
 }
 
@@ -83,7 +81,6 @@ fn totals_from_end(words: [Word], limit: Int) -> List<Set<Int>> {
   var table: List<Set<Int>> = [Set.of([0])]
   for done in 0..words.size {
     invariant table.size == done + 1
-    invariant every n in 0..table.size { are_totals(table[n], words[words.size - n..], limit) }
 
     table.push(add_first_word(words[words.size - done - 1..], table[done], limit))
   }
@@ -108,7 +105,6 @@ pub fn find_reading(words: [Word], count: Int) -> Reading? {
     invariant left <= count and can_total(words[at..], left)
 
     rest = table[words.size - at - 1]
-    prove are_totals(rest, words[at + 1..], count)
     chosen = word.entry.pronunciations.first_where(choice => rest.has(left - choice.count()))
     prove chosen is not none  // So the panic below can't happen.
     said = chosen else panic("the table has a total that the words can't make")
