@@ -12,3 +12,21 @@
 4. Once I correct a word, it's said my way everywhere, today and the next time.
 5. Two lines share a letter exactly when they rhyme as they're read.
 6. I never lose a poem or a correction without being told.
+
+## Other rules
+- A line with no words, or one that starts with `#`, takes no place in the form.
+- A hyphen divides words, and an apostrophe inside a word doesn't. Case and the kind of apostrophe don't matter to a correction.
+- A word that's built on a known one, such as "fired", is still a guess, though it follows a correction of its stem.
+- Digits are guessed one at a time, and a word with no Latin letters is guessed as one syllable.
+- The list has a general American accent. Small words such as "the" and "of" are unstressed wherever they stand.
+- If several readings fit, the earlier words keep their usual pronunciations. A line that can't fit is read in its usual way, apart from a last word that changes for the rhyme.
+- Only full rhymes count, and a word rhymes with itself. A word that's stressed on its next to last syllable rhymes from there, and any other on its last, so "eternity" rhymes with "me".
+- A last word with two sounds, such as "wind", takes the one that suits the pattern, but never at the cost of a fit.
+- A form's letter goes to the first new rhyme on a line that wants it. Lines with different letters shouldn't rhyme.
+- A form's lengths go round until its pattern ends, and have to go into it evenly. A form that repeats takes new rhymes each time. Otherwise a line past its end is marked `✗` and `/-`.
+- A poet's form can't take a built-in name, and replaces her own of the same name. A poem keeps its copy of a form that's later changed or removed.
+- A file's first line can name a built-in form alone, as in `# form: haiku`. With no such line, the poem is free verse.
+- A poem that isn't edited isn't rewritten. One that is gets LF line ends.
+- If something else changes the poem's file, saving stops with a warning until Ctrl-S overwrites it. Whatever is unsaved at the end is printed, and the exit code is 1.
+- A correction reaches her other open windows in about two seconds.
+- The editor won't start on a poem that isn't UTF-8 or with a damaged notebook, and changes neither.
