@@ -36,3 +36,8 @@ test "words that aren't listed get the right count" {
 test "any text gets a guess that the poet can start from" (word: Text) {
   expect sound.parse_all(said(word)) succeeds
 }
+
+test "a guess can rhyme with sorrow or sorry" {
+  expect guessed("morrow")[0].rhyme() == word_list.words["sorrow"][0].rhyme()
+  expect guessed("starry")[0].rhyme() == word_list.words["sorry"][0].rhyme()
+}

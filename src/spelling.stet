@@ -21,7 +21,7 @@ const rule_source = """
   [ir]V=y,r [ir]=er [i]nd$=y [i]ld$=y [i]gn$=y +[i]ve$=i +[i]ce$=i [i]que$=ee [i]Le$=y [i]Ler$=y
   [i]Lle$=y +[i]V=ee [i]V=y +[i]$=ee [i]$=y [i]=i
 
-  [oor]=or [orr]=or h[oo]d=uu w[oo]d=uu l[ow]$=oh r[ow]$=oh [o]ther=u
+  [oor]=or [orr]ow=ar [orr]=or h[oo]d=uu w[oo]d=uu l[ow]$=oh r[ow]$=oh [o]ther=u
   [ough]t=aw [ough]=oh [oar]=or [oa]=oh [oe]$=oh [oi]=oy [oy]=oy [oo]k=uu [oo]=oo +[our]$=er
   [our]=or +[ou]s$=u [ou]=ow +[ow]$=oh [ow]=ow w[or]C=er +[or]$=er [or]=or [o]ld=oh [o]lt=oh
   [o]ll$=oh [o]Le$=oh [o]Ler$=oh [o]Len$=oh [o]Lle$=oh [o]tio=oh [o]Ly$=oh [o]ng=aw [o]ss$=aw

@@ -121,7 +121,7 @@ bold BOHLD
 bone BOHN
 book BUUK
 born BORN
-borrow BOR-oh
+borrow BAR-oh
 bosom BUUZ-um
 both BOHTH
 bough BOW
@@ -982,8 +982,8 @@ song SAWNG
 songs SAWNGZ
 sonnet SON-it
 soon SOON
-sorrow SOR-oh
-sorry SOR-ee
+sorrow SAR-oh
+sorry SAR-ee
 soul SOHL
 sound SOWND
 sour SOW-er, SOWR
@@ -1108,7 +1108,7 @@ today tuh-DAY
 together tuh-GETH-er
 told TOHLD
 tomb TOOM
-tomorrow tuh-MOR-oh
+tomorrow tuh-MAR-oh
 tongue TUNG
 tonight tuh-NYT
 too TOO
