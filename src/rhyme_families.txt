@@ -182,6 +182,7 @@ his is tis
 history mystery
 holy slowly
 honey money
+hunger younger
 i'll isle mile smile while
 ice paradise twice
 immortal mortal

@@ -143,7 +143,9 @@ fn plain_consonants(consonants: Str) -> Text {
   respelled = consonants.replace("tch", "ch").replace("c", "k").replace("kh", "ch")
   var plain = ""
   for letter in respelled.replace("x", "ks").chars {
-    if not plain.ends_with("{letter}") { plain.push_char(letter) }
+    // A doubled letter is one sound, but "FING-ger" has a g that "SING-er" hasn't.
+    is_doubled = plain.ends_with("{letter}") and not plain.ends_with("ng")
+    if not is_doubled { plain.push_char(letter) }
   }
 
   plain

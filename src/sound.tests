@@ -43,6 +43,11 @@ test "a rhyme doesn't depend on how a sound was respelled" {
   expect rhymes("BET-ter", "LET-er") and not rhymes("RICH", "SIK")
 }
 
+test "finger doesn't rhyme with singer" {
+  expect not rhymes("FING-ger", "SING-er") and rhymes("FING-ger", "LING-ger")
+  expect rhymes("BIG-ger", "TRIG-er")
+}
+
 test "any text is refused, or reads back as it's printed" (text: Text) {
   all = parse_all(text) catch _ { return }
   expect parse_all(format_all(all)) == all

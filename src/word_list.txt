@@ -1277,6 +1277,7 @@ you'll yool
 you're yor
 you've yoov
 young YUNG
+younger YUNG-ger
 your yor
 yours YORZ
 youth YOOTH
