@@ -3,6 +3,7 @@
 ## Open questions about the spec
 - Do a word's "listed pronunciations" include guesses? Here they do. A line can fit by a guess, and its count then carries a `?`.
 - Does a correction override the built-in list too, or only a guess? Here it replaces both, since the poet's accent may not be the list's.
+- When does a rhyme letter rest on a guess? Any guessed word might turn out to rhyme with any line, but a `?` on every letter would say nothing. Here a letter has one if a guess could change what it says, by rhyming with nothing or with the lines that the form pairs it with. So under AB, "me" after "Persephone" is a plain `B`, and only Persephone's line has the `?`.
 - Should stresses be judged against a meter? A form is only "line lengths and rhyme pattern", so they're marked and never judged.
 
 ## Rules that must always hold
@@ -23,6 +24,7 @@
 - Only full rhymes count, and a word rhymes with itself. A word that's stressed on its next to last syllable rhymes from there, and any other on its last, so "eternity" rhymes with "me".
 - A last word with two sounds, such as "wind", takes the one that suits the pattern, but never at the cost of a fit.
 - A form's letter goes to the first new rhyme on a line that wants it. Lines with different letters shouldn't rhyme.
+- A letter has a `?` if its line ends in a guess, or a guess had a say in which of the last word's sounds is used. It also has one if such a line was the first to get that letter, or had a say in who got the letter that the form wants there.
 - A form's lengths go round until its pattern ends, and have to go into it evenly. A form that repeats takes new rhymes each time. Otherwise a line past its end is marked `✗` and `/-`.
 - A poet's form can't take a built-in name, and replaces her own of the same name. A poem keeps its copy of a form that's later changed or removed.
 - A file's first line can name a built-in form alone, as in `# form: haiku`. With no such line, the poem is free verse.

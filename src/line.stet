@@ -50,6 +50,17 @@ pub fn Line.has_guess(self) -> Bool { @words.any(word => word.is_guessed()) }
 pub fn Line.last_word(self) -> read Word { @words[@words.size - 1] }
 pub fn Line.rhyme(self) -> Text { @reading[@words.size - 1].rhyme() }
 
+// A guess earlier in the line counts too if the fit decides how the last word ends, as it does for
+// "beloved".
+pub fn Line.is_rhyme_guessed(self) -> Bool {
+  ways = @last_word().entry.pronunciations
+  @last_word().is_guessed()
+    or (@target is not none
+      and @has_guess()
+      and ways.any(way => way.count() != ways[0].count())
+      and ways.any(way => way.rhyme() != ways[0].rhyme()))
+}
+
 // Returns a reading that ends in this way, unless that would cost the line its fit.
 fn Line.reading_ending_in(self, ending: Pronunciation) -> Reading? {
   proved require @last_word().entry.pronunciations.has(ending)

@@ -39,7 +39,7 @@ pub fn Margin.beside_verse(self, verse: Verse) -> List<Run> {
       text: letter_name(verse.letter),
       style: if verse.breaks_pattern() { looks.bad } else { looks.strong },
     },
-    letter_is_guessed: verse.line.last_word().is_guessed(),
+    letter_is_guessed: verse.letter_is_guessed,
     missed_letter: if verse.breaks_pattern() { verse.slot.letter } else { none },
   })
 }

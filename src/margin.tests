@@ -1,4 +1,4 @@
-import ./desk { Desk }
+import ./desk { Desk, clear, up }
 
 // The margin of the row that has this text, with single spaces.
 fn beside(screen: Str, text: Str) -> Text {
@@ -23,6 +23,16 @@ test "a count or a letter that rests on a guess has a question mark" {
   var editor = Desk("slithy night\nthe toves", "pair; 3 2")
   expect beside(editor.press(""), "slithy night") == "✓ 3/3 ? A"
   expect beside(editor.press(""), "the toves") == "✓ 2/2 ? B?"
+}
+
+test "a letter that rests on another line's guess has a question mark until that's corrected" {
+  var editor = Desk("beard\nheard", "pair; ; AA")
+  expect beside(editor.press(""), "heard") == "1 A?"
+  expect beside(editor.press("{up}\t{clear}BEERD\r"), "heard") == "1 B →A"
+
+  editor = Desk("Persephone\nme", "pair; ; AA")
+  expect beside(editor.press(""), "me") == "1 B?→A"
+  expect beside(editor.press("{up}\t{clear}per-SEF-uh-nee\r"), "me") == "1 A"
 }
 
 test "a missed rhyme shows the letter that was wanted, and an extra line has no length" {

@@ -1,11 +1,12 @@
 // Measures a whole poem against its form.
+import ./doubt
 import ./form { Form, Slot }
 import ./lexicon { Corrections }
 import ./line { Line }
 import ./rhyme { LineEnd }
 
 // A line of verse, what the form asks of it, and the letter of its rhyme.
-pub data Verse { line: Line, slot: Slot, letter: Int }
+pub data Verse { line: Line, slot: Slot, letter: Int, letter_is_guessed: Bool = false }
 
 // A line of the poem's text, which begins at the byte offset `start`. It isn't verse if it has no
 // words, or is a note. `verses_before` counts the lines of verse above it.
@@ -35,18 +36,27 @@ pub fn scan(poem: Str, shape: Form, corrections: Corrections) -> Scansion {
 // Settles on one reading of each line, and letters them.
 fn with_rhymes(choices: [List<Line>], slots: [Slot], shape: Form) -> List<Verse> {
   wanted = slots.map(slot => slot.letter)
-  picks = rhyme.choose(List.filled_by(slots.size, at => LineEnd {
+  ends = List.filled_by(slots.size, at => LineEnd {
     rhymes: choices[at].map(choice => choice.rhyme()),
+    is_guessed: choices[at][0].is_rhyme_guessed(),
     wanted: wanted[at],
-  }))
+  })
 
+  picks = rhyme.choose(ends)
   chosen = List.filled_by(slots.size, at => choices[at][picks[at]])
+  rhymes = chosen.map(choice => choice.rhyme())
 
   // A stray rhyme mustn't take a letter that the form has a use for.
   reserved = shape.letters() + wanted.filter_map(letter => letter)
   first_spare = reserved.max().map(last => last + 1) else 0
-  letters = rhyme.letters(chosen.map(choice => choice.rhyme()), wanted, first_spare)
-  List.filled_by(slots.size, at => Verse { line: chosen[at], slot: slots[at], letter: letters[at] })
+  letters = rhyme.letters(rhymes, wanted, first_spare)
+  doubts = doubt.of_letters(ends, rhymes)
+  List.filled_by(slots.size, at => Verse {
+    line: chosen[at],
+    slot: slots[at],
+    letter: letters[at],
+    letter_is_guessed: doubts[at],
+  })
 }
 
 pub fn Verse.breaks_pattern(self) -> Bool { @slot.letter is some(wanted) and wanted != @letter }

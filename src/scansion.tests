@@ -61,6 +61,37 @@ test "a word with two sounds doesn't make two other words rhyme" {
   expect lettered("find wind sinned", "AAA") == "AAB"
 }
 
+// "Beard" is guessed to rhyme with "heard", and "sinned" and "toves" are guesses too.
+fn doubted(poem: Str, shape: Str) -> Text {
+  verses(poem.replace(" / ", "\n"), "test; {shape}")
+    .map(verse => form.letter_name(verse.letter) + if verse.letter_is_guessed { "?" } else { "" })
+    .join(" ")
+}
+
+test "a letter is in doubt if a guess got it first, or got the letter that the line wants" {
+  expect doubted("beard / heard / word", "") == "A? A? A?"
+  expect doubted("toves / day / me / grey", "; ABAB") == "A? B C? B"
+  expect doubted("day / grey / toves / me", "; ABBB") == "A A B? C?"
+}
+
+test "doubt passes on to a line that got its letter because a guess kept another from it" {
+  expect doubted("beard / heard / day", "; ABB") == "A? A? B?"
+}
+
+test "a guess casts no doubt on what known words have settled" {
+  expect doubted("heard / beard / word", "; AAA") == "A A? A"
+  expect doubted("day / toves / me", "; AAA") == "A B? C"
+  expect doubted("toves / wind / find", "; ABB") == "A? B B"
+}
+
+test "a letter is in doubt if a guess chose between its word's two sounds" {
+  expect doubted("wind / find / sinned / sinned", "; AAAA") == "A? B? A? A?"
+  expect doubted("sinned / wind / find", "") == "A? A? B?"
+  expect doubted("slithy beloved / loved", "4 1; AA") == "A? A?"
+  expect doubted("silver beloved / loved", "4 1; AA") == "A A"
+  expect doubted("slithy fire / higher", "3 1; AA") == "A A"
+}
+
 type Letter = Int where 0 <= it < 4
 
 test "a poem that follows a pattern gets that pattern's letters" (pattern: List<Letter>) {

@@ -1,0 +1,96 @@
+// These tests try every small poem. A line's ending is written as its rhymes, a letter for each.
+import ./rhyme
+
+const first_spare = 9
+
+fn line_end(rhymes: Str, is_guessed: Bool, wanted: Int?) -> LineEnd {
+  LineEnd { rhymes: rhymes.chars.map(char => "{char}"), is_guessed, wanted }
+}
+
+fn chosen(ends: [LineEnd]) -> List<Text> {
+  picks = rhyme.choose(ends)
+  List.filled_by(ends.size, at => ends[at].rhymes[picks[at]])
+}
+
+// One of the form's letters, or else a spare one. Which spare letter it is says nothing, so that's
+// told by the first line that has it and ends in a known word.
+type Verdict = of_form(Int) | spare(Int?)
+
+fn letters_of(ends: [LineEnd]) -> List<Int> {
+  rhyme.letters(chosen(ends), ends.map(end => end.wanted), first_spare)
+}
+
+fn verdicts(ends: [LineEnd]) -> List<Verdict> {
+  letters = letters_of(ends)
+  known = List.filled_by(ends.size, at => at).filter(at => not ends[at].is_guessed)
+  letters.map(letter => if letter < first_spare {
+    Verdict.of_form(letter)
+  } else {
+    Verdict.spare(known.first_where(at => letters[at] == letter))
+  })
+}
+
+// Every way that the guesses could turn out, short of making a rhyme that the form doesn't ask for.
+fn outcomes(ends: [LineEnd]) -> List<List<LineEnd>> {
+  var all: List<List<LineEnd>> = [copy ends]
+  for at, end in ends {
+    if not end.is_guessed { continue }
+    var next = copy all
+    for poem in all {
+      for sound in ["a", "b", "c", "{at}"] {
+        if poem.any(other => other.rhymes.has(sound) and not are_paired(end, other)) { continue }
+        var changed = copy poem
+        changed[at].rhymes = [sound]
+        next.push(changed)
+      }
+    }
+
+    all = next
+  }
+
+  all
+}
+
+fn are_paired(a: LineEnd, b: LineEnd) -> Bool { a.wanted is not none and a.wanted == b.wanted }
+
+fn check_plain_letters_stand(ends: [LineEnd]) {
+  doubts = of_letters(ends, chosen(ends))
+  letters = letters_of(ends)
+  for at, letter in letters {
+    if letter >= first_spare and letters.find(letter) is some(first) and ends[first].is_guessed {
+      expect doubts[at]
+    }
+  }
+
+  shown = verdicts(ends)
+  for outcome in outcomes(ends) {
+    for at, verdict in verdicts(outcome) {
+      if not doubts[at] { expect (outcome, at, verdict) == (outcome, at, shown[at]) }
+    }
+  }
+}
+
+test "in every poem of three lines, a letter with no question mark survives a correction" {
+  wanted: List<Int?> = [none, 0, 1]
+  kinds = wanted.flat_map(letter => ["a", "b", "ab"].flat_map(rhymes => [
+    line_end(rhymes, false, letter),
+    line_end(rhymes, true, letter),
+  ]))
+
+  first = kinds[each(0..18)]
+  for second in kinds {
+    for third in kinds { check_plain_letters_stand([first, second, third]) }
+  }
+}
+
+type Sounds = a | b | c | ab | bc | ca
+type Wanted = Int where 0 <= it < 3
+type SmallPoem = List<(Sounds, Bool, Wanted?)> where it.size <= 6
+
+fn ends_of(poem: SmallPoem) -> List<LineEnd> {
+  poem.map(((sounds, is_guessed, wanted)) => line_end(sounds.name, is_guessed, wanted))
+}
+
+test "in a longer poem, a letter with no question mark survives a correction" (poem: SmallPoem) {
+  check_plain_letters_stand(ends_of(poem))
+}
