@@ -1,0 +1,211 @@
+// A slow, plain account of what the margin should say, for the tests in sheet.tests. It imports
+// nothing and has its own small dictionary, so that it shares no mistake with the code.
+
+// Each of a word's `ways` is its stress marks and a name for its rhyme.
+pub table Sample | written: Str | is_listed: Bool | ways: Str {
+  day            | "day"        | true            | "/:ay"
+  beard          | "beard"      | false           | "/:erd"
+  heard          | "heard"      | true            | "/:erd"
+  grey           | "Grey"       | true            | "/:ay"
+  me             | "me"         | true            | "˘:ee"
+  fire           | "fire"       | true            | "/˘:ire /:ire"
+  loud_fire      | "FIRE"       | true            | "/˘:ire /:ire"
+  spire          | "spire"      | false           | "/˘:ire /:ire"
+  wind           | "wind"       | true            | "/:inned /:ined"
+  find           | "find"       | true            | "/:ined"
+  sinned         | "sinned"     | false           | "/:inned"
+  memory         | "memory"     | true            | "/˘˘:ee /˘:emry"
+  beloved        | "beloved"    | true            | "˘/˘:ovid ˘/:oved"
+  loved          | "loved"      | true            | "/:oved"
+  persephone     | "Persephone" | false           | "/˘˘:own"
+  over           | "o’er"       | true            | "/:ore"
+  naive          | "naïve"      | false           | "˘/:eve"
+  seven          | "7"          | false           | "/˘:even"
+  moon           | "月"         | false           | "/:uh"
+}
+
+pub table Correction | word: Str    | respellings: Str  | ways: Str {
+  beard              | "BEARD"      | "BEERD"           | "/:eared"
+  persephone         | "persephone" | "per-SEF-uh-nee"  | "˘/˘˘:ee"
+  fire               | "Fire"       | "FYR"             | "/:ire"
+  wind               | "wind"       | "WYND, WY-un-dee" | "/:ined /˘˘:ee"
+}
+
+pub table Gap | written: Str {
+  space       | " "
+  comma       | ", "
+  dash        | "—"
+}
+
+pub type Item =
+  | one_word(Sample)
+  | two_words(Sample, Sample)
+  | four_words([Sample; 4], Gap)
+  | note(Sample)
+  | ornament
+  | blank
+
+pub fn Item.words(self) -> List<Sample> {
+  match self {
+    :one_word(word) => [word]
+    :two_words(first, second) => [first, second]
+    :four_words(words, _) => copy words[..]
+    :note(_) | :ornament | :blank => []
+  }
+}
+
+pub fn Item.written(self) -> Text {
+  match self {
+    :one_word(word) => "{word.written}!"
+    :two_words(first, second) => "  {first.written} {second.written}"
+    :four_words(words, gap) => words.map(word => word.written).join(gap.written)
+    :note(word) => "# {word.written}"
+    :ornament => "* *"
+    :blank => ""
+  }
+}
+
+type Length = Int where 1 <= it <= 8
+type Letter = Int where 0 <= it <= 2
+
+pub data Shape { lengths: List<Length>, pattern: List<Letter>, repeats: Bool }
+  where lengths.size <= 3 and pattern.size <= 6
+
+// Lengths that don't go evenly into the pattern would be refused, so then only the first is used.
+fn Shape.even_lengths(self) -> [Length] {
+  if @lengths.is_empty() or @pattern.size % @lengths.size == 0 { @lengths } else { @lengths[..1] }
+}
+
+pub fn Shape.definition(self) -> Text {
+  lengths = @even_lengths().map(length => "{length}").join(" ")
+  "test; {lengths}; {@pattern.map(letter => name(letter)).join("")}; {if @repeats { "repeats" } else { "" }}"
+}
+
+fn name(letter: Int) -> Text {
+  "ABCDEFGHIJKLMNOPQRSTUVWXYZ"[letter % 26..letter % 26 + 1]
+    + if letter < 26 { "" } else { "{letter / 26 + 1}" }
+}
+
+data Ask { length: Int? = none, letter: Int? = none, is_extra: Bool = false }
+
+// Writes the form out, a round at a time, until it covers this many lines.
+fn Shape.written_out(self, count: Size) -> List<Ask> {
+  lengths = @even_lengths()
+  if lengths.is_empty() and @pattern.is_empty() { return List.filled(count, Ask {}) }
+  var asks = List<Ask>()
+  while asks.size < count and (@repeats or asks.is_empty()) {
+    first_new = asks.filter_map(ask => ask.letter).max().map(last => last + 1) else 0
+    for at in 0..max(lengths.size, @pattern.size) {
+      asks.push(Ask {
+        length: if lengths.is_empty() { none } else { lengths[at % lengths.size] },
+        letter: @pattern.get(at).map(letter => first_new + letter),
+      })
+    }
+  }
+
+  asks.grow_to(count, Ask { is_extra: true })
+  asks.truncate(count)
+  asks
+}
+
+pub data Way { marks: Text, rhyme: Text }
+type Reading = List<Way>
+
+pub data Poem { items: List<Item>, shape: Shape, corrections: List<Correction> }
+
+fn Poem.correction_of(self, word: Sample) -> Correction? {
+  @corrections.first_where(correction => correction.word.equals_no_case_ascii(word.written))
+}
+
+pub fn Poem.is_guess(self, word: Sample) -> Bool {
+  not word.is_listed and @correction_of(word) is none
+}
+
+fn Poem.ways_of(self, word: Sample) -> List<Way> {
+  ways = @correction_of(word)?.ways else word.ways
+  ways.words().map(way => Way { marks: way.cut(':').0, rhyme: way.cut(':').1 else panic("{way}") })
+}
+
+fn count(reading: Reading) -> Int { reading.sum(way => way.marks.char_count()) }
+fn ending(reading: Reading) -> Text { reading[reading.size - 1].rhyme }
+
+// Tries every combination, with the earlier words' usual ways first, and keeps the first that ends
+// on each rhyme. If any of them fit, it keeps only those.
+fn Poem.readings(self, words: [Sample], length: Int?) -> List<Reading> {
+  var all: List<Reading> = [[]]
+  for word in words {
+    all = all.flat_map(start => @ways_of(word).map(way => start + [way]))
+  }
+
+  if all.any(reading => length == count(reading)) {
+    all.retain(reading => length == count(reading))
+  }
+
+  all.filter(reading => all.first_where(other => ending(other) == ending(reading)) == reading)
+}
+
+// A line takes the rhyme that the most lines with its letter could have, then the one that the
+// fewest in the poem could, and then the one that comes up first among the lines with its letter.
+fn choose(options: [List<Reading>], asks: [Ask], at: Size) -> Reading {
+  in_poem = options.flat_map(readings => readings.map(ending))
+  partners = List
+    .filled_by(asks.size, other => other)
+    .filter(other => asks[other].letter == asks[at].letter)
+    .flat_map(other => options[other].map(ending))
+  options[at].min_by(
+    reading => (
+      -partners.count(rhyme => rhyme == ending(reading)),
+      in_poem.count(rhyme => rhyme == ending(reading)),
+      partners.find(ending(reading)) else panic("a line is its own partner"),
+    )
+  ) else panic("a line has no reading")
+}
+
+fn letters(rhymes: [Text], asks: [Ask], shape: Shape) -> List<Int> {
+  var given = Map<Text, Int>()
+  for at, rhyme in rhymes {
+    if asks[at].letter is some(letter) and not given.has(rhyme) and not given.values().has(letter) {
+      given[rhyme] = letter
+    }
+  }
+
+  var spare = 0
+  for letter in shape.pattern { spare = max(spare, letter + 1) }
+  for ask in asks { spare = max(spare, (ask.letter else -1) + 1) }
+  for rhyme in rhymes {
+    if given.has(rhyme) { continue }
+    given[rhyme] = spare
+    spare += 1
+  }
+
+  rhymes.map(rhyme => given[rhyme])
+}
+
+// `margin` leaves out the spaces, and the question mark that a letter may have.
+pub data Measured { words: List<Sample>, reading: List<Way>, margin: Text }
+
+// Returns an item for each line of verse.
+pub fn Poem.measure(self) -> List<Measured> {
+  verses = @items.map(item => item.words()).filter(words => not words.is_empty())
+  asks = @shape.written_out(verses.size)
+  options = List.filled_by(verses.size, at => @readings(verses[at], asks[at].length))
+  readings = List.filled_by(verses.size, at => choose(options, asks, at))
+  lettered = letters(readings.map(ending), asks, @shape)
+  List.filled_by(verses.size, at => {
+    doubt = if verses[at].any(word => @is_guess(word)) { "?" } else { "" }
+    missed = if asks[at].letter is some(wanted) and wanted != lettered[at] {
+      "→{name(wanted)}"
+    } else {
+      ""
+    }
+
+    margin = "{judged(count(readings[at]), asks[at])}{doubt}{name(lettered[at])}{missed}"
+    Measured { words: verses[at], reading: readings[at], margin }
+  })
+}
+
+fn judged(syllables: Int, ask: Ask) -> Text {
+  if ask.is_extra { return "✗{syllables}/-" }
+  length = ask.length else return "{syllables}"
+  "{if syllables == length { "✓" } else { "✗" }}{syllables}/{length}"
+}
