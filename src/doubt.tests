@@ -1,14 +1,15 @@
 // These tests try every small poem. A line's ending is written as its rhymes, a letter for each.
-import ./rhyme
+import ./rhyme { LineEnd }
 
 const first_spare = 9
 
-fn line_end(rhymes: Str, is_guessed: Bool, wanted: Int?) -> LineEnd {
-  LineEnd { rhymes: rhymes.chars.map(char => "{char}"), is_guessed, wanted }
+// Its rhyme is chosen later, with the rest of the poem.
+fn line_end(rhymes: Str, is_guessed: Bool, wanted: Int?) -> Ending {
+  Ending { chosen: "", rhymes: rhymes.chars.map(char => "{char}"), is_guessed, wanted }
 }
 
-fn chosen(ends: [LineEnd]) -> List<Text> {
-  picks = rhyme.choose(ends)
+fn chosen(ends: [Ending]) -> List<Text> {
+  picks = rhyme.choose(ends.map(end => LineEnd { rhymes: end.rhymes, wanted: end.wanted }))
   List.filled_by(ends.size, at => ends[at].rhymes[picks[at]])
 }
 
@@ -16,11 +17,11 @@ fn chosen(ends: [LineEnd]) -> List<Text> {
 // told by the first line that has it and ends in a known word.
 type Verdict = of_form(Int) | spare(Int?)
 
-fn letters_of(ends: [LineEnd]) -> List<Int> {
+fn letters_of(ends: [Ending]) -> List<Int> {
   rhyme.letters(chosen(ends), ends.map(end => end.wanted), first_spare)
 }
 
-fn verdicts(ends: [LineEnd]) -> List<Verdict> {
+fn verdicts(ends: [Ending]) -> List<Verdict> {
   letters = letters_of(ends)
   known = List.filled_by(ends.size, at => at).filter(at => not ends[at].is_guessed)
   letters.map(letter => if letter < first_spare {
@@ -31,8 +32,8 @@ fn verdicts(ends: [LineEnd]) -> List<Verdict> {
 }
 
 // Every way that the guesses could turn out, short of making a rhyme that the form doesn't ask for.
-fn outcomes(ends: [LineEnd]) -> List<List<LineEnd>> {
-  var all: List<List<LineEnd>> = [copy ends]
+fn outcomes(ends: [Ending]) -> List<List<Ending>> {
+  var all: List<List<Ending>> = [copy ends]
   for at, end in ends {
     if not end.is_guessed { continue }
     var next = copy all
@@ -51,10 +52,11 @@ fn outcomes(ends: [LineEnd]) -> List<List<LineEnd>> {
   all
 }
 
-fn are_paired(a: LineEnd, b: LineEnd) -> Bool { a.wanted is not none and a.wanted == b.wanted }
+fn are_paired(a: Ending, b: Ending) -> Bool { a.wanted is not none and a.wanted == b.wanted }
 
-fn check_plain_letters_stand(ends: [LineEnd]) {
-  doubts = of_letters(ends, chosen(ends))
+fn check_plain_letters_stand(ends: [Ending]) {
+  rhymes = chosen(ends)
+  doubts = of_letters(List.filled_by(ends.size, at => Ending { ..ends[at], chosen: rhymes[at] }))
   letters = letters_of(ends)
   for at, letter in letters {
     if letter >= first_spare and letters.find(letter) is some(first) and ends[first].is_guessed {
@@ -87,7 +89,7 @@ type Sounds = a | b | c | ab | bc | ca
 type Wanted = Int where 0 <= it < 3
 type SmallPoem = List<(Sounds, Bool, Wanted?)> where it.size <= 6
 
-fn ends_of(poem: SmallPoem) -> List<LineEnd> {
+fn ends_of(poem: SmallPoem) -> List<Ending> {
   poem.map(((sounds, is_guessed, wanted)) => line_end(sounds.name, is_guessed, wanted))
 }
 

@@ -1,9 +1,8 @@
 // Letters the rhymes. A letter says what a line does rhyme with, and where the poem follows the
 // form's pattern, it's the form's own letter.
 
-// The rhymes that a line could end on, whether those rest on a guess, and the letter that the form
-// wants there.
-pub data LineEnd { rhymes: List<Text>, is_guessed: Bool, wanted: Int? } where rhymes.size > 0
+// The rhymes that a line could end on, and the letter that the form wants there.
+pub data LineEnd { rhymes: List<Text>, wanted: Int? } where rhymes.size > 0
 
 // Returns the position of the rhyme that each line should end on. That's the one that most lines
 // with the same wanted letter could share, and then the one that the fewest others could. A tie

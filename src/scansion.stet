@@ -1,5 +1,5 @@
 // Measures a whole poem against its form.
-import ./doubt
+import ./doubt { Ending }
 import ./form { Form, Slot }
 import ./lexicon { Corrections }
 import ./line { Line }
@@ -38,25 +38,34 @@ fn with_rhymes(choices: [List<Line>], slots: [Slot], shape: Form) -> List<Verse>
   wanted = slots.map(slot => slot.letter)
   ends = List.filled_by(slots.size, at => LineEnd {
     rhymes: choices[at].map(choice => choice.rhyme()),
-    is_guessed: choices[at][0].is_rhyme_guessed(),
     wanted: wanted[at],
   })
 
   picks = rhyme.choose(ends)
   chosen = List.filled_by(slots.size, at => choices[at][picks[at]])
-  rhymes = chosen.map(choice => choice.rhyme())
+  rhymes = List.filled_by(slots.size, at => ends[at].rhymes[picks[at]])
 
   // A stray rhyme mustn't take a letter that the form has a use for.
   reserved = shape.letters() + wanted.filter_map(letter => letter)
   first_spare = reserved.max().map(last => last + 1) else 0
   letters = rhyme.letters(rhymes, wanted, first_spare)
-  doubts = doubt.of_letters(ends, rhymes)
+  doubts =
+    doubt.of_letters(List.filled_by(slots.size, at => ending(chosen[at], ends[at], rhymes[at])))
   List.filled_by(slots.size, at => Verse {
     line: chosen[at],
     slot: slots[at],
     letter: letters[at],
     letter_is_guessed: doubts[at],
   })
+}
+
+fn ending(measured: Line, end: LineEnd, chosen: Str) -> Ending {
+  is_guessed = measured.is_rhyme_guessed()
+
+  // A rhyme that's ruled out by a guessed count isn't ruled out for sure.
+  ways = measured.last_word().entry.pronunciations
+  rhymes = if is_guessed { ways.map(way => way.rhyme()) } else { end.rhymes }
+  Ending { chosen, rhymes, is_guessed, wanted: end.wanted }
 }
 
 pub fn Verse.breaks_pattern(self) -> Bool { @slot.letter is some(wanted) and wanted != @letter }

@@ -84,3 +84,33 @@ test "a long poem in a repeating form has letters past Z" {
   check_margins(editor.press(""), poem)
   expect editor.press("").contains("→D2")
 }
+
+type Syllables = Int where 1 <= it <= 3
+
+// Corrects the word to a sound that rhymes with no other.
+fn check_plain_letters_stand(poem: Poem, guess: Str, syllables: Size) {
+  var editor = desk_with(poem, 80)
+  before = margins(editor.press(""))
+  after = margins(editor.press("{guess}\t{clear}{"la-".repeat(syllables - 1)}ZOYB\r{clear}"))
+  for at, margin in before {
+    if not without_doubt(margin).1 {
+      expect (at, after[at].contains("→")) == (at, margin.contains("→"))
+    }
+  }
+}
+
+test "correcting a guess doesn't make or mend a miss that had no question mark" (
+  items: Items,
+  shape: Shape,
+  syllables: Syllables,
+) {
+  poem = Poem { items, shape, corrections: [] }
+  guesses = Set.of(items.flat_map(item => item.words()).filter(word => poem.is_guess(word)))
+  for guess in guesses { check_plain_letters_stand(poem, guess.written, syllables) }
+}
+
+test "a guessed count can keep two known words from rhyming" {
+  var editor = Desk("7 beloved\nloved\n", "pair; 5 1; AB")
+  expect margins(editor.press("")) == ["✓5/5?A?", "✓1/1B?"]
+  expect margins(editor.press("7\t{clear}la-la-LA\r{clear}")) == ["✓5/5A", "✓1/1A→B"]
+}
