@@ -12,6 +12,7 @@ pub const left = "\x1b[D"
 pub const escape = "\x1b"
 pub const clear = "\x15"
 pub const page_up = "\x1b[5~"
+pub const page_down = "\x1b[6~"
 
 pub data Desk { state: App, session: ui.Session }
 

@@ -1,5 +1,6 @@
 // These tests type whole poems, read the screen back, and compare it with the model.
-import ./desk { Desk, clear, escape }
+import extra/tui { Frame, Run }
+import ./desk { Desk, clear, escape, page_down, page_up, up }
 import ./model { Correction, Item, Poem, Shape }
 
 // Has room for any of these poems.
@@ -35,12 +36,13 @@ fn take_step(edit editor: Desk, edit poem: Poem, step: Step) {
   }
 }
 
-// The margins of the lines of verse, without their spaces.
+// The margins of the lines of verse, without their spaces. Only those begin with a verdict or a
+// count.
 fn margins(screen: Str) -> List<Text> {
-  screen.lines().filter_map(row => {
-    (margin, text) = row.cut_text("│")
-    if (try text).is_blank() or margin.is_blank() { none } else { margin.replace(" ", "") }
-  })
+  screen.lines()
+    .filter(row => row.contains("│"))
+    .map(row => row.cut_text("│").0.replace(" ", ""))
+    .filter(margin => margin.char_list().first() is some('✓' | '✗' | '0'..='9'))
 }
 
 // Splits a margin such as "✓2/2?B?→A" into "✓2/2?B→A", and whether its letter has a question mark.
@@ -113,4 +115,132 @@ test "a guessed count can keep two known words from rhyming" {
   var editor = Desk("7 beloved\nloved\n", "pair; 5 1; AB")
   expect margins(editor.press("")) == ["✓5/5?A?", "✓1/1B?"]
   expect margins(editor.press("7\t{clear}la-la-LA\r{clear}")) == ["✓5/5A", "✓1/1A→B"]
+}
+
+// A character of the poem as it's drawn, with the stress marks over it or over blanks after it.
+data Glyph { char: Char, is_underlined: Bool, marks: Text = "" }
+
+// Returns the part of a row that's right of the margin, with a glyph for each column.
+fn glyphs_in(row: [Run]) -> List<Glyph> {
+  var glyphs = List<Glyph>()
+  for run in row {
+    for char in run.text.chars {
+      glyphs.push(Glyph { char, is_underlined: run.style.underline })
+      if char == '月' { glyphs.push(Glyph { char: ' ', is_underlined: false }) }
+    }
+  }
+
+  rule = glyphs.find_where(glyph => glyph.char == '│') else panic("the row has no margin")
+  copy glyphs[rule + 1..]
+}
+
+// The rows of the poem, down to the last that has anything right of the margin.
+fn page_rows(frame: Frame) -> List<List<Run>> {
+  var rows = frame.runs().filter(row => row.any(run => run.text.contains("│")))
+  while rows.last() is some(row) and glyphs_in(row).all(glyph => glyph.char == ' ') {
+    _ = rows.pop()
+  }
+
+  rows
+}
+
+// Reads the page from top to bottom, and leaves out the blanks.
+fn read_page(frame: Frame) -> List<Glyph> {
+  var page = List<Glyph>(), marks = List<Glyph>()
+  for row in page_rows(frame) + [[Run { text: "│" }]] {
+    glyphs = glyphs_in(row)
+    if glyphs.any(glyph => glyph.char is '/' | '˘') {
+      expect marks.is_empty()
+      marks = glyphs
+      continue
+    }
+
+    for column in 0..max(glyphs.size, marks.size) {
+      if glyphs.get(column) is some(glyph) and glyph.char != ' ' { page.push(glyph) }
+      if marks.get(column) is some(mark) and mark.char != ' ' {
+        page[page.size - 1].marks.push_char(mark.char)
+      }
+    }
+
+    marks = []
+  }
+
+  page
+}
+
+// Checks that the page has the whole poem, with exactly the guesses underlined, and that each word
+// has the marks of the reading that was counted.
+fn check_page(frame: Frame, poem: Poem) {
+  var page = read_page(frame)
+  written = poem.items.map(item => item.written()).join("").replace(" ", "")
+  expect page.map(glyph => glyph.char) == written.char_list()
+
+  verses = poem.measure()
+  var at: Size = 0, verse: Size = 0
+  for item in poem.items {
+    var start = at
+    for index, word in item.words() {
+      while page[start].char is ',' | '—' { start += 1 }
+      end = start + word.written.char_count()
+      marks = page[start..end].map(glyph => glyph.marks).join("")
+      expect (word, marks) == (word, verses[verse].reading[index].marks)
+      for edit glyph in page[start..end] {
+        expect (word, glyph.is_underlined) == (word, poem.is_guess(word))
+        glyph = Glyph { char: glyph.char, is_underlined: false }
+      }
+
+      start = end
+    }
+
+    if not item.words().is_empty() { verse += 1 }
+    at += item.written().replace(" ", "").char_count()
+  }
+
+  // Nothing but a word has a mark or an underline.
+  expect page.filter(glyph => glyph.is_underlined or glyph.marks != "") == []
+}
+
+// At the narrow end, a long word is broken across rows.
+type Columns = Int where 24 <= it <= 50
+
+test "however a poem wraps, its guesses are underlined and its marks are the model's" (
+  items: Items,
+  shape: Shape,
+  steps: Steps,
+  columns: Columns,
+) {
+  var poem = Poem { items, shape, corrections: [] }
+  var editor = desk_with(poem, 80)
+  for step in steps { take_step(edit editor, edit poem, step) }
+  editor.session.resize((columns, tall))
+  check_page(editor.frame(), poem)
+  check_margins(editor.press(""), poem)
+}
+
+type Height = Int where 9 <= it <= 16
+
+test "a scrolled page is a part of the whole one, with the same styles" (
+  items: Items,
+  shape: Shape,
+  columns: Columns,
+  height: Height,
+) {
+  poem = Poem { items, shape, corrections: [] }
+  var whole = desk_with(poem, columns), scrolled = desk_with(poem, columns)
+  check_page(whole.frame(), poem)
+  scrolled.session.resize((columns, height))
+  for key in List.filled(3, page_up) + List.filled(3, up) + List.filled(3, page_down) {
+    _ = scrolled.press(key)
+    whole.state.poem.move_to(scrolled.state.poem.cursor())
+    (all, part) = (whole.frame(), scrolled.frame())
+
+    // A line of verse needs two rows. A window that leaves it fewer has nothing to compare.
+    if part.text().count("│") < 2 { continue }
+
+    // The cursor is at the same place in the poem, so it says how far the page has scrolled.
+    (some((_, y)), some((_, scrolled_y))) = (all.cursor, part.cursor) else panic("no cursor")
+    rows = part.runs()
+    for at in 1..=page_rows(part).size { expect rows[at] == all.runs()[at + y - scrolled_y] }
+    expect rows[scrolled_y] == all.runs()[y]
+  }
 }
