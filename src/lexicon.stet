@@ -72,6 +72,11 @@ fn word_spans(line: Str) -> List<(Size, Size)> {
 }
 
 pub fn words_in(corrections: Corrections, line: Str) -> List<Word> {
+  // Each word is said as the text at its own place is.
+  claim every word in result {
+    word.entry == look_up(corrections, line[word.start..word.end])
+  }
+
   word_spans(line)
     .map(((start, end)) => Word { start, end, entry: look_up(corrections, line[start..end]) })
 }

@@ -17,9 +17,54 @@ pub data Scansion { lines: List<TextLine>, verses: List<Verse> }
 // A title or a remark, which isn't measured.
 pub fn is_note(text: Str) -> Bool { text.starts_with("#") }
 
+pub spec fn is_numbered(lines: [TextLine], verse_count: Int) -> Bool {
+  verse_count == lines.count(each => each.is_verse) and every at, each in lines {
+    each.verses_before == lines[..at].count(above => above.is_verse)
+      and (each.verses_before < verse_count or not each.is_verse)
+  }
+}
+
 pub fn scan(poem: Str, shape: Form, corrections: Corrections) -> Scansion {
+  // Every line of the text is there, and those that are verse take the form's places in order.
+  claim result.lines.size == poem.parts('\n').size
+  claim every at, each in result.lines { each.text.bytes == poem.parts('\n')[at] }
+  claim is_numbered(result.lines, result.verses.size)
+  claim every each in result.lines {
+    each.is_verse == (not is_note(each.text) and lexicon.words_in(corrections, each.text).size > 0)
+  }
+
+  // Each line of verse has its own words, and is measured against its own place in the form.
+  claim every each in result.lines {
+    if each.is_verse {
+      result.verses[each.verses_before].line.words == lexicon.words_in(corrections, each.text)
+    }
+  }
+
+  claim every at, verse in result.verses {
+    verse.slot == shape.slot(at) and verse.line.target == shape.slot(at).length
+  }
+
+  // The letters go by the readings that are shown.
+  claim every a in result.verses {
+    every b in result.verses { (a.letter == b.letter) == (a.line.rhyme() == b.line.rhyme()) }
+  }
+
   var lines = List<TextLine>(), slots = List<Slot>(), choices = List<List<Line>>(), start: Size = 0
   for text in poem.split('\n') {
+    invariant choices.size == slots.size and is_numbered(lines, slots.size)
+    invariant every at, slot in slots { slot == shape.slot(at) }
+    invariant every at, ways in choices {
+      every way in ways { way.target == slots[at].length }
+    }
+
+    invariant every each in lines {
+      if each.is_verse {
+        every way in choices[each.verses_before] {
+          way.words == lexicon.words_in(corrections, each.text)
+        }
+      }
+    }
+
     words = if is_note(text) { [] } else { lexicon.words_in(corrections, text) }
     lines.push(TextLine { text, start, verses_before: slots.size, is_verse: words.size > 0 })
     start += text.size + 1
@@ -35,6 +80,13 @@ pub fn scan(poem: Str, shape: Form, corrections: Corrections) -> Scansion {
 
 // Settles on one reading of each line, and letters them.
 fn with_rhymes(choices: [List<Line>], slots: [Slot], shape: Form) -> List<Verse> {
+  proved require choices.size == slots.size
+  claim result.size == slots.size
+  claim every at, verse in result { verse.slot == slots[at] and choices[at].has(verse.line) }
+  claim every a in result {
+    every b in result { (a.letter == b.letter) == (a.line.rhyme() == b.line.rhyme()) }
+  }
+
   wanted = slots.map(slot => slot.letter)
   ends = List.filled_by(slots.size, at => LineEnd {
     rhymes: choices[at].map(choice => choice.rhyme()),
@@ -43,7 +95,7 @@ fn with_rhymes(choices: [List<Line>], slots: [Slot], shape: Form) -> List<Verse>
 
   picks = rhyme.choose(ends)
   chosen = List.filled_by(slots.size, at => choices[at][picks[at]])
-  rhymes = List.filled_by(slots.size, at => ends[at].rhymes[picks[at]])
+  rhymes = chosen.map(choice => choice.rhyme())
 
   // A stray rhyme mustn't take a letter that the form has a use for.
   reserved = shape.letters() + wanted.filter_map(letter => letter)
