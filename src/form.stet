@@ -90,6 +90,13 @@ pub fn Form.line_count(self) -> Size { max(@lengths.size, @letters().size) }
 
 // `index` counts the lines of verse from 0.
 pub fn Form.slot(self, index: Size) -> Slot {
+  // The lengths go round until the form ends, and the first round has the pattern's own letters.
+  claim result.is_extra == (not @repeats and 0 < max(@lengths.size, @letters().size) <= index)
+  claim result.length
+    == if result.is_extra or @lengths.is_empty() { none } else { @lengths[index % @lengths.size] }
+  claim if index < @letters().size { result.letter == @letters()[index] }
+  claim (result.letter is none) == (result.is_extra or @letters().is_empty())
+
   count = @line_count()
   if count == 0 { return Slot {} }
   if index >= count and not @repeats { return Slot { is_extra: true } }

@@ -44,6 +44,15 @@ fn Lettering.offer(edit self, rhyme: Str, letter: Int) {
   @next_spare = max(@next_spare, letter + 1)
 }
 
+// Of the lines that the pattern covers, two rhyme exactly when it gives them the same letter.
+pub spec fn follows_pattern(rhymes: [Text], wanted: [Int?]) -> Bool {
+  rhymes.size == wanted.size and every a in 0..rhymes.size {
+    every b in 0..rhymes.size {
+      wanted[a] is none or wanted[b] is none or (wanted[a] == wanted[b]) == (rhymes[a] == rhymes[b])
+    }
+  }
+}
+
 // Each of the form's letters goes to the first new rhyme on a line that wants it. Other rhymes get
 // spare letters, from `first_spare` or after the form's.
 pub fn letters(rhymes: [Text], wanted: [Int?], first_spare: Int) -> List<Int> {
@@ -53,11 +62,36 @@ pub fn letters(rhymes: [Text], wanted: [Int?], first_spare: Int) -> List<Int> {
     every b in 0..rhymes.size { (result[a] == result[b]) == (rhymes[a] == rhymes[b]) }
   }
 
+  // A poem that rhymes just as the form asks is never told that it missed a rhyme.
+  claim if follows_pattern(rhymes, wanted) {
+    every at in 0..rhymes.size { wanted[at] is none or wanted[at] == result[at] }
+  }
+
   var lettering = Lettering { next_spare: first_spare }
   for at, rhyme in rhymes {
+    invariant every given, letter in lettering.letters {
+      any line in 0..at { rhymes[line] == given and wanted[line] == letter }
+    }
+
+    invariant every letter in lettering.used {
+      any line in 0..at { wanted[line] == letter }
+    }
+
+    invariant if follows_pattern(rhymes, wanted) {
+      every line in 0..at {
+        wanted[line] is none or lettering.letters.get(rhymes[line]) == wanted[line]
+      }
+    }
+
     if wanted[at] is some(letter) { lettering.offer(rhyme, letter) }
   }
 
-  for rhyme in rhymes { lettering.offer(rhyme, lettering.next_spare) }
+  spec of_form = lettering.letters
+  for rhyme in rhymes {
+    invariant every given, letter in of_form { lettering.letters.get(given) == letter }
+
+    lettering.offer(rhyme, lettering.next_spare)
+  }
+
   rhymes.map(rhyme => lettering.letters[rhyme])
 }

@@ -24,6 +24,17 @@ pub spec fn is_numbered(lines: [TextLine], verse_count: Int) -> Bool {
   }
 }
 
+// Whether the lines that the pattern covers rhyme, as they're read, just as it asks.
+pub spec fn rhymes_as_asked(verses: [Verse]) -> Bool {
+  every a in verses {
+    every b in verses {
+      a.slot.letter is none
+        or b.slot.letter is none
+        or (a.slot.letter == b.slot.letter) == (a.line.rhyme() == b.line.rhyme())
+    }
+  }
+}
+
 pub fn scan(poem: Str, shape: Form, corrections: Corrections) -> Scansion {
   // Every line of the text is there, and those that are verse take the form's places in order.
   claim result.lines.size == poem.parts('\n').size
@@ -48,6 +59,9 @@ pub fn scan(poem: Str, shape: Form, corrections: Corrections) -> Scansion {
   claim every a in result.verses {
     every b in result.verses { (a.letter == b.letter) == (a.line.rhyme() == b.line.rhyme()) }
   }
+
+  // A rhyme is called missed exactly when the poem doesn't rhyme as the form asks.
+  claim rhymes_as_asked(result.verses) == not result.verses.any(verse => verse.breaks_pattern())
 
   var lines = List<TextLine>(), slots = List<Slot>(), choices = List<List<Line>>(), start: Size = 0
   for text in poem.split('\n') {
@@ -85,6 +99,10 @@ fn with_rhymes(choices: [List<Line>], slots: [Slot], shape: Form) -> List<Verse>
   claim every at, verse in result { verse.slot == slots[at] and choices[at].has(verse.line) }
   claim every a in result {
     every b in result { (a.letter == b.letter) == (a.line.rhyme() == b.line.rhyme()) }
+  }
+
+  claim if rhymes_as_asked(result) {
+    every verse in result { not verse.breaks_pattern() }
   }
 
   wanted = slots.map(slot => slot.letter)
