@@ -53,6 +53,9 @@ pub fn Line.rhyme(self) -> Text { @reading[@words.size - 1].rhyme() }
 // A guess earlier in the line counts too if the fit decides how the last word ends, as it does for
 // "beloved".
 pub fn Line.is_rhyme_guessed(self) -> Bool {
+  claim if @last_word().is_guessed() { result }
+  claim if result { @has_guess() }
+
   ways = @last_word().entry.pronunciations
   @last_word().is_guessed()
     or (@target is not none

@@ -35,6 +35,38 @@ pub spec fn rhymes_as_asked(verses: [Verse]) -> Bool {
   }
 }
 
+pub spec fn ends_in_guess(verse: Verse) -> Bool {
+  verse.line.words[verse.line.words.size - 1].entry.source is :guessed
+}
+
+// A line that ends in a guess has a doubtful letter, and a poem with no guess has none.
+pub spec fn doubts_guesses(verses: [Verse]) -> Bool {
+  every verse in verses {
+    if verse.letter_is_guessed {
+      any other in verses { other.line.has_guess() }
+    } else {
+      not ends_in_guess(verse)
+    }
+  }
+}
+
+// If the first line to want a letter ends in a guess, the letter of each line that wants it is
+// doubtful, unless that line rhymes with a known word that the form doesn't pair it with.
+pub spec fn doubts_partners(verses: [Verse]) -> Bool {
+  every verse in verses {
+    if verse.slot.letter is not none
+        and verses.first_where(each => each.slot.letter == verse.slot.letter) is some(first)
+        and ends_in_guess(first)
+        and not verse.letter_is_guessed {
+      any other in verses {
+        other.letter == verse.letter
+          and other.slot.letter != verse.slot.letter
+          and not ends_in_guess(other)
+      }
+    }
+  }
+}
+
 pub fn scan(poem: Str, shape: Form, corrections: Corrections) -> Scansion {
   // Every line of the text is there, and those that are verse take the form's places in order.
   claim result.lines.size == poem.parts('\n').size
@@ -62,6 +94,7 @@ pub fn scan(poem: Str, shape: Form, corrections: Corrections) -> Scansion {
 
   // A rhyme is called missed exactly when the poem doesn't rhyme as the form asks.
   claim rhymes_as_asked(result.verses) == not result.verses.any(verse => verse.breaks_pattern())
+  claim doubts_guesses(result.verses) and doubts_partners(result.verses)
 
   var lines = List<TextLine>(), slots = List<Slot>(), choices = List<List<Line>>(), start: Size = 0
   for text in poem.split('\n') {
@@ -105,6 +138,9 @@ fn with_rhymes(choices: [List<Line>], slots: [Slot], shape: Form) -> List<Verse>
     every verse in result { not verse.breaks_pattern() }
   }
 
+  claim doubts_guesses(result)
+  claim doubts_partners(result)
+
   wanted = slots.map(slot => slot.letter)
   ends = List.filled_by(slots.size, at => LineEnd {
     rhymes: choices[at].map(choice => choice.rhyme()),
@@ -119,14 +155,30 @@ fn with_rhymes(choices: [List<Line>], slots: [Slot], shape: Form) -> List<Verse>
   reserved = shape.letters() + wanted.filter_map(letter => letter)
   first_spare = reserved.max().map(last => last + 1) else 0
   letters = rhyme.letters(rhymes, wanted, first_spare)
-  doubts =
-    doubt.of_letters(List.filled_by(slots.size, at => ending(chosen[at], ends[at], rhymes[at])))
-  List.filled_by(slots.size, at => Verse {
+  endings = List.filled_by(slots.size, at => ending(chosen[at], ends[at], rhymes[at]))
+  doubts = doubt.of_letters(endings)
+  verses = List.filled_by(slots.size, at => Verse {
     line: chosen[at],
     slot: slots[at],
     letter: letters[at],
     letter_is_guessed: doubts[at],
   })
+
+  prove every at, verse in verses {
+    endings[at].wanted == verse.slot.letter
+      and endings[at].chosen == rhymes[at]
+      and (endings[at].is_guessed or not ends_in_guess(verse))
+  }
+
+  prove every verse in verses {
+    if verse.slot.letter is some(letter)
+        and verses.first_where(each => each.slot.letter == verse.slot.letter) is some(first)
+        and ends_in_guess(first) {
+      doubt.is_set_by_guess(endings, letter)
+    }
+  }
+
+  verses
 }
 
 fn ending(measured: Line, end: LineEnd, chosen: Str) -> Ending {
