@@ -1,4 +1,5 @@
 // All of the editor's state. There are no ports here.
+import extra/tui
 import ./draft { Draft }
 import ./form { Form }
 import ./lexicon { Source }
@@ -8,13 +9,15 @@ import ./sheet { Sheet }
 // `warnings` say what couldn't be saved, and `unsaved` has the changes that aren't yet in the
 // notebook's file.
 pub type App {
-  pub poem: Draft,
+  pub readonly poem: Draft,
   pub page: Sheet = Sheet(),
   pub dialog: Dialog? = none,
   pub warnings: List<Text> = [],
   pub readonly book: Notebook,
   pub readonly unsaved: List<Change> = [],
 }
+  // The poem is always measured by the corrections that are in her notebook.
+  claim @poem.corrections == @book.corrections
 
 pub type Dialog = correction(WordFields) | forms(selected: Size) | definition(FormFields) | help
 
@@ -32,7 +35,19 @@ pub fn App.new(text: Str, take shape: Form, take book: Notebook) -> App {
   App { poem: Draft(text, shape, book.corrections), book }
 }
 
+// Applies a key or a paste, and returns false if it isn't one for moving or editing.
+pub fn App.handle_event(edit self, event: tui.Event) -> Bool {
+  @page.handle_event(edit @poem, event)
+}
+
+pub fn App.set_form(edit self, take shape: Form) { @poem.set_form(shape) }
+
 pub fn App.change_notebook(edit self, take change: Change) {
+  claim if old change is :correct(word, hers) { @poem.corrections.get(lexicon.key(word)) == hers }
+
+  // It waits to be saved, behind those that were already waiting.
+  claim @unsaved == old @unsaved + [old change]
+
   @book.apply(change)
   @poem.set_corrections(@book.corrections)
   @unsaved.push(change)

@@ -14,23 +14,31 @@ pub type Draft {
   pub readonly scanned: Frozen<Scansion>,
 }
   // The margin is never out of date, whether it's the text, the form or a correction that changed.
-  claim @scanned == scan(@text, @shape, @corrections)
+  claim @scanned == Frozen.of(scansion.scan(@text, @shape, @corrections))
+  // What's measured and saved is what she has typed.
+  claim @text == @editor.text()
 
 fn scan(text: Str, shape: Form, corrections: Corrections) -> Frozen<Scansion> {
   Frozen.of(scansion.scan(text, shape, corrections))
 }
 
 pub fn Draft.new(text: Str, take shape: Form, take corrections: Corrections) -> Draft {
+  claim result.text == text and result.shape == old shape and result.corrections == old corrections
+
   scanned = scan(text, shape, corrections)
   Draft { editor: Editor.with_text(text, []), text, shape, corrections, scanned }
 }
 
 pub fn Draft.set_form(edit self, take shape: Form) {
+  claim @shape == old shape and @text == old @text and @corrections == old @corrections
+
   @shape = shape
   @scanned = scan(@text, @shape, @corrections)
 }
 
 pub fn Draft.set_corrections(edit self, take corrections: Corrections) {
+  claim @corrections == old corrections and @text == old @text and @shape == old @shape
+
   @corrections = corrections
   @scanned = scan(@text, @shape, @corrections)
 }

@@ -57,7 +57,7 @@ fn fields_of(shape: Form) -> FormFields {
 }
 
 fn use_form(edit state: App, take shape: Form) {
-  state.poem.set_form(shape)
+  state.set_form(shape)
   state.dialog = none
 }
 

@@ -45,6 +45,8 @@ pub fn Margin.beside_verse(self, verse: Verse) -> List<Run> {
 }
 
 fn verdict(verse: Verse) -> Run {
+  claim (result.text == "✓") == verse.line.fits()
+
   if verse.line.fits() { return Run { text: "✓", style: looks.good } }
   if verse.slot.length is none and not verse.slot.is_extra { return Run { text: "" } }
   Run { text: "✗", style: looks.bad }

@@ -1,6 +1,6 @@
 // These tests type whole poems, read the screen back, and compare it with the model.
 import extra/tui { Frame, Run }
-import ./desk { Desk, clear, escape, page_down, page_up, up }
+import ./desk { Desk, clear, down, escape, up }
 import ./model { Correction, Item, Poem, Shape }
 
 // Has room for any of these poems.
@@ -229,9 +229,9 @@ test "a scrolled page is a part of the whole one, with the same styles" (
   var whole = desk_with(poem, columns), scrolled = desk_with(poem, columns)
   check_page(whole.frame(), poem)
   scrolled.session.resize((columns, height))
-  for key in List.filled(3, page_up) + List.filled(3, up) + List.filled(3, page_down) {
+  for key in List.filled(6, up.repeat(3)) + List.filled(4, down.repeat(3)) {
     _ = scrolled.press(key)
-    whole.state.poem.move_to(scrolled.state.poem.cursor())
+    _ = whole.press(key)
     (all, part) = (whole.frame(), scrolled.frame())
 
     // A line of verse needs two rows. A window that leaves it fewer has nothing to compare.

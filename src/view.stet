@@ -23,7 +23,7 @@ pub fn show(edit state: App) {
   if ui.is_pressed(:char('f'), mods: :ctrl, help: "form") { form_dialog.open(edit state) }
   if ui.is_pressed(:function(1), help: "help") { state.dialog = :help }
   if ui.is_pressed(:char('q'), mods: :ctrl, help: "quit") { ui.quit() }
-  ui.on_event(event => state.page.handle_event(edit state.poem, event))
+  ui.on_event(event => state.handle_event(event))
 
   // A dialog takes every key, so this has to get ahead of it.
   ui.intercept_keys(event => {

@@ -1,5 +1,5 @@
 import extra/tui
-import ./desk { Desk, down, left, page_up, up }
+import ./desk { Desk, down, left, page_down, page_up, up }
 
 test "stresses appear above the words as they're typed" {
   var editor = Desk()
@@ -29,6 +29,7 @@ test "the page scrolls to the cursor" {
   var editor = Desk("alpha\n" + "la\n".repeat(30) + "omega")
   expect editor.press("").contains("omega") and not editor.press("").contains("alpha")
   expect editor.press(page_up.repeat(4)).contains("alpha")
+  expect editor.press(page_down.repeat(4)).contains("omega")
 }
 
 test "F1 explains the margin, and keys don't reach the poem behind it" {
