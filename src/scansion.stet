@@ -1,9 +1,12 @@
 // Measures a whole poem against its form.
 import ./doubt { Ending }
+import ./fit { Reading, is_reading, total }
 import ./form { Form, Slot }
 import ./lexicon { Corrections }
 import ./line { Line }
 import ./rhyme { LineEnd }
+
+part scansion_rules
 
 // A line of verse, what the form asks of it, and the letter of its rhyme.
 pub data Verse { line: Line, slot: Slot, letter: Int, letter_is_guessed: Bool = false }
