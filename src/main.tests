@@ -89,3 +89,26 @@ test "a damaged notebook is reported, and left alone" {
   expect main() == 1 and Log.lines.any(line => line.contains("is damaged"))
   expect Fs.files["/data/verse/notebook.json"] == damaged
 }
+
+test "wherever the disk starts to fail, each piece of work is either saved or printed" {
+  run_as_written()
+  first = each(0..40)
+  Fs.failing_changes = List.filled_by(each(1, 200), count => first + count)
+  Stdin.after(500ms, "toves\t\x15TUVZ\r")
+  Stdin.after(1500ms, " and\x06nstep\t2 1\r")
+  Stdin.after(2500ms, " wabe\x11")
+  code = main()
+
+  // The last choice is past all of the changes, so each of them has had its turn.
+  if first == 39 { expect code == 0 }
+
+  book = notebook.load("/data/verse")
+  printed = if code == 1 { Stdout.out.utf8_lossy() } else { "" }
+  expect book.corrections.has("toves") or printed.contains("toves: TUVZ\n")
+
+  // The poem's first line ends as the form does.
+  expect book.forms.size == 1 or printed.replace("# form: step", "").contains("step; 2 1\n")
+
+  poem = "# form: step; 2 1\ntoves and wabe\n"
+  expect (Fs.files.get("poem.txt") is some(saved) and saved == poem) or printed.ends_with(poem)
+}
