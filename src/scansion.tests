@@ -99,3 +99,22 @@ test "a poem that follows a pattern gets that pattern's letters" (pattern: List<
   words = pattern.map(letter => ["day", "night", "sea", "moon"][letter]).join(" ")
   expect lettered(words, typed) == typed
 }
+
+test "a word with two sounds never misses a pattern that one of them would meet" {
+  pattern = each("AAB", "ABA", "ABB", "ABC")
+  plain = ["find", "sinned", "day"]
+  for at in 0..3 {
+    for first in plain {
+      for second in plain {
+        others: List<Text> = [first, second]
+        results = ["wind", "find", "sinned"].map(word => {
+          var words = copy others
+          words.insert(at, word)
+          lettered(words.join(" "), pattern) == pattern
+        })
+
+        expect results[0] == (results[1] or results[2])
+      }
+    }
+  }
+}
