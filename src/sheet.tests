@@ -1,7 +1,8 @@
 // These tests type whole poems, read the screen back, and compare it with the model.
+import random
 import extra/tui { Frame, Run }
 import ./desk { Desk, clear, down, escape, up }
-import ./model { Correction, Item, Poem, Shape }
+import ./model { Correction, Item, Poem, Sample, Shape }
 
 // Has room for any of these poems.
 const tall = 150
@@ -78,7 +79,7 @@ test "a poem's margin agrees with the model as it's written and corrected" (
 }
 
 test "a long poem in a repeating form has letters past Z" {
-  words: List<model.Sample> = [:day, :heard, :grey, :wind, :find, :me, :beard]
+  words: List<Sample> = [:day, :heard, :grey, :wind, :find, :me, :beard]
   items = List.filled_by(40, at => Item.one_word(words[at % words.size]))
   shape = Shape { lengths: [1, 2], pattern: [0, 1, 2, 1], repeats: true }
   poem = Poem { items, shape, corrections: [] }
@@ -217,15 +218,7 @@ test "however a poem wraps, its guesses are underlined and its marks are the mod
   check_margins(editor.press(""), poem)
 }
 
-type Height = Int where 9 <= it <= 16
-
-test "a scrolled page is a part of the whole one, with the same styles" (
-  items: Items,
-  shape: Shape,
-  columns: Columns,
-  height: Height,
-) {
-  poem = Poem { items, shape, corrections: [] }
+fn check_scrolling(poem: Poem, columns: Int, height: Int) {
   var whole = desk_with(poem, columns), scrolled = desk_with(poem, columns)
   check_page(whole.frame(), poem)
   scrolled.session.resize((columns, height))
@@ -243,4 +236,49 @@ test "a scrolled page is a part of the whole one, with the same styles" (
     for at in 1..=page_rows(part).size { expect rows[at] == all.runs()[at + y - scrolled_y] }
     expect rows[scrolled_y] == all.runs()[y]
   }
+}
+
+type Height = Int where 9 <= it <= 16
+
+test "a scrolled page is a part of the whole one, with the same styles" (
+  items: Items,
+  shape: Shape,
+  columns: Columns,
+  height: Height,
+) {
+  check_scrolling(Poem { items, shape, corrections: [] }, columns, height)
+}
+
+// Generated values lean toward the short and the plain, so this draws every part evenly.
+fn busy_poem(seed: u64) -> Poem {
+  var rng = random.new(seed), items = List<Item>()
+  for _ in 0..12 {
+    words = List.filled_by(4, _ => Sample.all[rng.below(Sample.all.size)])
+    items.push(match rng.below(8) {
+      0 => :note(words[0])
+      1 | 2 => :one_word(words[0])
+      3 | 4 => :two_words(words[0], words[1])
+      else => :four_words([words[0], words[1], words[2], words[3]], model.Gap.all[rng.below(3)])
+    })
+  }
+
+  shape = Shape {
+    lengths: List.filled_by(rng.below(3), _ => 1 + rng.below(8)),
+    pattern: List.filled_by(2 * rng.below(4), _ => rng.below(3)),
+    repeats: rng.below(3) > 0,
+  }
+
+  Poem { items, shape, corrections: [] }
+}
+
+test "a busy poem agrees with the model, before and after a correction" {
+  seed = each(0..40)
+  var poem = busy_poem(u64(seed))
+  check_scrolling(poem, 24 + seed % 8, 14)
+
+  var editor = desk_with(poem, 80)
+  check_margins(editor.press(""), poem)
+  take_step(edit editor, edit poem, :correct(Correction.all[seed % Correction.all.size]))
+  check_margins(editor.press(""), poem)
+  check_page(editor.frame(), poem)
 }
