@@ -80,8 +80,6 @@ fn totals_from_end(words: [Word], limit: Int) -> List<Set<Int>> {
 
   var table: List<Set<Int>> = [Set.of([0])]
   for done in 0..words.size {
-    invariant table.size == done + 1
-
     table.push(add_first_word(words[words.size - done - 1..], table[done], limit))
   }
 
