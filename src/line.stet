@@ -46,9 +46,20 @@ pub fn Line.fits(self) -> Bool {
   @target == @count()
 }
 
-pub fn Line.has_guess(self) -> Bool { @words.any(word => word.is_guessed()) }
+pub fn Line.has_guess(self) -> Bool {
+  claim result == any word in @words { word.entry.source is :guessed }
+
+  @words.any(word => word.is_guessed())
+}
+
 pub fn Line.last_word(self) -> read Word { @words[@words.size - 1] }
-pub fn Line.rhyme(self) -> Text { @reading[@words.size - 1].rhyme() }
+
+pub fn Line.rhyme(self) -> Text {
+  // It's the rhyme of the reading that's shown, and not of the word's usual pronunciation.
+  claim @reading.last() is some(said) and result == said.rhyme()
+
+  @reading[@words.size - 1].rhyme()
+}
 
 // A guess earlier in the line counts too if the fit decides how the last word ends, as it does for
 // "beloved".
