@@ -110,9 +110,20 @@ fn of_sounds(ends: [Ending]) -> List<Bool> {
     if end.wanted is some(letter) { guessed_letters.add(letter) }
   }
 
-  ends.map(end => {
+  var unsure = List<Bool>()
+  for end in ends {
+    invariant if not ends.any(each => each.is_guessed) {
+      guessed_rhymes.is_empty() and guessed_letters.is_empty() and not unsure.has(true)
+    }
+
     meets_guess = end.rhymes.any(rhyme => guessed_rhymes.has(rhyme))
       or (end.wanted is some(letter) and guessed_letters.has(letter))
-    end.is_guessed or (end.rhymes.size > 1 and meets_guess)
-  })
+    is_swayed = end.rhymes.size > 1 and meets_guess
+    unsure.push(end.is_guessed or is_swayed)
+
+    // Whichever sound this line takes, the lines below it will try to avoid.
+    if is_swayed { guessed_rhymes.extend(end.rhymes) }
+  }
+
+  unsure
 }

@@ -96,3 +96,13 @@ fn ends_of(poem: SmallPoem) -> List<Ending> {
 test "in a longer poem, a letter with no question mark survives a correction" (poem: SmallPoem) {
   check_plain_letters_stand(ends_of(poem))
 }
+
+test "a guess can sway one word's sound by way of another's" {
+  check_plain_letters_stand(ends_of([
+    (:b, false, none),
+    (:b, false, none),
+    (:ca, false, 1),
+    (:bc, false, 0),
+    (:a, true, none),
+  ]))
+}

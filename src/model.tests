@@ -144,17 +144,20 @@ fn Poem.readings(self, words: [Sample], length: Int?) -> List<Reading> {
   all.filter(reading => all.first_where(other => ending(other) == ending(reading)) == reading)
 }
 
-// A line takes the rhyme that the most lines with its letter could have, then the one that the
-// fewest in the poem could, and then the one that comes up first among the lines with its letter.
-fn choose(options: [List<Reading>], asks: [Ask], at: Size) -> Reading {
+// The line after those that are `settled` takes the rhyme that the most lines with its letter could
+// have, then one that wasn't first used for another letter, then the one that the fewest in the
+// poem could have, and then the one that comes up first among the lines with its letter.
+fn choose(options: [List<Reading>], asks: [Ask], settled: [Reading]) -> Reading {
+  wanted = asks[settled.size].letter
+  lines = List.filled_by(asks.size, at => at)
   in_poem = options.flat_map(readings => readings.map(ending))
-  partners = List
-    .filled_by(asks.size, other => other)
-    .filter(other => asks[other].letter == asks[at].letter)
-    .flat_map(other => options[other].map(ending))
-  options[at].min_by(
+  partners = lines.filter(at => asks[at].letter == wanted).flat_map(at => options[at].map(ending))
+  above = lines[..settled.size].filter(at => wanted is not none and asks[at].letter is not none)
+  options[settled.size].min_by(
     reading => (
       -partners.count(rhyme => rhyme == ending(reading)),
+      above.first_where(at => ending(settled[at]) == ending(reading)) is some(first)
+        and asks[first].letter != wanted,
       in_poem.count(rhyme => rhyme == ending(reading)),
       partners.find(ending(reading)) else panic("a line is its own partner"),
     )
@@ -189,7 +192,8 @@ pub fn Poem.measure(self) -> List<Measured> {
   verses = @items.map(item => item.words()).filter(words => not words.is_empty())
   asks = @shape.written_out(verses.size)
   options = List.filled_by(verses.size, at => @readings(verses[at], asks[at].length))
-  readings = List.filled_by(verses.size, at => choose(options, asks, at))
+  var readings = List<Reading>()
+  for _ in verses { readings.push(choose(options, asks, readings)) }
   lettered = letters(readings.map(ending), asks, @shape)
   List.filled_by(verses.size, at => {
     doubt = if verses[at].any(word => @is_guess(word)) { "?" } else { "" }

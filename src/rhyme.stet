@@ -5,8 +5,9 @@
 pub data LineEnd { rhymes: List<Text>, wanted: Int? } where rhymes.size > 0
 
 // Returns the position of the rhyme that each line should end on. That's the one that most lines
-// with the same wanted letter could share, and then the one that the fewest others could. A tie
-// goes to the first in the poem, so that the lines agree.
+// with the same wanted letter could share, then one that no line above has taken for another
+// letter, and then the one that the fewest others could share. A tie goes to the first in the poem,
+// so that the lines agree.
 pub fn choose(ends: [LineEnd]) -> List<Size> {
   var by_letter = Map<(Int?, Text), Tally>(), in_poem = Map<Text, Int>()
   for end in ends {
@@ -16,14 +17,21 @@ pub fn choose(ends: [LineEnd]) -> List<Size> {
     }
   }
 
-  ends.map(end => {
+  var picks = List<Size>(), taken_for = Map<Text, Int>()
+  for end in ends {
     best = end.rhymes.find_min_by(rhyme => {
       tally = by_letter[(end.wanted, rhyme)]
-      (-tally.lines, in_poem[rhyme], tally.order)
+      is_taken =
+        end.wanted is some(letter) and taken_for.get(rhyme) is some(other) and other != letter
+      (-tally.lines, is_taken, in_poem[rhyme], tally.order)
     })
 
-    best else panic("a line has no rhyme")
-  })
+    pick = best else panic("a line has no rhyme")
+    if end.wanted is some(letter) { _ = taken_for.get_or_insert(end.rhymes[pick], letter) }
+    picks.push(pick)
+  }
+
+  picks
 }
 
 data Tally { order: Int, lines: Int = 0 }

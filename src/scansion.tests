@@ -100,21 +100,22 @@ test "a poem that follows a pattern gets that pattern's letters" (pattern: List<
   expect lettered(words, typed) == typed
 }
 
-test "a word with two sounds never misses a pattern that one of them would meet" {
-  pattern = each("AAB", "ABA", "ABB", "ABC")
-  plain = ["find", "sinned", "day"]
-  for at in 0..3 {
-    for first in plain {
-      for second in plain {
-        others: List<Text> = [first, second]
-        results = ["wind", "find", "sinned"].map(word => {
-          var words = copy others
-          words.insert(at, word)
-          lettered(words.join(" "), pattern) == pattern
-        })
+test "words with two sounds never miss a pattern that some of their sounds would meet" {
+  pattern = each("AAB", "ABA", "ABB", "ABC", "ABAB")
+  var poems: List<List<Text>> = [[]]
+  for _ in pattern.bytes {
+    poems = poems.flat_map(start => "wind find sinned day".words().map(word => start + ["{word}"]))
+  }
 
-        expect results[0] == (results[1] or results[2])
-      }
-    }
+  // "Find" and "sinned" stand for the two sounds of "wind".
+  met = poems.filter(
+    words => not words.has("wind") and lettered(words.join(" "), pattern) == pattern
+  )
+  for words in poems {
+    can_meet = met.any(plain => every at, word in words {
+      word == plain[at] or (word == "wind" and plain[at] != "day")
+    })
+
+    expect (words, lettered(words.join(" "), pattern) == pattern) == (words, can_meet)
   }
 }
