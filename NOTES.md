@@ -19,12 +19,12 @@
 - A hyphen divides words, and an apostrophe inside a word doesn't. Case and the kind of apostrophe don't matter to a correction.
 - A word that's built on a known one, such as "fired", is still a guess, though it follows a correction of its stem.
 - Digits are guessed one at a time, and a word with no Latin letters is guessed as one syllable.
-- The list has a general American accent. Small words such as "the" and "of" are unstressed wherever they stand.
+- The list has a general American accent, so "sorry" rhymes with "starry", and "finger" doesn't rhyme with "singer". Small words such as "the" and "of" are unstressed wherever they stand.
 - If several readings fit, the earlier words keep their usual pronunciations. A line that can't fit is read in its usual way, apart from a last word that changes for the rhyme.
 - Only full rhymes count, and a word rhymes with itself. A word that's stressed on its next to last syllable rhymes from there, and any other on its last, so "eternity" rhymes with "me".
-- A last word with two sounds, such as "wind", takes the one that suits the pattern, but never at the cost of a fit.
+- A last word with two sounds, such as "wind", takes the one that suits the pattern, but never at the cost of a fit. That's the one that the most lines wanting its letter could share, then one that no line above has for another letter, and then the one that the fewest others could share.
 - A form's letter goes to the first new rhyme on a line that wants it. Lines with different letters shouldn't rhyme.
-- A letter has a `?` if its line ends in a guess, or a guess had a say in which of the last word's sounds is used. It also has one if such a line was the first to get that letter, or had a say in who got the letter that the form wants there.
+- A letter has a `?` if its line ends in a guess, or a guess had a say in which of the last word's sounds is used. It also has one if such a line could have been the first to get that letter, or had a say in who got the letter that the form wants there. A guess casts no doubt on what known words above it have settled.
 - A form's lengths go round until its pattern ends, and have to go into it evenly. A form that repeats takes new rhymes each time. Otherwise a line past its end is marked `✗` and `/-`.
 - A poet's form can't take a built-in name, and replaces her own of the same name. A poem keeps its copy of a form that's later changed or removed.
 - A file's first line can name a built-in form alone, as in `# form: haiku`. With no such line, the poem is free verse.
