@@ -3,6 +3,8 @@ import extra/tui
 import server/scenarios { HostProcess, becomes_true, power_loss, read_file, start_command, wait }
 import ./main as program
 
+const notebook_file = "home/.local/share/verse/notebook.json"
+
 fn screen(editor: HostProcess) -> Text {
   var pane = tui.Pane.new(80, 24, 0)
   _ = pane.push(editor.terminal_output().bytes)
@@ -80,5 +82,30 @@ test "a poem keeps its form, and her own forms are there for the next poem" with
     expect read_file("one") == "# form: step; 2 1; AA\nthe day\n"
     press(start_editor("one"), "", "step · 1 of 2 lines · 1 fit")
     press(start_editor("two"), "\x06", "step")
+  })
+}
+
+test "a poem that's replaced after her last edit isn't lost" with scenarios {
+  scenarios.run(program.main, autostart: false, settings: ["HOME=home"], () => {
+    editor = start_editor("poem")
+    press(editor, "night\x13", "night")
+    wait(2s)
+    scenarios.write_file("poem", "theirs\n")
+    press(editor, "", "Ctrl-S overwrites it")
+    editor.type_text("\x11")
+    expect editor.wait_for_exit(2s) == 1 and editor.terminal_output().contains("printed above")
+    expect read_file("poem") == "theirs\n"
+  })
+}
+
+test "a poem and a notebook that are removed while they're open are put back" with scenarios {
+  scenarios.run(program.main, autostart: false, settings: ["HOME=home"], () => {
+    editor = start_editor("poem")
+    press(editor, "toves\t\x15TUVZ\r", "(yours)")
+    wait(2s)
+    scenarios.remove_file(each("poem", notebook_file))
+    wait(2s)
+    editor.signal(:kill)
+    press(start_editor("poem"), "", "toves (yours): TUVZ")
   })
 }
