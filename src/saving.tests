@@ -109,3 +109,56 @@ test "a poem and a notebook that are removed while they're open are put back" wi
     press(start_editor("poem"), "", "toves (yours): TUVZ")
   })
 }
+
+type Step = write | correct | ask_to_save | pause | replace_poem | remove_poem | remove_notebook
+type Steps = List<Step> where it.size <= 6
+
+test "whatever happens to her files, her work is saved or printed" (steps: Steps) with scenarios {
+  scenarios.run(program.main, autostart: false, settings: ["HOME=home"], () => {
+    scenarios.write_file("poem", "toves\r\n")
+    editor = start_editor("poem")
+    press(editor, "", "toves")
+
+    // A poem that she has only read is for others to change.
+    var text = "toves", is_hers = false, may_overwrite = false, is_replaced = false
+    for step in steps {
+      match step {
+        :write => {
+          (text, is_hers) = ("{text} day", true)
+          press(editor, " day", text)
+        }
+        :correct => press(editor, "\x01\t\x15TUVZ\r\x05", "")
+        :ask_to_save => {
+          (is_hers, may_overwrite) = (true, is_replaced)
+          editor.type_text("\x13")
+        }
+        :pause => wait(2s)
+        :replace_poem => {
+          (is_replaced, may_overwrite) = (true, false)
+          scenarios.write_file("poem", "theirs\n")
+        }
+        :remove_poem => {
+          is_replaced = false
+          if read_file("poem") is not none { scenarios.remove_file("poem") }
+        }
+        :remove_notebook => {
+          if read_file(notebook_file) is not none { scenarios.remove_file(notebook_file) }
+        }
+      }
+
+      wait(100ms)
+    }
+
+    editor.type_text("\x11")
+    code = editor.wait_for_exit(2s)
+    found = read_file("poem") else ""
+    is_lost = is_hers and found.trim() != text
+    expect code == if is_lost { 1 } else { 0 }
+    if is_lost {
+      expect is_replaced and editor.terminal_output().replace("\r", "").contains("{text}\n")
+    }
+
+    if is_replaced and not may_overwrite { expect found == "theirs\n" }
+    expect (read_file(notebook_file) else "").contains("TUVZ") == steps.has(:correct)
+  })
+}
