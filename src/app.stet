@@ -53,6 +53,9 @@ pub fn App.change_notebook(edit self, take change: Change) {
   @unsaved.push(change)
 }
 
+// For when the notebook has no file, so that what's here is the only copy.
+pub fn App.mark_notebook_unsaved(edit self) { @unsaved = @book.as_changes() }
+
 // Takes the notebook from its file, which has to have all of our changes in it by now.
 pub fn App.adopt_saved(edit self, take saved: Notebook) {
   if saved.corrections != @book.corrections { @poem.set_corrections(saved.corrections) }

@@ -46,7 +46,7 @@ pub fn main() -> u8 {
 
   // The poet's work is saved however the screen ended.
   problems = work.save(paths).join(" ")
-  unsaved = work.unsaved_work()
+  unsaved = work.unsaved_work(paths)
   if unsaved.is_empty() { return code }
   for text in unsaved { Console.print(text) }
   io.report(1, "verse: {system.unquoted_line(problems)} What wasn't saved is printed above.")

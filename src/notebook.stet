@@ -43,6 +43,12 @@ pub fn Notebook.apply(edit self, change: Change) {
   }
 }
 
+// The changes that would make this notebook from an empty one.
+pub fn Notebook.as_changes(self) -> List<Change> {
+  @corrections.map((word, hers) => Change.correct(word, hers))
+    + @forms.map(shape => Change.define_form(shape))
+}
+
 pub fn find_folder() -> Path {
   settings.path("XDG_DATA_HOME/verse")
     else settings.path("HOME/.local/share/verse")

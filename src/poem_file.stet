@@ -23,9 +23,10 @@ pub fn Poem.contents(self) -> Text {
 
 // What we know of the file. `saved` is the poem that it holds, and `seen` is its exact bytes. A
 // save that fails may still have replaced the file, so the bytes that were `attempted` are ours
-// too.
+// too. It `is_hers` once she has saved it or asked to. Until then, others are free to change it.
 pub type PoemFile {
   pub readonly saved: Poem = Poem {},
+  pub is_hers: Bool = false,
   seen: List<u8> = [],
   attempted: List<u8>? = none,
 }
@@ -44,8 +45,17 @@ pub fn open(path: Path) -> PoemFile {
   PoemFile { saved: parse(contents), seen }
 }
 
-pub fn PoemFile.holds(self, text: Str, shape: Form) -> Bool {
-  @attempted is none and @saved.text == text and @saved.shape == shape
+pub fn PoemFile.is_saved(self, path: Path, text: Str, shape: Form) -> Bool {
+  @attempted is none
+    and @saved.text == text
+    and @saved.shape == shape
+    and (not @is_hers or @is_untouched(path))
+}
+
+// A file that can't be read can't be counted on. The save that follows says what's wrong with it.
+fn PoemFile.is_untouched(self, path: Path) -> Bool {
+  found = io.read(path) catch e { return e.reason is :missing and @seen.is_empty() }
+  found == @seen
 }
 
 pub fn PoemFile.save(edit self, path: Path, take poem: Poem, may_overwrite: Bool = false) {
@@ -61,5 +71,5 @@ pub fn PoemFile.save(edit self, path: Path, take poem: Poem, may_overwrite: Bool
     contents
   })
 
-  self = PoemFile { saved: poem, seen: contents }
+  self = PoemFile { saved: poem, is_hers: true, seen: contents }
 }

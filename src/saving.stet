@@ -1,5 +1,6 @@
 // Loads the poet's work, and saves it as she goes.
 import error
+import io
 import json
 import extra/term_ui as ui
 import ./app { App }
@@ -26,6 +27,7 @@ pub fn open(paths: Paths) -> Workspace {
 pub fn Workspace.autosave(edit self, paths: Paths) {
   is_asked = ui.is_pressed(:char('s'), mods: :ctrl)
   if not ui.every("save", save_interval) and not is_asked { return }
+  if is_asked { @file.is_hers = true }
 
   // She has to have been warned before Ctrl-S overwrites anything.
   @state.warnings = @save(paths, may_overwrite: is_asked and @has_conflict)
@@ -50,20 +52,24 @@ pub fn Workspace.save(edit self, paths: Paths, may_overwrite: Bool = false) -> L
 
 // This also picks up what she has corrected in another window.
 fn Workspace.sync_notebook(edit self, folder: Path) {
+  if not io.exists(notebook.file_in(folder)) { @state.mark_notebook_unsaved() }
   if not @state.unsaved.is_empty() { notebook.save(folder, @state.unsaved) }
   @state.adopt_saved(notebook.load(folder))
 }
 
-fn Workspace.is_poem_saved(self) -> Bool { @file.holds(@state.poem.text, @state.poem.shape) }
+fn Workspace.is_poem_saved(self, path: Path) -> Bool {
+  @file.is_saved(path, @state.poem.text, @state.poem.shape)
+}
+
 fn Workspace.poem(self) -> Poem { Poem { text: @state.poem.text, shape: @state.poem.shape } }
 
 fn Workspace.save_poem(edit self, path: Path, may_overwrite: Bool) {
-  if not @is_poem_saved() { @file.save(path, @poem(), may_overwrite) }
+  if not @is_poem_saved(path) { @file.save(path, @poem(), may_overwrite) }
 }
 
 // What would be lost if the program ended now.
-pub fn Workspace.unsaved_work(self) -> List<Text> {
+pub fn Workspace.unsaved_work(self, paths: Paths) -> List<Text> {
   var work = @state.unsaved.map(change => change.describe())
-  if not @is_poem_saved() { work.push(@poem().contents().trim_suffix("\n")) }
+  if not @is_poem_saved(paths.poem) { work.push(@poem().contents().trim_suffix("\n")) }
   work
 }
