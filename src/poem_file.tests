@@ -13,6 +13,15 @@ test "a first line that isn't a form stays in the poem" {
   expect parse("# form: odd; five\npond\n") == Poem { text: "# form: odd; five\npond" }
 }
 
+test "a remark about the form stays in the poem" {
+  text = "# form: a loose sonnet, after Keats\nday"
+  expect parse(text) == Poem { text }
+}
+
+test "a space beside a built-in form's name doesn't hide its lengths" {
+  expect parse("# form: haiku \npond").shape.slot(0).length == 5
+}
+
 // The editor turns each CR into a line break, so a poem never has one.
 test "a poem reads back as it was saved" (text: Text) {
   start = each("", "# form: haiku\n", "\u{feff}")
