@@ -22,6 +22,24 @@ test "a space beside a built-in form's name doesn't hide its lengths" {
   expect parse("# form: haiku \npond").shape.slot(0).length == 5
 }
 
+type Remark = Text where not it.bytes.any(byte => byte is ';' | '\r' | '\n')
+
+test "a first line that defines nothing gives a built-in form, or else stays" (remark: Remark) {
+  known = form.built_in[each(0, 2, 3)]
+  text = "{header}{each("", " ")}{each("", known.name.upper_ascii())}{remark}\npond"
+  if text.lines()[0][header.size..].trim().equals_no_case_ascii(known.name) {
+    expect parse(text) == Poem { text: "pond", shape: known }
+  } else {
+    expect parse(text) == Poem { text } or form.built_in.has(parse(text).shape)
+  }
+}
+
+test "a poem keeps a form of her own, even one that asks nothing" (name: Text, repeats: Bool) {
+  shape = form.define_own(name, each("", "5"), each("", "AA"), repeats) catch _ { return }
+  poem = Poem { text: "pond", shape }
+  expect parse(poem.contents()) == poem
+}
+
 // The editor turns each CR into a line break, so a poem never has one.
 test "a poem reads back as it was saved" (text: Text) {
   start = each("", "# form: haiku\n", "\u{feff}")
