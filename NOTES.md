@@ -27,7 +27,7 @@
 - A letter has a `?` if its line ends in a guess, or a guess had a say in which of the last word's sounds is used. It also has one if such a line could have been the first to get that letter, or had a say in who got the letter that the form wants there. A guess casts no doubt on what known words above it have settled.
 - A form's lengths go round until its pattern ends, and have to go into it evenly. A form that repeats takes new rhymes each time. Otherwise a line past its end is marked `✗` and `/-`.
 - A poet's form can't take a built-in name, and replaces her own of the same name. A poem keeps its copy of a form that's later changed or removed.
-- A file's first line can name a built-in form alone, as in `# form: haiku`. With no such line, the poem is free verse.
+- A file's first line can name a built-in form alone, as in `# form: haiku`. Any other form needs its definition, after a semicolon, or else the line is just a note. With no form, the poem is free verse.
 - A poem that isn't edited isn't rewritten. One that is gets LF line ends.
 - If something else changes the poem's file, saving stops with a warning until Ctrl-S overwrites it. Whatever is unsaved at the end is printed, and the exit code is 1.
 - If the poem's file or the notebook is removed while it's open, it's put back. But a poem that she has only read, with no edit or Ctrl-S, can be changed or removed without a warning.

@@ -12,13 +12,22 @@ fn parse(contents: Str) -> Poem {
   text = unix.trim_suffix("\n")
   (first, rest) = text.cut('\n')
   definition = first.strip_prefix(header) else return Poem { text }
-  shape = (form.built_in_named(definition) else Form.read(definition)) else return Poem { text }
+  shape = read_form(definition) else return Poem { text }
   Poem { text: rest else "", shape }
+}
+
+// With no semicolon, it's the name of a built-in form, or else just a remark.
+fn read_form(definition: Str) -> Form? {
+  if definition.has(';') { Form.read(definition) } else { form.built_in_named(definition.trim()) }
 }
 
 pub fn Poem.contents(self) -> Text {
   plain = "{@text}\n"
-  if parse(plain) == self { plain } else { "{header}{@shape}\n{plain}" }
+  if parse(plain) == self { return plain }
+
+  // A form of her own that asks nothing is only a name, which would pass for a remark.
+  end = if read_form("{@shape}") is none { ";" } else { "" }
+  "{header}{@shape}{end}\n{plain}"
 }
 
 // What we know of the file. `saved` is the poem that it holds, and `seen` is its exact bytes. A
