@@ -31,3 +31,14 @@ test "a correction improves the guesses that are built on the word" {
   entry = look_up(correcting("Persephone", "per-SEF-uh-nee"), "Persephone's")
   expect entry == Entry { source: :guessed, pronunciations: sound.parse_all("per-SEF-uh-neez") }
 }
+
+test "an ampersand is read as and" {
+  expect written("the sun & the moon") == ["the", "sun", "&", "the", "moon"]
+  expect look_up(Map(), "&") == look_up(Map(), "and")
+}
+
+test "a soft hyphen or another kind of apostrophe doesn't make a different word" {
+  [word] =
+    words_in(Map(), each("some\u{ad}thing", "don´t", "don‘t", "donʼt")) else panic("not one word")
+  expect word.entry.source is :listed
+}
