@@ -42,3 +42,23 @@ test "a soft hyphen or another kind of apostrophe doesn't make a different word"
     words_in(Map(), each("some\u{ad}thing", "don´t", "don‘t", "donʼt")) else panic("not one word")
   expect word.entry.source is :listed
 }
+
+test "every sign is counted, unless it's named here as silent" {
+  silent = "!\"#'()*+,-./:;<=>?[\\]^_`\{|}~"
+  keyboard =
+    List.filled_by(94, at => Char(u8('!' + at))).filter(char => not unicode.is_letter(char))
+  for sign in keyboard + "£€°".char_list() {
+    expected = if silent.contains("{sign}") { 2 } else { 3 }
+    expect (sign, written("day {sign} night").size) == (sign, expected)
+  }
+}
+
+test "a word is the same word however it's typed" {
+  apostrophe = each("'", "’", "‘", "ʼ", "´", "`")
+  unseen = each("", "\u{ad}", "\u{2060}")
+  for word in word_list.words.keys() {
+    typed = word.chars.map(char => "{char}").join(unseen).replace("'", apostrophe)
+    found = words_in(Map(), "{apostrophe}{typed.upper_ascii()}{apostrophe}")
+    expect (typed, found.map(each => each.entry)) == (typed, [look_up(Map(), word)])
+  }
+}
