@@ -16,8 +16,9 @@
 
 ## Other rules
 - A line with no words, or one that starts with `#`, takes no place in the form.
-- A hyphen divides words, and an apostrophe inside a word doesn't. Case and the kind of apostrophe don't matter to a correction.
+- A hyphen divides words, but a soft hyphen or an apostrophe inside a word doesn't. Case and the kind of apostrophe don't matter to a correction.
 - A word that's built on a known one, such as "fired", is still a guess, though it follows a correction of its stem.
+- `&` is the word "and". The signs `% @ $ £ € °` are guessed words, and the rest are silent, so `+ + +` can be an ornament.
 - Digits are guessed one at a time, and a word with no Latin letters is guessed as one syllable.
 - The list has a general American accent, so "sorry" rhymes with "starry", and "finger" doesn't rhyme with "singer". Small words such as "the" and "of" are unstressed wherever they stand.
 - If several readings fit, the earlier words keep their usual pronunciations. A line that can't fit is read in its usual way, apart from a last word that changes for the rhyme.

@@ -36,8 +36,20 @@ const max_endings = 2
 
 const digit_names = ["ZEE-roh", "WUN", "TOO", "THREE", "FOR", "FYV", "SIKS", "SEV-un", "AYT", "NYN"]
 
+// The signs that are said aloud, though not always in the same way.
+pub table sign_name(sign: Str) -> Str? {
+  "%"  => "per-SENT"
+  "@"  => "at"
+  "$"  => "DOL-erz"
+  "£"  => "POWNDZ"
+  "€"  => "YOOR-ohz"
+  "°"  => "di-GREEZ"
+  else => none
+}
+
 // The word is in lower case. `known` gives the pronunciations of the words that need no guess.
 pub fn guess(word: Str, known: fn(Str) -> Pronunciations?) -> Pronunciations {
+  if sign_name(word) is some(name) { return [respelled(name)] }
   from_digits(word)
     else from_known_stem(word, max_endings, known)
     else from_spelling(word, max_endings, known)

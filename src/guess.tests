@@ -41,3 +41,7 @@ test "a guess can rhyme with sorrow or sorry" {
   expect guessed("morrow")[0].rhyme() == word_list.words["sorrow"][0].rhyme()
   expect guessed("starry")[0].rhyme() == word_list.words["sorry"][0].rhyme()
 }
+
+test "a sign is read by its name" {
+  expect ["%", "@", "$", "£", "€", "°"].map(sign => guessed(sign)[0].count()) == [2, 1, 2, 1, 2, 2]
+}

@@ -20,10 +20,31 @@ pub data Word { start: Size, end: Size, entry: Entry }
 
 pub fn Word.is_guessed(self) -> Bool { @entry.source is :guessed }
 
+// What a character is to a word. A `sign` is said aloud, and a soft hyphen is `unseen`.
+type Role = letter | apostrophe | unseen | sign | gap
+
+fn role_of(char: Char) -> Role {
+  match char {
+    '\'' | '’' | '‘' | 'ʼ' | '´' | '`' => :apostrophe
+    '\u{ad}' | '\u{2060}' => :unseen
+    _ if unicode.is_letter(char) or char.is_digit() => :letter
+    else => if char == '&' or guess.sign_name("{char}") is not none { :sign } else { :gap }
+  }
+}
+
 // A word is the same word whatever its case, and however its accents and apostrophes were typed.
 pub fn key(written: Str) -> Text {
-  if written.is_ascii() { return written.lower_ascii() }
-  unicode.nfc(unicode.lower(written.replace("’", "'")))
+  if written.bytes.all(byte => byte.is_letter()) { return written.lower_ascii() }
+  var plain = ""
+  for char in written.chars {
+    match role_of(char) {
+      :apostrophe => plain.push('\'')
+      :unseen => {}
+      else => plain.push_char(char)
+    }
+  }
+
+  if plain == "&" { "and" } else { unicode.nfc(unicode.lower(plain)) }
 }
 
 fn known(corrections: Corrections, word: Str) -> Pronunciations? {
@@ -52,17 +73,22 @@ pub fn look_up(corrections: Corrections, written: Str) -> Entry {
   Entry { source: :guessed, pronunciations: guess.guess(word, stem => known(corrections, stem)) }
 }
 
-// A word is a run of letters and digits, which may have apostrophes inside it.
+// A word is a sign, or a run of letters and digits, which may have apostrophes inside it.
 fn word_spans(line: Str) -> List<(Size, Size)> {
-  var spans = List<(Size, Size)>(), at: Size = 0, is_in_word = false
+  var spans = List<(Size, Size)>(), at: Size = 0, previous = Role.gap
   for grapheme in unicode.graphemes(line) {
     end = at + grapheme.size
-    if grapheme.chars.any(char => unicode.is_letter(char) or char.is_digit()) {
-      if is_in_word { spans[spans.size - 1].1 = end } else { spans.push((at, end)) }
-      is_in_word = true
-    } else {
-      follows_letter = spans.last() is some(span) and span.1 == at
-      is_in_word = follows_letter and (grapheme == "'" or grapheme == "’")
+    role = role_of(grapheme.chars.first_where(char => role_of(char) is not :gap) else ' ')
+    match role {
+      :letter if previous is :letter | :apostrophe => spans[spans.size - 1].1 = end
+      :letter | :sign => spans.push((at, end))
+      else => {}
+    }
+
+    previous = match role {
+      :apostrophe if previous is not :letter => :gap
+      :unseen => previous
+      else => role
     }
 
     at = end

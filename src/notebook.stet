@@ -59,19 +59,21 @@ pub fn file_in(folder: Path) -> Path { "{folder}/notebook.json" }
 
 pub fn load(folder: Path) -> Notebook {
   saved = io.read(file_in(folder)) catch io.Error { reason: :missing, .. } { return Notebook {} }
-  json.decode_saved<Notebook>(saved)
+  decode(saved)
+}
+
+// A word may have been saved in a spelling that isn't its key, by hand or by an earlier release.
+fn decode(saved: [u8]) -> Notebook {
+  book = json.decode_saved<Notebook>(saved)
+  corrections = Map.of_pairs(book.corrections.map((word, hers) => (lexicon.key(word), hers)))
+  Notebook { corrections, forms: book.forms }
 }
 
 // Makes the changes to what the file holds now, so that those from another window are kept.
 pub fn save(folder: Path, changes: [Change]) {
   io.make_private_folders(folder)
   io.update(file_in(folder), wait: 1s, contents => {
-    var book = if contents is some(saved) {
-      json.decode_saved<Notebook>(saved)
-    } else {
-      Notebook {}
-    }
-
+    var book = if contents is some(saved) { decode(saved) } else { Notebook {} }
     for change in changes { book.apply(change) }
     (json.pretty(json.encode(book)) + "\n").into_bytes()
   })

@@ -35,3 +35,11 @@ test "a correction that's forgotten stays forgotten" {
   save("verse", [:forget("Toves")])
   expect load("verse").corrections.keys() == ["wabe"]
 }
+
+test "a correction that was saved in another spelling holds, and can be forgotten" {
+  io.make_folders("verse")
+  io.save(file_in("verse"), `{"corrections":{"Oʼer":["OH-er"]}}`)
+  expect lexicon.look_up(load("verse").corrections, "o'er").source is :corrected
+  save("verse", [:forget("o’er")])
+  expect load("verse") == Notebook {}
+}
