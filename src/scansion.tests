@@ -61,6 +61,12 @@ test "a word with two sounds doesn't make two other words rhyme" {
   expect lettered("find wind sinned", "AAA") == "AAB"
 }
 
+test "a rhyme isn't missed because a fit runs a word's last syllable in" {
+  poem = each("the child\nlittle child", "the smile\nall the while", "the heaven\none and seven")
+  expect verses(poem, "pair; 3; AA").map(verse => (verse.line.fits(), verse.letter))
+    == [(true, 0), (true, 0)]
+}
+
 // "Beard" is guessed to rhyme with "heard", and "sinned" and "toves" are guesses too.
 fn doubted(poem: Str, shape: Str) -> Text {
   verses(poem.replace(" / ", "\n"), "test; {shape}")
