@@ -16,6 +16,19 @@ test "listed words rhyme exactly as their families say" {
   expect expected.filter(family => not found.has(family)) == []
 }
 
+test "a word that counts one or two has the same rhyme either way, unless it's really another sound" {
+  var changing = List<Text>()
+  for word, all in words {
+    if all.any(said => said.count() == 1)
+        and all.any(said => said.count() == 2)
+        and all.any(said => said.rhyme() != all[0].rhyme()) {
+      changing.push(word)
+    }
+  }
+
+  expect changing == ["aged", "blessed", "learned", "prayer", "winged"]
+}
+
 test "sorry and sorrow have the vowel of far, and story has that of more" {
   vowels = ["sorry", "sorrow", "borrow", "story"].map(word => words[word][0].syllables[0].vowel)
   expect vowels == ["ar", "ar", "ar", "or"]
