@@ -100,7 +100,6 @@ chance dance
 change strange
 cheek seek speak weak
 child mild wild
-child wild
 chill fill hill ill still till until will
 chocolate favorite it sit temperate
 choose lose muse use whose
@@ -117,7 +116,6 @@ couldn't shouldn't wouldn't
 course horse
 cover lover
 create date eight fate gate great hate late state straight temperate wait weight
-cruel fuel jewel
 cup up
 curious glorious thus us various
 daffodils hills

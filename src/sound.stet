@@ -128,14 +128,17 @@ pub fn Pronunciation.rhyme(self) -> Text {
   strong = stressed.usual_vowel() + plain_consonants(stressed.coda + last.onset)
   var weak = last.usual_vowel()
 
-  // "Higher" rhymes with "fire", and "flower" with "hour", however they're counted.
-  if (strong == "y" or strong == "ow") and weak == "er" { weak = "r" }
-
   // Short vowels sound alike when they have no stress.
   if weak == "a" or weak == "e" or weak == "i" or weak == "o" { weak = "u" }
-  divider = if weak == "r" { "" } else { "-" }
-  "{strong}{divider}{weak}{plain_consonants(last.coda)}"
+  both = "{strong}-{weak}{plain_consonants(last.coda)}"
+  if not run_together.words().any(start => both.starts_with(start)) { return both }
+  both.replace("-er", "r").replace("-u", "")
 }
+
+// These can be said as one syllable, and rhyme as if they were. So "higher" rhymes with "fire",
+// "smile" with "while" and "heaven" with "seven", however they're counted.
+const run_together =
+  "y-er ow-er y-ul ow-ul oy-ul oo-ul ee-ul oh-um ee-ung ar-unt ev-un iv-un eev-un"
 
 // Spells each consonant sound in one way, so that "BACK" rhymes with "LAK".
 fn plain_consonants(consonants: Str) -> Text {

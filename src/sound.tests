@@ -37,6 +37,11 @@ test "fire rhymes with higher however it's counted" {
   expect rhymes("FYR", "HY-er") and rhymes("OWRZ", "FLOW-erz")
 }
 
+test "a syllable that can't be run in still counts in a rhyme" {
+  expect not rhymes("LY-un", "LYN") and not rhymes("FOR-in", "BORN")
+  expect not rhymes("myoo-ZEE-um", "SEEM") and not rhymes("LAY-er", "LAY")
+}
+
 test "a rhyme doesn't depend on how a sound was respelled" {
   expect rhymes("BACK", "LAK") and rhymes("FOX", "ROKS") and rhymes("WITCH", "RICH")
   expect rhymes("HEV-un", "SEH-vin") and rhymes("BURD", "WERD") and rhymes("EYE", "SKY")
