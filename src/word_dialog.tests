@@ -8,6 +8,11 @@ test "a correction changes every use of the word" {
   expect editor.underlined() == [] and not screen.contains("?")
 }
 
+test "a correction that has its hyphen before an r rhymes as it sounds" {
+  var editor = Desk("hurry\nmerry\nKerry", "x; ; ABB")
+  expect not editor.press("\t{clear}KEH-ree\r").contains("missed")
+}
+
 test "the dialog starts from the guess, which Enter confirms" {
   var editor = Desk("spire")
   screen = editor.press("\t")
