@@ -29,6 +29,35 @@ test "a word that counts one or two has the same rhyme either way, unless it's r
   expect changing == ["aged", "blessed", "learned", "prayer", "winged"]
 }
 
+// Other ways that a poet could write the same sounds, by the key that she's shown.
+table Respelling | listed: Str | others: Str {
+  starry         | "AR-"       | "AH-r AHR- AR-r"
+  story          | "OR-"       | "OH-r AW-r OHR- AWR- OR-r"
+  merry          | "AIR-"      | "EH-r E-r A-r AY-r EHR- AIR-r"
+  more           | "OR"        | "OHR AWR ORR"
+  care           | "AIR"       | "AYR EHR"
+  her            | "ER"        | "UR UHR ERR"
+  ever           | "er"        | "ur uhr"
+  drink          | "NK"        | "NGK"
+}
+
+test "a listed word keeps its rhyme however its sounds are respelled" {
+  way = each(Respelling.all)
+
+  // The ER of "NEER" and the OR of "POOR" aren't these vowels.
+  changed = words.values().flat_map(
+    all => all.filter(said => "{said}".replace("EE", "_").replace("OO", "_").contains(way.listed))
+  )
+
+  expect not changed.is_empty()
+  for said in changed {
+    for other in way.others.words() {
+      typed = "{said}".replace(way.listed, other)
+      expect (typed, sound.parse(typed).rhyme()) == (typed, said.rhyme())
+    }
+  }
+}
+
 test "sorry and sorrow have the vowel of far, and story has that of more" {
   vowels = ["sorry", "sorrow", "borrow", "story"].map(word => words[word][0].syllables[0].vowel)
   expect vowels == ["ar", "ar", "ar", "or"]
