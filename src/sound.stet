@@ -121,16 +121,16 @@ pub fn Syllable.usual_vowel(self) -> Text {
 pub fn Pronunciation.rhyme(self) -> Text {
   last = @syllables[@count() - 1]
   if last.is_stressed or @count() == 1 or not @syllables[@count() - 2].is_stressed {
-    return last.usual_vowel() + plain_consonants(last.coda)
+    return plain_sound(last.usual_vowel(), last.coda)
   }
 
   stressed = @syllables[@count() - 2]
-  strong = stressed.usual_vowel() + plain_consonants(stressed.coda + last.onset)
+  strong = plain_sound(stressed.usual_vowel(), stressed.coda + last.onset)
   var weak = last.usual_vowel()
 
   // Short vowels sound alike when they have no stress.
   if weak == "a" or weak == "e" or weak == "i" or weak == "o" { weak = "u" }
-  both = "{strong}-{weak}{plain_consonants(last.coda)}"
+  both = "{strong}-{plain_sound(weak, last.coda)}"
   if not run_together.words().any(start => both.starts_with(start)) { return both }
   both.replace("-er", "r").replace("-u", "")
 }
@@ -140,12 +140,31 @@ pub fn Pronunciation.rhyme(self) -> Text {
 const run_together =
   "y-er ow-er y-ul ow-ul oy-ul oo-ul ee-ul oh-um ee-ung ar-unt ev-un iv-un eev-un"
 
+// The vowel that this one makes with an r after it, if the key has one for that.
+table joined_to_r(vowel: Str) -> Str? {
+  "ar" or "ah"                => "ar"
+  "or" or "o" or "oh" or "aw" => "or"
+  "air" or "a" or "ay" or "e" => "air"
+  "er" or "u"                 => "er"
+  else                        => none
+}
+
+// Spells a vowel and the consonants after it in one way, so that "KEH-ree" rhymes with "MAIR-ee".
+fn plain_sound(vowel: Str, consonants: Str) -> Text {
+  plain = plain_consonants(consonants)
+  if plain.strip_prefix("r") is some(rest) and joined_to_r(vowel) is some(joined) {
+    return joined + rest
+  }
+
+  vowel + plain
+}
+
 // Spells each consonant sound in one way, so that "BACK" rhymes with "LAK".
 fn plain_consonants(consonants: Str) -> Text {
   if consonants.size <= 1 and consonants != "c" and consonants != "x" { return consonants }
   respelled = consonants.replace("tch", "ch").replace("c", "k").replace("kh", "ch")
   var plain = ""
-  for letter in respelled.replace("x", "ks").chars {
+  for letter in respelled.replace("x", "ks").replace("ngk", "nk").chars {
     // A doubled letter is one sound, but "FING-ger" has a g that "SING-er" hasn't.
     is_doubled = plain.ends_with("{letter}") and not plain.ends_with("ng")
     if not is_doubled { plain.push_char(letter) }

@@ -44,10 +44,13 @@ table Respelling | listed: Str | others: Str {
 test "a listed word keeps its rhyme however its sounds are respelled" {
   way = each(Respelling.all)
 
-  // The ER of "NEER" and the OR of "POOR" aren't these vowels.
-  changed = words.values().flat_map(
-    all => all.filter(said => "{said}".replace("EE", "_").replace("OO", "_").contains(way.listed))
-  )
+  // The ER of "NEER" or "EYERN" and the OR of "POOR" aren't these vowels.
+  changed = words.values()
+    .flat_map(all => all)
+    .filter(
+      said => "{said}".contains(way.listed)
+        and not ["eer", "eyer", "oor"].any(other => "{said}".lower_ascii().contains(other))
+    )
 
   expect not changed.is_empty()
   for said in changed {
