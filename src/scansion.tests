@@ -57,6 +57,11 @@ test "a word with two sounds takes the one that the pattern needs" {
   expect lettered("wind find", "") == "AA"
 }
 
+test "a word with two sounds leaves a later line the only one that it has" {
+  expect lettered("shone stone gone", "ABC") == "ABC"
+  expect lettered("read need said bed", "AB") == "ABAA"
+}
+
 test "a word with two sounds doesn't make two other words rhyme" {
   expect lettered("find wind sinned", "AAA") == "AAB"
 }
