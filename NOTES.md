@@ -24,7 +24,7 @@
 - If several readings fit, the earlier words keep their usual pronunciations. A line that can't fit is read in its usual way, apart from a last word that changes for the rhyme.
 - Only full rhymes count, and a word rhymes with itself when it's read the same way. A word that's stressed on its next to last syllable rhymes from there, and any other on its last, so "eternity" rhymes with "me".
 - A word that counts one or two, such as "fire", "smile" or "heaven", has the same rhyme either way, unless it changes its sound as "blessed" does.
-- A last word with two sounds, such as "wind", takes the one that suits the pattern, but never at the cost of a fit. That's the one that the most lines wanting its letter could share, then one that no line above has for another letter, and then the one that the fewest others could share.
+- A last word with two sounds, such as "wind", takes the one that suits the pattern, but never at the cost of a fit. If any choice of sounds meets the whole pattern, it's found. Otherwise the word takes the sound that the most lines wanting its letter could share, then one that no other letter needs, and then the one that the fewest others could share.
 - A form's letter goes to the first new rhyme on a line that wants it. Lines with different letters shouldn't rhyme.
 - A letter has a `?` if its line ends in a guess, or a guess had a say in which of the last word's sounds is used. It also has one if such a line could have been the first to get that letter, or had a say in who got the letter that the form wants there. A guess casts no doubt on what known words above it have settled.
 - A form's lengths go round until its pattern ends, and have to go into it evenly. A form that repeats takes new rhymes each time. Otherwise a line past its end is marked `✗` and `/-`.

@@ -51,6 +51,7 @@ The proofs stop short of the screen and the files, and say nothing about a call 
 
 ## What's only tested
 - The screen. Generated poems, with notes, corrections, patterns and repeating forms, are read back from it and compared with a plain model that tries every combination. That covers the counts, verdicts, letters, marks and underlines, on lines that wrap and pages that scroll.
+- That words with two sounds meet the pattern whenever some choice of sounds would. That's compared with trying every combination, on poems of up to seven lines.
 - That a letter with no `?` keeps its meaning when a guess turns out to rhyme with nothing, or with a line that the form pairs it with. That's tried on all three-line poems of two rhymes and two letters, and on generated longer ones.
 - The built-in list. Every word's rhymes, counts and stresses are compared with tables in ordinary spelling. The tables were drawn from the list and then checked by reading, with no dictionary, so they catch a later slip better than a shared mistake.
 - The spelling rules, which get the count right for over 92% of the built-in list, and the rhyme for over 70%.

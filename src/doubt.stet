@@ -103,6 +103,9 @@ fn of_sounds(ends: [Ending]) -> List<Bool> {
   claim every at, end in ends { result[at] or not end.is_guessed }
   claim if not ends.any(end => end.is_guessed) { not result.has(true) }
 
+  var unsure = ends.map(end => end.is_guessed)
+  if not unsure.has(true) { return unsure }
+
   var guessed_rhymes = Set<Text>(), guessed_letters = Set<Int>()
   for end in ends {
     if not end.is_guessed { continue }
@@ -110,19 +113,18 @@ fn of_sounds(ends: [Ending]) -> List<Bool> {
     if end.wanted is some(letter) { guessed_letters.add(letter) }
   }
 
-  var unsure = List<Bool>()
-  for end in ends {
-    invariant if not ends.any(each => each.is_guessed) {
-      guessed_rhymes.is_empty() and guessed_letters.is_empty() and not unsure.has(true)
+  // Whichever sound a line takes, others may have to make room for it, above it or below.
+  var has_spread = true
+  while has_spread {
+    has_spread = false
+    for at, end in ends {
+      if unsure[at] or end.rhymes.size < 2 { continue }
+      if end.rhymes.any(rhyme => guessed_rhymes.has(rhyme))
+          or (end.wanted is some(letter) and guessed_letters.has(letter)) {
+        (unsure[at], has_spread) = (true, true)
+        guessed_rhymes.extend(end.rhymes)
+      }
     }
-
-    meets_guess = end.rhymes.any(rhyme => guessed_rhymes.has(rhyme))
-      or (end.wanted is some(letter) and guessed_letters.has(letter))
-    is_swayed = end.rhymes.size > 1 and meets_guess
-    unsure.push(end.is_guessed or is_swayed)
-
-    // Whichever sound this line takes, the lines below it will try to avoid.
-    if is_swayed { guessed_rhymes.extend(end.rhymes) }
   }
 
   unsure

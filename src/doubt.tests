@@ -54,9 +54,13 @@ fn outcomes(ends: [Ending]) -> List<List<Ending>> {
 
 fn are_paired(a: Ending, b: Ending) -> Bool { a.wanted is not none and a.wanted == b.wanted }
 
-fn check_plain_letters_stand(ends: [Ending]) {
+fn doubts_of(ends: [Ending]) -> List<Bool> {
   rhymes = chosen(ends)
-  doubts = of_letters(List.filled_by(ends.size, at => Ending { ..ends[at], chosen: rhymes[at] }))
+  of_letters(List.filled_by(ends.size, at => Ending { ..ends[at], chosen: rhymes[at] }))
+}
+
+fn check_plain_letters_stand(ends: [Ending]) {
+  doubts = doubts_of(ends)
   letters = letters_of(ends)
   for at, letter in letters {
     if letter >= first_spare and letters.find(letter) is some(first) and ends[first].is_guessed {
@@ -105,4 +109,11 @@ test "a guess can sway one word's sound by way of another's" {
     (:bc, false, 0),
     (:a, true, none),
   ]))
+}
+
+test "a guess can sway a word above it, which makes room for another" {
+  ends =
+    ends_of([(:bc, false, 0), (:ab, false, 1), (:a, true, 2), (:c, false, none), (:c, false, none)])
+  expect chosen(ends) == ["c", "b", "a", "c", "c"]
+  expect doubts_of(ends) == List.filled(5, true)
 }

@@ -144,24 +144,64 @@ fn Poem.readings(self, words: [Sample], length: Int?) -> List<Reading> {
   all.filter(reading => all.first_where(other => ending(other) == ending(reading)) == reading)
 }
 
-// The line after those that are `settled` takes the rhyme that the most lines with its letter could
-// have, then one that wasn't first used for another letter, then the one that the fewest in the
-// poem could have, and then the one that comes up first among the lines with its letter.
-fn choose(options: [List<Reading>], asks: [Ask], settled: [Reading]) -> Reading {
-  wanted = asks[settled.size].letter
-  lines = List.filled_by(asks.size, at => at)
-  in_poem = options.flat_map(readings => readings.map(ending))
-  partners = lines.filter(at => asks[at].letter == wanted).flat_map(at => options[at].map(ending))
-  above = lines[..settled.size].filter(at => wanted is not none and asks[at].letter is not none)
-  options[settled.size].min_by(
-    reading => (
-      -partners.count(rhyme => rhyme == ending(reading)),
-      above.first_where(at => ending(settled[at]) == ending(reading)) is some(first)
-        and asks[first].letter != wanted,
-      in_poem.count(rhyme => rhyme == ending(reading)),
-      partners.find(ending(reading)) else panic("a line is its own partner"),
-    )
-  ) else panic("a line has no reading")
+// The rhymes that a line could have, with the letter that it wants.
+data End { rhymes: List<Text>, wanted: Int? }
+
+// How many lines with this letter could have the rhyme, how many in the poem, and where it first
+// comes up among those with the letter.
+fn standing(ends: [End], wanted: Int?, rhyme: Str) -> (Int, Int, Int) {
+  partners = ends.filter(end => end.wanted == wanted).flat_map(end => end.rhymes)
+  (
+    partners.count(each => each == rhyme),
+    ends.count(end => end.rhymes.has(rhyme)),
+    partners.find(rhyme) else panic("a line is its own partner"),
+  )
+}
+
+// Gives the letter one of the most shared rhymes of its first line. If they're all kept for other
+// letters, it turns one of those out, as long as that finds another.
+fn keep(ends: [End], letter: Int, kept: Map<Text, Int>, passed: List<Text>) -> Map<Text, Int>? {
+  first = ends.first_where(end => end.wanted == letter) else panic("no line wants it")
+  most = first.rhymes.map(rhyme => standing(ends, letter, rhyme).0).max()
+  for rhyme in first.rhymes.sorted_by(each => (kept.has(each), standing(ends, letter, each))) {
+    if passed.has(rhyme) or most != standing(ends, letter, rhyme).0 { continue }
+    var after = kept
+    if kept.get(rhyme) is some(other) {
+      after = keep(ends, other, kept, passed + [rhyme]) else continue
+    }
+
+    after[rhyme] = letter
+    return after
+  }
+
+  none
+}
+
+// Each line takes the rhyme that the most lines with its letter could have, then the one that's
+// kept for its letter, then one that isn't kept for another, and then goes by its standing.
+fn choose(options: [List<Reading>], asks: [Ask]) -> List<Reading> {
+  ends = List.filled_by(asks.size, at => End {
+    rhymes: options[at].map(ending),
+    wanted: asks[at].letter,
+  })
+
+  var kept = Map<Text, Int>()
+  for letter in Set.of(asks.filter_map(ask => ask.letter)) {
+    if keep(ends, letter, kept, []) is some(after) { kept = after }
+  }
+
+  List.filled_by(
+    asks.size,
+    at => options[at].min_by(reading => {
+      (partners, in_poem, place) = standing(ends, asks[at].letter, ending(reading))
+      preference = match (asks[at].letter, kept.get(ending(reading))) {
+        (some(wanted), some(holder)) => if wanted == holder { 0 } else { 2 }
+        else => 1
+      }
+
+      (-partners, preference, in_poem, place)
+    }) else panic("a line has no reading"),
+  )
 }
 
 fn letters(rhymes: [Text], asks: [Ask], shape: Shape) -> List<Int> {
@@ -192,8 +232,7 @@ pub fn Poem.measure(self) -> List<Measured> {
   verses = @items.map(item => item.words()).filter(words => not words.is_empty())
   asks = @shape.written_out(verses.size)
   options = List.filled_by(verses.size, at => @readings(verses[at], asks[at].length))
-  var readings = List<Reading>()
-  for _ in verses { readings.push(choose(options, asks, readings)) }
+  readings = choose(options, asks)
   lettered = letters(readings.map(ending), asks, @shape)
   List.filled_by(verses.size, at => {
     doubt = if verses[at].any(word => @is_guess(word)) { "?" } else { "" }

@@ -5,9 +5,9 @@
 pub data LineEnd { rhymes: List<Text>, wanted: Int? } where rhymes.size > 0
 
 // Returns the position of the rhyme that each line should end on. That's the one that most lines
-// with the same wanted letter could share, then one that no line above has taken for another
-// letter, and then the one that the fewest others could share. A tie goes to the first in the poem,
-// so that the lines agree.
+// with the same wanted letter could share, then the one that's kept for that letter, then one that
+// isn't kept for another, and then the one that the fewest others could share. A tie goes to the
+// first in the poem, so that the lines agree.
 pub fn choose(ends: [LineEnd]) -> List<Size> {
   var by_letter = Map<(Int?, Text), Tally>(), in_poem = Map<Text, Int>()
   for end in ends {
@@ -17,24 +17,57 @@ pub fn choose(ends: [LineEnd]) -> List<Size> {
     }
   }
 
-  var picks = List<Size>(), taken_for = Map<Text, Int>()
+  // A letter's options are the most shared rhymes of the first line that wants it.
+  var options = Map<Int, List<Text>>()
   for end in ends {
-    best = end.rhymes.find_min_by(rhyme => {
-      tally = by_letter[(end.wanted, rhyme)]
-      is_taken =
-        end.wanted is some(letter) and taken_for.get(rhyme) is some(other) and other != letter
-      (-tally.lines, is_taken, in_poem[rhyme], tally.order)
-    })
-
-    pick = best else panic("a line has no rhyme")
-    if end.wanted is some(letter) { _ = taken_for.get_or_insert(end.rhymes[pick], letter) }
-    picks.push(pick)
+    if end.wanted is some(letter) and not options.has(letter) {
+      most = end.rhymes.map(rhyme => by_letter[(end.wanted, rhyme)].lines).max()
+      options[letter] = end.rhymes
+        .filter(rhyme => most == by_letter[(end.wanted, rhyme)].lines)
+        .sorted_by(rhyme => in_poem[rhyme])
+    }
   }
 
-  picks
+  var kept_for = Map<Text, Int>()
+  for letter, _ in options {
+    var tried = Set<Text>()
+    _ = keep_rhyme_for(letter, options, edit kept_for, edit tried)
+  }
+
+  ends.map(
+    end => end.rhymes.find_min_by(rhyme => {
+      tally = by_letter[(end.wanted, rhyme)]
+      holder = if end.wanted is none { none } else { kept_for.get(rhyme) }
+      (-tally.lines, holder != end.wanted, holder is not none, in_poem[rhyme], tally.order)
+    }) else panic("a line has no rhyme")
+  )
 }
 
 data Tally { order: Int, lines: Int = 0 }
+
+// Keeps a rhyme for this letter alone, and returns false if it can't. If none of its options is
+// free, it takes one from a letter that can be given another. That's a search for an augmenting
+// path, so every letter gets a rhyme of its own if there's any way to do it.
+fn keep_rhyme_for(
+  letter: Int,
+  options: Map<Int, List<Text>>,
+  edit kept_for: Map<Text, Int>,
+  edit tried: Set<Text>,
+) -> Bool {
+  for rhyme in options[letter].sorted_by(each => kept_for.has(each)) {
+    if tried.has(rhyme) { continue }
+    tried.add(rhyme)
+    holder = kept_for.get(rhyme)
+    if holder is some(other) and not keep_rhyme_for(other, options, edit kept_for, edit tried) {
+      continue
+    }
+
+    kept_for[rhyme] = letter
+    return true
+  }
+
+  false
+}
 
 // The letters that have been given out. No two rhymes have the same one.
 type Lettering { letters: Map<Text, Int> = Map(), used: Set<Int> = Set(), next_spare: Int }
