@@ -11,6 +11,9 @@ with Env = FakeEnv { vars: Map.of_pairs([("XDG_DATA_HOME", "/data")]), arguments
   Stdout, Console = FakeStdout.new(),
   Terminal = FakeTerminal.new()
 
+// What a program sends as it gives the screen back to the shell.
+const leave_screen = "\x1b[?1049l"
+
 test "Ctrl-Q quits, and the terminal is put back" {
   // If the key were lost, the program would rightly keep running.
   run_as_written()
@@ -111,4 +114,12 @@ test "wherever the disk starts to fail, each piece of work is either saved or pr
 
   poem = "# form: step; 2 1\ntoves and wabe\n"
   expect (Fs.files.get("poem.txt") is some(saved) and saved == poem) or printed.ends_with(poem)
+}
+
+test "Ctrl-Z in a correction doesn't drop her into the shell" {
+  run_as_written()
+  Stdin.after(1s, "toves\tx")
+  Stdin.after(2s, "\x1a")
+  Stdin.after(3s, "\x11")
+  expect main() == 0 and Stdout.out.utf8_lossy().count(leave_screen) == 1
 }
