@@ -123,3 +123,12 @@ test "Ctrl-Z in a correction doesn't drop her into the shell" {
   Stdin.after(3s, "\x11")
   expect main() == 0 and Stdout.out.utf8_lossy().count(leave_screen) == 1
 }
+
+test "no control key but Ctrl-C and Ctrl-Q leaves the editor, from any screen" {
+  run_as_written()
+  Stdin.after(1s, "toves" + each("", "\t", "\x06", "\x06n", "\x1bOP"))
+  Stdin.after(2s, "{Char(u8(each(0..32)))}".replace("\x03", "").replace("\x11", ""))
+  Signals.after(3s, :term)
+  _ = main()
+  expect Signals.exit_signal == :term and Stdout.out.utf8_lossy().count(leave_screen) == 1
+}
