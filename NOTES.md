@@ -33,5 +33,6 @@
 - A poem that isn't edited isn't rewritten. One that is gets LF line ends.
 - If something else changes the poem's file, saving stops with a warning until Ctrl-S overwrites it. Whatever is unsaved at the end is printed, and the exit code is 1.
 - If the poem's file or the notebook is removed while it's open, it's put back. But a poem that she has only read, with no edit or Ctrl-S, can be changed or removed without a warning.
+- Ctrl-Z does nothing in a dialog, and never suspends the editor.
 - A correction reaches her other open windows in about two seconds.
 - The editor won't start on a poem that isn't UTF-8 or with a damaged notebook, and changes neither.

@@ -27,9 +27,14 @@ pub fn show(edit state: App) {
 
   // A dialog takes every key, so this has to get ahead of it.
   ui.intercept_keys(event => {
-    is_quit = state.dialog is not none and event is :key(:char('q'), :ctrl)
-    if is_quit { ui.quit() }
-    is_quit
+    if state.dialog is none { return false }
+    match event {
+      :key(:char('q'), :ctrl) => ui.quit()
+      :key(:char('z'), :ctrl) => {}  // She means undo, but it would suspend the program.
+      else => return false
+    }
+
+    true
   })
 
   match state.dialog {
