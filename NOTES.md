@@ -1,6 +1,11 @@
 # Notes
 
 ## Open questions about the spec
+- May a repeating form use a rhyme again in a later stanza? Here it may not, since one sound has one letter. In heroic couplets, day/way, night/light, say/may has two misses, and a long poem will have many. The alternative is to letter each stanza by itself.
+- Should "history" rhyme with "mystery" when a fit makes one two syllables and the other three? Here lines rhyme as they're read, so that's a miss. The alternative is to let a line rhyme by a pronunciation that isn't the one that's counted.
+- Should a form with one length and no rhymes hold for every line? Here it has one line unless it repeats, though the dialog says "10 for every line". And X in a pattern is a letter like any other, so XAXA asks the X lines to rhyme.
+- Should the top row and the sentence below the poem show doubt? Here only the margin and the word do, so "2 fit · 1 rhyme missed" may rest on a guess.
+- How small a window has to work? Here 40 by 12 does. In a smaller one, the margin and the rows below may leave no room for the poem.
 - Do a word's "listed pronunciations" include guesses? Here they do. A line can fit by a guess, and its count then carries a `?`.
 - Does a correction override the built-in list too, or only a guess? Here it replaces both, since the poet's accent may not be the list's.
 - When does a rhyme letter rest on a guess? Any guessed word might turn out to rhyme with any line, but a `?` on every letter would say nothing. Here a letter has one if a guess could change what it says, by rhyming with nothing or with the lines that the form pairs it with. So under AB, "me" after "Persephone" is a plain `B`, and only Persephone's line has the `?`.

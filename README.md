@@ -45,7 +45,7 @@ These hold for any poem, form and corrections.
 - **Letters.** Two lines get the same letter exactly when the readings that are kept for them end in the same rhyme sound. A miss is recorded somewhere exactly when the poem, as it's read, doesn't rhyme as the pattern asks. Working out a sound, choosing between a word's two sounds, a repeating form's later letters, and which line gets the blame for a miss are only tested.
 - **Corrections.** Wherever a word that you've corrected stands in the poem, it's read in one of your ways. Any other word gets the list's entry, or else is labeled a guess. The poem is always measured by the corrections in the window's notebook, and correcting or forgetting a word leaves the others alone. Which spellings count as the same word is only tested.
 - **Guesses.** A line that ends in a guess has a doubtful letter, and a poem with no guess has none. If the first line to want a letter ends in a guess, every line that wants it has a doubtful letter, unless it rhymes with a known word that the form doesn't pair it with. The other ways that doubt spreads are only tested. The style for a guess is underlined, and those for listed and corrected words aren't.
-- **Edits.** The measurements are always those of the text that's in the editor and the draft's form. What each key does is only tested.
+- **Edits.** The measurements are always those of the text that's in the editor and the form that you've chosen. What each key does is only tested.
 
 The proofs stop short of the screen and the files, and say nothing about a call that panics.
 
@@ -54,7 +54,8 @@ The proofs stop short of the screen and the files, and say nothing about a call 
 - That words with two sounds meet the pattern whenever some choice of sounds would. That's compared with trying every combination, on poems of up to seven lines.
 - That a letter with no `?` keeps its meaning when a guess turns out to rhyme with nothing, or with a line that the form pairs it with. That's tried on all three-line poems of two rhymes and two letters, and on generated longer ones.
 - The built-in list. Every word's rhymes, counts and stresses are compared with tables in ordinary spelling. The tables were drawn from the list and then checked by reading, with no dictionary, so they catch a later slip better than a shared mistake.
+- Which signs are counted, and that a word keeps its sound however it's typed or respelled.
 - The spelling rules, which get the count right for over 92% of the built-in list, and the rhyme for over 70%.
-- Forms, and saving: through a restart, a power cut, a full or failing disk, a damaged notebook and two windows at once.
+- Forms, and saving: through a restart, a power cut, a full or failing disk, a damaged notebook, a file that's replaced or removed, and two windows at once.
 
 Indexes and arithmetic are checked at run time. If one of those checks fails while you type, that key is undone and the editor carries on.
