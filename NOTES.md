@@ -2,13 +2,8 @@
 
 ## Open questions about the spec
 - May a repeating form use a rhyme again in a later stanza? Here it may not, since one sound has one letter. In heroic couplets, day/way, night/light, say/may has two misses, and a long poem will have many. The alternative is to letter each stanza by itself.
-- Should "history" rhyme with "mystery" when a fit makes one two syllables and the other three? Here lines rhyme as they're read, so that's a miss. The alternative is to let a line rhyme by a pronunciation that isn't the one that's counted.
 - Should a form with one length and no rhymes hold for every line? Here it has one line unless it repeats, though the dialog says "10 for every line". And X in a pattern is a letter like any other, so XAXA asks the X lines to rhyme.
 - Should the top row and the sentence below the poem show doubt? Here only the margin and the word do, so "2 fit · 1 rhyme missed" may rest on a guess.
-- How small a window has to work? Here 40 by 12 does. In a smaller one, the margin and the rows below may leave no room for the poem.
-- Do a word's "listed pronunciations" include guesses? Here they do. A line can fit by a guess, and its count then carries a `?`.
-- Does a correction override the built-in list too, or only a guess? Here it replaces both, since the poet's accent may not be the list's.
-- When does a rhyme letter rest on a guess? Any guessed word might turn out to rhyme with any line, but a `?` on every letter would say nothing. Here a letter has one if a guess could change what it says, by rhyming with nothing or with the lines that the form pairs it with. So under AB, "me" after "Persephone" is a plain `B`, and only Persephone's line has the `?`.
 - Should stresses be judged against a meter? A form is only "line lengths and rhyme pattern", so they're marked and never judged.
 
 ## Rules that must always hold
@@ -26,12 +21,16 @@
 - `&` is the word "and". The signs `% @ $ £ € °` are guessed words, and the rest are silent, so `+ + +` can be an ornament.
 - Digits are guessed one at a time, and a word with no Latin letters is guessed as one syllable.
 - The list has a general American accent, so "sorry" rhymes with "starry", and "finger" doesn't rhyme with "singer". Small words such as "the" and "of" are unstressed wherever they stand.
+- A line may fit by a guess, and its count then has a `?`.
+- A correction overrides the list as well as a guess.
 - If several readings fit, the earlier words keep their usual pronunciations. A line that can't fit is read in its usual way, apart from a last word that changes for the rhyme.
 - Only full rhymes count, and a word rhymes with itself when it's read the same way. A word that's stressed on its next to last syllable rhymes from there, and any other on its last, so "eternity" rhymes with "me".
+- Lines rhyme as they're read, so "history" in two syllables misses "mystery" in three.
 - A word that counts one or two, such as "fire", "smile" or "heaven", has the same rhyme either way, unless it changes its sound as "blessed" does.
 - A last word with two sounds, such as "wind", takes the one that suits the pattern, but never at the cost of a fit. If any choice of sounds meets the whole pattern, it's found. Otherwise the word takes the sound that the most lines wanting its letter could share, then one that no other letter needs, and then the one that the fewest others could share.
 - A form's letter goes to the first new rhyme on a line that wants it. Lines with different letters shouldn't rhyme.
 - A letter has a `?` if its line ends in a guess, or a guess had a say in which of the last word's sounds is used. It also has one if such a line could have been the first to get that letter, or had a say in who got the letter that the form wants there. A guess casts no doubt on what known words above it have settled.
+- No other letter has a `?`, though a guess might turn out to rhyme with any line. So under AB, "me" after "Persephone" is a plain `B`.
 - A form's lengths go round until its pattern ends, and have to go into it evenly. A form that repeats takes new rhymes each time. Otherwise a line past its end is marked `✗` and `/-`.
 - A poet's form can't take a built-in name, and replaces her own of the same name. A poem keeps its copy of a form that's later changed or removed.
 - A file's first line can name a built-in form alone, as in `# form: haiku`. Any other form needs its definition, after a semicolon, or else the line is just a note. With no form, the poem is free verse.

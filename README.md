@@ -36,6 +36,8 @@ Press Ctrl-F, pick haiku, and write:
 
 The poem is saved every second and when you leave, as plain text with its form on the first line. Your corrections and forms hold for all your poems. They're in `verse/notebook.json` under `$XDG_DATA_HOME`, or else under `~/.local/share`.
 
+The window has to be at least 40 columns by 12 rows. A smaller one may leave no room for the poem.
+
 Each edit measures the whole poem again, which takes about 10 ms for every thousand lines.
 
 ## What's proved
