@@ -78,3 +78,54 @@ test "the screen agrees with trying every combination" (words: Samples, target: 
   marks = screen.lines()[1]
   expect marks.count("/") + marks.count("˘") == count
 }
+
+// The letters and arrows beside a poem that has one of these words on each line.
+fn letters_beside(words: Str, shape: Str) -> Text {
+  var editor = Desk(words.replace(" ", "\n"), shape, (80, 60))
+  screen = editor.press("")
+  screen.lines()
+    .filter(row => row.contains("│") and row.bytes.last() is some('a'..='z'))
+    .map(row => row.cut_text("│").0.replace(" ", ""))
+    .map(margin => "{margin[margin.bytes.find_where(byte => byte.is_letter()) else 0..]}")
+    .join(" ")
+}
+
+const couplets = "heroic couplets; 10; AA; repeats"
+const ballad = "ballad; 8 6; ABCB; repeats"
+
+test "a later stanza may use a rhyme again, and shows its old letter" {
+  expect letters_beside("day way night light say may", couplets) == "A A B B A A"
+  expect letters_beside("tree day stone way me say night may", ballad) == "A B C B A B F B"
+
+  var editor = Desk("day\nway\nnight\nlight\nsay\nmay", couplets)
+  expect not editor.press("").contains("missed")
+}
+
+test "Wordsworth misses no rhyme in Daffodils" {
+  ends = "cloud hills crowd daffodils trees breeze shine way line bay glance dance "
+    + "they glee gay company thought brought lie mood eye solitude fills daffodils"
+  expect not letters_beside(ends, "daffodils; 8; ABABCC; repeats").contains("→")
+}
+
+test "an arrow names the letter of the line that set the rhyme in its stanza" {
+  expect letters_beside("day way night light say stone", couplets) == "A A B B A C→A"
+  expect letters_beside("day night way light stone bone known white", "quatrains; ; ABAB; repeats")
+    == "A B A B C C→B C B"
+
+  var editor = Desk("day\nway\nnight\nlight\nsay\nstone", couplets)
+  screen = editor.press("")
+  expect screen.contains("· 1 rhyme missed\n") and screen.contains("The form wants rhyme A here.")
+}
+
+test "an arrow names the form's letter if no line of the stanza has set that rhyme" {
+  expect letters_beside("tree day stone way me say day may", ballad) == "A B C B A B B→F B"
+}
+
+test "a line that isn't written yet shows the letter that its stanza has set" {
+  var editor = Desk("day\nway\nnight\nlight\nsay\n", couplets)
+  expect editor.press("").contains("   /10  A    │")
+}
+
+test "a form that doesn't repeat can't use a rhyme again" {
+  expect letters_beside("day night way light say", "sonnet; 10; ABAB CDCD EFEF GG") == "A B A B A→C"
+}
