@@ -227,17 +227,38 @@ fn letters(rhymes: [Text], asks: [Ask], shape: Shape) -> List<Int> {
 // `margin` leaves out the spaces, and the question mark that a letter may have.
 pub data Measured { words: List<Sample>, reading: List<Way>, margin: Text }
 
+// The positions of the lines that are judged together. That's all of them, unless a pattern
+// repeats.
+fn Shape.stanzas(self, count: Size) -> List<List<Int>> {
+  lines: List<Int> = List.filled_by(count, at => at)
+  if not @repeats or @pattern.is_empty() { return [lines] }
+  lines.group_by(at => at / @pattern.size).values()
+}
+
 // Returns an item for each line of verse.
 pub fn Poem.measure(self) -> List<Measured> {
   verses = @items.map(item => item.words()).filter(words => not words.is_empty())
   asks = @shape.written_out(verses.size)
   options = List.filled_by(verses.size, at => @readings(verses[at], asks[at].length))
-  readings = choose(options, asks)
+  var readings = options.map(all => all[0]), alone = List.filled(verses.size, 0)
+  for stanza in @shape.stanzas(verses.size) {
+    own_asks = stanza.map(at => asks[at])
+    chosen = choose(stanza.map(at => options[at]), own_asks)
+    own_letters = letters(chosen.map(ending), own_asks, @shape)
+    for index, at in stanza {
+      (readings[at], alone[at]) = (chosen[index], own_letters[index])
+    }
+  }
+
+  // A line misses if it would in its stanza alone, but its letter is the whole poem's.
   lettered = letters(readings.map(ending), asks, @shape)
   List.filled_by(verses.size, at => {
     doubt = if verses[at].any(word => @is_guess(word)) { "?" } else { "" }
-    missed = if asks[at].letter is some(wanted) and wanted != lettered[at] {
-      "→{name(wanted)}"
+    missed = if asks[at].letter is some(wanted) and wanted != alone[at] {
+      setter = List
+        .filled_by(verses.size, line => line)
+        .first_where(line => asks[line].letter == wanted and alone[line] == wanted)
+      "→{name(setter.map(line => lettered[line]) else wanted)}"
     } else {
       ""
     }

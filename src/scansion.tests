@@ -130,3 +130,22 @@ test "words with two sounds never miss a pattern that some of their sounds would
     expect (words, lettered(words.join(" "), pattern) == pattern) == (words, can_meet)
   }
 }
+
+// "Wind", "shone" and "read" have two sounds, and "sinned" is a guess.
+type EndWord = wind | find | sinned | shone | stone | gone | read | need | said
+
+fn scan_ends(words: [EndWord], pattern: Str, ending: Str = "") -> List<Verse> {
+  verses(words.map(word => word.name).join("\n"), "test; ; {pattern}; {ending}")
+}
+
+fn rhymes_and_misses(measured: [Verse]) -> List<(Text, Bool)> {
+  measured.map(verse => (verse.line.rhyme(), verse.breaks_pattern()))
+}
+
+type EndWords = List<EndWord> where 4 <= it.size <= 16
+
+test "each stanza is read and judged as if it stood alone" (words: EndWords) {
+  pattern = each("A", "AA", "AB", "AAB", "ABAB", "ABCB")
+  alone = words.chunks(pattern.size).list().flat_map(stanza => scan_ends(stanza, pattern))
+  expect rhymes_and_misses(scan_ends(words, pattern, "repeats")) == rhymes_and_misses(alone)
+}
