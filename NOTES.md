@@ -1,7 +1,6 @@
 # Notes
 
 ## Open questions about the spec
-- May a repeating form use a rhyme again in a later stanza? Here it may not, since one sound has one letter. In heroic couplets, day/way, night/light, say/may has two misses, and a long poem will have many. The alternative is to letter each stanza by itself.
 - Should a form with one length and no rhymes hold for every line? Here it has one line unless it repeats, though the dialog says "10 for every line". And X in a pattern is a letter like any other, so XAXA asks the X lines to rhyme.
 - Should the top row and the sentence below the poem show doubt? Here only the margin and the word do, so "2 fit · 1 rhyme missed" may rest on a guess.
 - Should stresses be judged against a meter? A form is only "line lengths and rhyme pattern", so they're marked and never judged.
@@ -11,8 +10,9 @@
 2. The reading that I'm shown is the one that was counted, with one mark for each syllable.
 3. A guess never looks like a pronunciation that's known, even without color.
 4. Once I correct a word, it's said my way everywhere, today and the next time.
-5. Two lines share a letter exactly when they rhyme as they're read.
+5. Two lines share a letter exactly when they rhyme as they're read, anywhere in the poem.
 6. I never lose a poem or a correction without being told.
+7. In a form that repeats, changing a word in one stanza never adds or removes a miss in another.
 
 ## Other rules
 - A line with no words, or one that starts with `#`, takes no place in the form.
@@ -27,11 +27,13 @@
 - Only full rhymes count, and a word rhymes with itself when it's read the same way. A word that's stressed on its next to last syllable rhymes from there, and any other on its last, so "eternity" rhymes with "me".
 - Lines rhyme as they're read, so "history" in two syllables misses "mystery" in three.
 - A word that counts one or two, such as "fire", "smile" or "heaven", has the same rhyme either way, unless it changes its sound as "blessed" does.
-- A last word with two sounds, such as "wind", takes the one that suits the pattern, but never at the cost of a fit. If any choice of sounds meets the whole pattern, it's found. Otherwise the word takes the sound that the most lines wanting its letter could share, then one that no other letter needs, and then the one that the fewest others could share.
-- A form's letter goes to the first new rhyme on a line that wants it. Lines with different letters shouldn't rhyme.
-- A letter has a `?` if its line ends in a guess, or a guess had a say in which of the last word's sounds is used. It also has one if such a line could have been the first to get that letter, or had a say in who got the letter that the form wants there. A guess casts no doubt on what known words above it have settled.
+- A last word with two sounds, such as "wind", takes the one that suits the pattern, but never at the cost of a fit. If any choice of sounds meets the whole pattern, it's found. Otherwise the word takes the sound that the most lines wanting its letter could share, then one that no other letter needs, and then the one that the fewest others could share. Each stanza of a repeating pattern chooses by itself.
+- A form's letter goes to the first new rhyme on a line that wants it. Within a stanza, lines that want different letters shouldn't rhyme.
+- A stanza is one round of a repeating form, wherever the blank lines fall.
+- An arrow names the letter of the line that sets that rhyme in the stanza, above it or below, or else the form's letter for the place. So does the margin of a line that isn't written yet. Either has a `?` if it names a doubtful letter in place of the form's.
+- A letter has a `?` if its line ends in a guess, or a guess had a say in which of the last word's sounds is used. It also has one if such a line could have been the first to get that letter, or had a say in who got the letter that the form wants there, or in whether the line misses in its stanza. A guess casts no doubt on what known words above it have settled.
 - No other letter has a `?`, though a guess might turn out to rhyme with any line. So under AB, "me" after "Persephone" is a plain `B`.
-- A form's lengths go round until its pattern ends, and have to go into it evenly. A form that repeats takes new rhymes each time. Otherwise a line past its end is marked `✗` and `/-`.
+- A form's lengths go round until its pattern ends, and have to go into it evenly. A form that repeats has new letters for each stanza. Otherwise a line past its end is marked `✗` and `/-`.
 - A poet's form can't take a built-in name, and replaces her own of the same name. A poem keeps its copy of a form that's later changed or removed.
 - A file's first line can name a built-in form alone, as in `# form: haiku`. Any other form needs its definition, after a semicolon, or else the line is just a note. With no form, the poem is free verse.
 - A poem that isn't edited isn't rewritten. One that is gets LF line ends.

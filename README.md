@@ -22,7 +22,7 @@ Press Ctrl-F, pick haiku, and write:
 
 - `/` is a stressed syllable, and `˘` an unstressed one.
 - `✓` means that some way of saying the words gives the form's count. The marks show that way, and the rows at the bottom name it.
-- `C →A` means that the line has rhyme C where the form wants A.
+- `C →A` means that the line has rhyme C where the form wants A. In a form that repeats, each stanza is judged as if it stood alone, so it may use a rhyme again, which then shows its old letter.
 - Pronunciations come from your corrections, then a list of about 1,300 words, and then spelling rules. A word that's left to the rules is a guess. It's underlined and yellow, and its line's count has a `?`.
 - A letter has a `?` if its line's rhyme is guessed, or if it was judged against a guess in another line. Under AA, "heard" after "beard" shows `A?`. A plain letter can still change if a guess turns out to make a rhyme that the form didn't ask for.
 
@@ -44,9 +44,10 @@ Each edit measures the whole poem again, which takes about 10 ms for every thous
 These hold for any poem, form and corrections.
 - **Lines.** Each line of verse is measured with its own words, against the length that the form gives its place. Dividing a line into words, telling a note from verse, and reading a form's definition are only tested.
 - **Fits.** A line is called a fit, and its verdict is `✓`, exactly when some combination of its words' pronunciations gives that length. The reading that's kept for it is such a combination. Which one is kept, when there are several, is only tested.
-- **Letters.** Two lines get the same letter exactly when the readings that are kept for them end in the same rhyme sound. A miss is recorded somewhere exactly when the poem, as it's read, doesn't rhyme as the pattern asks. Working out a sound, choosing between a word's two sounds, a repeating form's later letters, and which line gets the blame for a miss are only tested.
+- **Letters.** Two lines get the same letter exactly when the readings that are kept for them end in the same rhyme sound. Working out a sound, choosing between a word's two sounds, and a repeating form's later letters are only tested.
+- **Misses.** A line is missed exactly when it clashes, as it's read, with an earlier line of its own stanza that isn't missed. Two lines clash if they rhyme where the form parts them, or don't where it pairs them. That the choice between a word's two sounds ignores other stanzas, and which letter an arrow names, are only tested.
 - **Corrections.** Wherever a word that you've corrected stands in the poem, it's read in one of your ways. Any other word gets the list's entry, or else is labeled a guess. The poem is always measured by the corrections in the window's notebook, and correcting or forgetting a word leaves the others alone. Which spellings count as the same word is only tested.
-- **Guesses.** A line that ends in a guess has a doubtful letter, and a poem with no guess has none. If the first line to want a letter ends in a guess, every line that wants it has a doubtful letter, unless it rhymes with a known word that the form doesn't pair it with. The other ways that doubt spreads are only tested. The style for a guess is underlined, and those for listed and corrected words aren't.
+- **Guesses.** A line that ends in a guess has a doubtful letter, and a poem with no guess has none. If the first line to want a letter ends in a guess, every line that wants it has a doubtful letter, unless it rhymes with a known word in its stanza that the form doesn't pair it with. The other ways that doubt spreads are only tested. The style for a guess is underlined, and those for listed and corrected words aren't.
 - **Edits.** The measurements are always those of the text that's in the editor and the form that you've chosen. What each key does is only tested.
 
 The proofs stop short of the screen and the files, and say nothing about a call that panics.
@@ -54,6 +55,7 @@ The proofs stop short of the screen and the files, and say nothing about a call 
 ## What's only tested
 - The screen. Generated poems, with notes, corrections, patterns and repeating forms, are read back from it and compared with a plain model that tries every combination. That covers the counts, verdicts, letters, marks and underlines, on lines that wrap and pages that scroll.
 - That words with two sounds meet the pattern whenever some choice of sounds would. That's compared with trying every combination, on poems of up to seven lines.
+- That each stanza of a repeating form is read and judged just as it is alone, on generated poems.
 - That a letter with no `?` keeps its meaning when a guess turns out to rhyme with nothing, or with a line that the form pairs it with. That's tried on all three-line poems of two rhymes and two letters, and on generated longer ones.
 - The built-in list. Every word's rhymes, counts and stresses are compared with tables in ordinary spelling. The tables were drawn from the list and then checked by reading, with no dictionary, so they catch a later slip better than a shared mistake.
 - Which signs are counted, and that a word keeps its sound however it's typed or respelled.

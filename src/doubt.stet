@@ -3,57 +3,90 @@
 
 // How a line ends. `rhymes` has the `chosen` one, and any others that it could have taken.
 // `is_guessed` says whether they rest on a guess in the line itself.
-pub data Ending { chosen: Text, rhymes: List<Text>, is_guessed: Bool, wanted: Int? }
+pub data Ending {
+  chosen: Text,
+  rhymes: List<Text>,
+  is_guessed: Bool,
+  wanted: Int?,
+  stanza: Int = 0,
+}
+
+// A rhyme in one stanza, which has no say in how the same rhyme fares in another.
+type Rhyme = (Int, Text)
+
+fn Ending.taken(self) -> Rhyme { (@stanza, @chosen) }
+fn Ending.options(self) -> List<Rhyme> { @rhymes.map(rhyme => (@stanza, rhyme)) }
 
 // Whether the first line to want this letter ends in a guess.
 pub spec fn is_set_by_guess(ends: [Ending], letter: Int) -> Bool {
   ends.first_where(end => end.wanted == letter) is some(first) and first.is_guessed
 }
 
-// This goes through the lines as `rhyme.letters` does, and notes whether each rhyme and each of the
-// form's letters was first taken by way of a guess.
+// No line is plainly passed or failed against a guess. It can still be plain that it has the rhyme
+// of a known word in its stanza that the form doesn't pair it with.
+pub spec fn covers_partners(ends: [Ending], doubts: [Bool]) -> Bool {
+  doubts.size == ends.size and every at, end in ends {
+    if end.wanted is some(letter) and is_set_by_guess(ends, letter) and not doubts[at] {
+      any other in ends {
+        other.chosen == end.chosen
+          and other.stanza == end.stanza
+          and other.wanted != letter
+          and not other.is_guessed
+      }
+    }
+  }
+}
+
+// A letter is in doubt if a guess had a say in whether its line misses, or in what its rhyme is
+// called.
 pub fn of_letters(ends: [Ending]) -> List<Bool> {
   claim result.size == ends.size
   claim every at, end in ends { result[at] or not end.is_guessed }
   claim if not ends.any(end => end.is_guessed) { not result.has(true) }
-
-  // No line is plainly passed or failed against a guess. It can still be plain that it has the
-  // rhyme of a known word that the form doesn't pair it with.
-  claim every at, end in ends {
-    if end.wanted is some(letter) and is_set_by_guess(ends, letter) and not result[at] {
-      any other in ends {
-        other.chosen == end.chosen and other.wanted != letter and not other.is_guessed
-      }
-    }
-  }
+  claim covers_partners(ends, result)
 
   unsure = of_sounds(ends)
-  var by_rhyme = Map<Text, Bool>(), by_letter = Map<Int, Bool>()
-  for at, end in ends {
-    invariant if not ends.any(each => each.is_guessed) {
-      every _, is_doubtful in by_rhyme { not is_doubtful }
-        and every _, is_doubtful in by_letter { not is_doubtful }
-    }
+  if not unsure.has(true) { return unsure }
+  verdicts = settle(ends, unsure).verdicts
 
+  // Rhymes get their letters as if the poem were one stanza.
+  whole = ends.map(end => Ending { ..end, stanza: 0 })
+  var by_rhyme = settle(whole, unsure).by_rhyme
+  for at, end in whole {
+    if unsure[at] { doubt_new(edit by_rhyme, end.options()) }
+    if not by_rhyme.has(end.taken()) { by_rhyme[end.taken()] = unsure[at] }
+  }
+
+  List.filled_by(ends.size, at => unsure[at] or verdicts[at] or by_rhyme[whole[at].taken()])
+}
+
+// Whether it was by way of a guess that each line was passed or failed, and that each rhyme took
+// one of the form's letters.
+data Settled { verdicts: List<Bool>, by_rhyme: Map<Rhyme, Bool> }
+
+// This goes through the lines as `rhyme.misses` and `rhyme.letters` do, and notes whether each
+// rhyme and each of the form's letters was first taken by way of a guess.
+fn settle(ends: [Ending], unsure: [Bool]) -> Settled {
+  proved require unsure.size == ends.size
+  proved require every at, end in ends { unsure[at] or not end.is_guessed }
+  claim covers_partners(ends, result.verdicts)
+
+  var verdicts = copy unsure, by_rhyme = Map<Rhyme, Bool>(), by_letter = Map<Int, Bool>()
+  for at, end in ends {
+    invariant verdicts.size == ends.size
     invariant every letter, is_doubtful in by_letter {
       is_doubtful or not is_set_by_guess(ends, letter)
     }
 
     invariant every line in 0..at {
-      if ends[line].wanted is some(letter) {
-        by_letter.has(letter) or not is_set_by_guess(ends, letter)
-      }
-    }
-
-    invariant every line in 0..at {
       if ends[line].wanted is some(letter) and is_set_by_guess(ends, letter) {
-        by_rhyme.has(ends[line].chosen)
+        by_letter.has(letter) and (verdicts[line] or by_rhyme.get(ends[line].taken()) == false)
       }
     }
 
     invariant every rhyme, is_doubtful in by_rhyme {
       is_doubtful or any other in ends {
-        other.chosen == rhyme
+        other.taken() == rhyme
           and not other.is_guessed
           and other.wanted is some(letter)
           and not is_set_by_guess(ends, letter)
@@ -63,32 +96,22 @@ pub fn of_letters(ends: [Ending]) -> List<Bool> {
     letter = end.wanted else continue
 
     // If either is taken for sure, this line settles nothing, however the guesses turn out.
-    if by_letter.get(letter) == false or (not unsure[at] and by_rhyme.get(end.chosen) == false) {
+    if by_letter.get(letter) == false or (not unsure[at] and by_rhyme.get(end.taken()) == false) {
       continue
     }
 
-    is_doubtful = unsure[at] or by_letter.has(letter) or by_rhyme.has(end.chosen)
+    is_doubtful = unsure[at] or by_letter.has(letter) or by_rhyme.has(end.taken())
+    verdicts[at] = is_doubtful
     by_letter[letter] = is_doubtful
-    if unsure[at] { doubt_new(edit by_rhyme, end.rhymes) }
-    if not by_rhyme.has(end.chosen) { by_rhyme[end.chosen] = is_doubtful }
+    if unsure[at] { doubt_new(edit by_rhyme, end.options()) }
+    if not by_rhyme.has(end.taken()) { by_rhyme[end.taken()] = is_doubtful }
   }
 
-  spec settled = by_rhyme
-  for at, end in ends {
-    invariant every rhyme, is_doubtful in settled { by_rhyme.get(rhyme) == is_doubtful }
-    invariant if not ends.any(each => each.is_guessed) {
-      every _, is_doubtful in by_rhyme { not is_doubtful }
-    }
-
-    if unsure[at] { doubt_new(edit by_rhyme, end.rhymes) }
-    if not by_rhyme.has(end.chosen) { by_rhyme[end.chosen] = unsure[at] }
-  }
-
-  List.filled_by(ends.size, at => unsure[at] or by_rhyme[ends[at].chosen])
+  Settled { verdicts, by_rhyme }
 }
 
 // A line whose sound is in doubt might take any of its rhymes, and not just the chosen one.
-fn doubt_new(edit by_rhyme: Map<Text, Bool>, rhymes: [Text]) {
+fn doubt_new(edit by_rhyme: Map<Rhyme, Bool>, rhymes: [Rhyme]) {
   claim every rhyme, was in old by_rhyme { by_rhyme.get(rhyme) == was }
   claim every rhyme, is_doubtful in by_rhyme { is_doubtful or (old by_rhyme).has(rhyme) }
 
@@ -106,10 +129,10 @@ fn of_sounds(ends: [Ending]) -> List<Bool> {
   var unsure = ends.map(end => end.is_guessed)
   if not unsure.has(true) { return unsure }
 
-  var guessed_rhymes = Set<Text>(), guessed_letters = Set<Int>()
+  var guessed_rhymes = Set<Rhyme>(), guessed_letters = Set<Int>()
   for end in ends {
     if not end.is_guessed { continue }
-    guessed_rhymes.extend(end.rhymes)
+    guessed_rhymes.extend(end.options())
     if end.wanted is some(letter) { guessed_letters.add(letter) }
   }
 
@@ -119,10 +142,10 @@ fn of_sounds(ends: [Ending]) -> List<Bool> {
     has_spread = false
     for at, end in ends {
       if unsure[at] or end.rhymes.size < 2 { continue }
-      if end.rhymes.any(rhyme => guessed_rhymes.has(rhyme))
+      if end.options().any(rhyme => guessed_rhymes.has(rhyme))
           or (end.wanted is some(letter) and guessed_letters.has(letter)) {
         (unsure[at], has_spread) = (true, true)
-        guessed_rhymes.extend(end.rhymes)
+        guessed_rhymes.extend(end.options())
       }
     }
   }

@@ -1,4 +1,5 @@
 // These tests try every small poem. A line's ending is written as its rhymes, a letter for each.
+import ./form { Slot }
 import ./rhyme { LineEnd }
 
 const first_spare = 9
@@ -9,7 +10,12 @@ fn line_end(rhymes: Str, is_guessed: Bool, wanted: Int?) -> Ending {
 }
 
 fn chosen(ends: [Ending]) -> List<Text> {
-  picks = rhyme.choose(ends.map(end => LineEnd { rhymes: end.rhymes, wanted: end.wanted }))
+  picks = rhyme.choose(ends.map(end => LineEnd {
+    rhymes: end.rhymes,
+    wanted: end.wanted,
+    stanza: end.stanza,
+  }))
+
   List.filled_by(ends.size, at => ends[at].rhymes[picks[at]])
 }
 
@@ -116,4 +122,25 @@ test "a guess can sway a word above it, which makes room for another" {
     ends_of([(:bc, false, 0), (:ab, false, 1), (:a, true, 2), (:c, false, none), (:c, false, none)])
   expect chosen(ends) == ["c", "b", "a", "c", "c"]
   expect doubts_of(ends) == List.filled(5, true)
+}
+
+// Each stanza wants letters of its own, and has its own outcomes, since no other has a say in it.
+test "in a later stanza, a line with no question mark stays missed or met" (
+  first: SmallPoem,
+  second: SmallPoem,
+) {
+  before = ends_of(first)
+  stanza = ends_of(second)
+    .map(end => Ending { ..end, wanted: end.wanted.map(letter => letter + 3), stanza: 1 })
+  doubts = doubts_of(before + stanza)
+  shown = misses_of(before + stanza)
+  for outcome in outcomes(stanza) {
+    for at, is_missed in misses_of(before + outcome) {
+      if not doubts[at] { expect (outcome, at, is_missed) == (outcome, at, shown[at]) }
+    }
+  }
+}
+
+fn misses_of(ends: [Ending]) -> List<Bool> {
+  rhyme.misses(chosen(ends), ends.map(end => Slot { letter: end.wanted, stanza: end.stanza }))
 }

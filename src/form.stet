@@ -11,8 +11,9 @@ pub type Form {
   pub readonly repeats: Bool = false,
 }
 
-// What a form asks of one line. Letters are numbered from 0, which is A.
-pub data Slot { length: Int? = none, letter: Int? = none, is_extra: Bool = false }
+// What a form asks of one line. Letters are numbered from 0, which is A. A line's rhyme is judged
+// only against the others of its `stanza`, which is one round of a repeating pattern.
+pub data Slot { length: Int? = none, letter: Int? = none, stanza: Int = 0, is_extra: Bool = false }
 
 pub table Problem | message: Str {
   no_name         | "Give the form a name."
@@ -96,6 +97,7 @@ pub fn Form.slot(self, index: Size) -> Slot {
     == if result.is_extra or @lengths.is_empty() { none } else { @lengths[index % @lengths.size] }
   claim if index < @letters().size { result.letter == @letters()[index] }
   claim (result.letter is none) == (result.is_extra or @letters().is_empty())
+  claim result.stanza == if @repeats and @letters().size > 0 { index / @line_count() } else { 0 }
 
   count = @line_count()
   if count == 0 { return Slot {} }
@@ -105,6 +107,7 @@ pub fn Form.slot(self, index: Size) -> Slot {
   Slot {
     length: if @lengths.is_empty() { none } else { @lengths[index % @lengths.size] },
     letter: letters.max().map(last => index / count * (last + 1) + letters[index % letters.size]),
+    stanza: if letters.is_empty() { 0 } else { index / count },
   }
 }
 

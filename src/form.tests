@@ -27,7 +27,7 @@ test "letters go on past Z" {
 test "a poet can define a form" {
   lengths = each("5 7 5", "5-7-5", " 5, 7,5")
   expect "{define(" mine ", lengths, "aba ", false)}" == "mine; 5 7 5; ABA"
-  expect define("pairs", "", "AA", true).slot(2) == Slot { letter: 1 }
+  expect define("pairs", "", "AA", true).slot(2) == Slot { letter: 1, stanza: 1 }
 }
 
 test "a form that makes no sense is refused" {

@@ -3,7 +3,7 @@ import extra/tui { Run }
 import ./draft { Draft }
 import ./form { Slot, letter_name }
 import ./looks
-import ./scansion { Verse }
+import ./scansion { Cue, Verse }
 
 // How wide its numbers and its letters are, so that they line up down the whole poem.
 pub type Margin { digits: Size, letter_width: Size }
@@ -22,10 +22,11 @@ pub fn Margin.new(poem: Draft) -> Margin {
 pub fn Margin.width(self) -> Size { tui.row_width(@beside_blank(Slot {})) }
 
 // A line that isn't written yet shows what the form will ask of it.
-pub fn Margin.beside_blank(self, slot: Slot) -> List<Run> {
+pub fn Margin.beside_blank(self, slot: Slot, cue: Cue? = none) -> List<Run> {
   @lined_up(Columns {
     count: Run { text: @count_text("", slot), style: looks.quiet },
-    letter: Run { text: slot.letter.map(letter_name) else "", style: looks.quiet },
+    letter: Run { text: cue.map(each => letter_name(each.letter)) else "", style: looks.quiet },
+    letter_is_guessed: cue?.is_guessed == true,
   })
 }
 
@@ -40,7 +41,7 @@ pub fn Margin.beside_verse(self, verse: Verse) -> List<Run> {
       style: if verse.breaks_pattern() { looks.bad } else { looks.strong },
     },
     letter_is_guessed: verse.letter_is_guessed,
-    missed_letter: if verse.breaks_pattern() { verse.slot.letter } else { none },
+    missed_letter: verse.missed_letter,
   })
 }
 

@@ -129,3 +129,19 @@ test "a line that isn't written yet shows the letter that its stanza has set" {
 test "a form that doesn't repeat can't use a rhyme again" {
   expect letters_beside("day night way light say", "sonnet; 10; ABAB CDCD EFEF GG") == "A B A B A→C"
 }
+
+// "Zay" and "zight" are guessed to rhyme with "day" and "night", and "zork" with nothing here.
+test "a rhyme that comes back has a question mark if its stanza judges it against a guess" {
+  expect letters_beside("day way zay say", couplets) == "A A A? A?"
+  expect letters_beside("day way zork say", couplets) == "A A B? A?→B"
+  expect letters_beside("day zay say may", couplets) == "A A? A A"
+  expect letters_beside("day way say night zay may", "triplets; ; AAA; repeats")
+    == "A A A B A?→B A→B"
+}
+
+test "a letter that's borrowed from a guess has a question mark, in an arrow or on a blank line" {
+  expect letters_beside("day way zight zight night say", couplets) == "A A B? B? B? A?→B"
+
+  var editor = Desk("day\nway\nzay\n", couplets)
+  expect editor.press("").contains("   /10  A?   │")
+}

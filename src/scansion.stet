@@ -8,14 +8,28 @@ import ./rhyme { LineEnd }
 
 part scansion_rules
 
-// A line of verse, what the form asks of it, and the letter of its rhyme.
-pub data Verse { line: Line, slot: Slot, letter: Int, letter_is_guessed: Bool = false }
+// A line of verse, what the form asks of it, and the letter of its rhyme. A line that misses its
+// rhyme has the letter that it should have had.
+pub data Verse {
+  line: Line,
+  slot: Slot,
+  letter: Int,
+  letter_is_guessed: Bool = false,
+  missed_letter: Int? = none,
+}
+
+// The letter to aim for, at a place in the form.
+pub data Cue { letter: Int, is_guessed: Bool = false }
+
+// The cues that aren't the form's own letter, because a stanza set that with a rhyme that already
+// had another.
+type Cues = Map<Int, Cue>
 
 // A line of the poem's text, which begins at the byte offset `start`. It isn't verse if it has no
 // words, or is a note. `verses_before` counts the lines of verse above it.
 pub data TextLine { text: Text, start: Size, verses_before: Size, is_verse: Bool }
 
-pub data Scansion { lines: List<TextLine>, verses: List<Verse> }
+pub data Scansion { lines: List<TextLine>, verses: List<Verse>, cues: Cues }
 
 // A title or a remark, which isn't measured.
 pub fn is_note(text: Str) -> Bool { text.starts_with("#") }
@@ -27,13 +41,27 @@ pub spec fn is_numbered(lines: [TextLine], verse_count: Int) -> Bool {
   }
 }
 
-// Whether the lines that the pattern covers rhyme, as they're read, just as it asks.
+// Whether the lines that the pattern covers rhyme, as they're read, just as it asks, and with new
+// rhymes in each stanza.
 pub spec fn rhymes_as_asked(verses: [Verse]) -> Bool {
   every a in verses {
     every b in verses {
       a.slot.letter is none
         or b.slot.letter is none
         or (a.slot.letter == b.slot.letter) == (a.line.rhyme() == b.line.rhyme())
+    }
+  }
+}
+
+pub spec fn clashes(a: Verse, b: Verse) -> Bool {
+  rhyme.clash(a.slot, b.slot, a.line.rhyme() == b.line.rhyme())
+}
+
+// A line is missed exactly when it clashes with one above it in its stanza that isn't.
+pub spec fn blames_clashes(verses: [Verse]) -> Bool {
+  every at, verse in verses {
+    verse.breaks_pattern() == any above in 0..at {
+      not verses[above].breaks_pattern() and clashes(verses[above], verse)
     }
   }
 }
@@ -54,7 +82,8 @@ pub spec fn doubts_guesses(verses: [Verse]) -> Bool {
 }
 
 // If the first line to want a letter ends in a guess, the letter of each line that wants it is
-// doubtful, unless that line rhymes with a known word that the form doesn't pair it with.
+// doubtful, unless that line rhymes with a known word in its stanza that the form doesn't pair it
+// with.
 pub spec fn doubts_partners(verses: [Verse]) -> Bool {
   every verse in verses {
     if verse.slot.letter is not none
@@ -63,6 +92,7 @@ pub spec fn doubts_partners(verses: [Verse]) -> Bool {
         and not verse.letter_is_guessed {
       any other in verses {
         other.letter == verse.letter
+          and other.slot.stanza == verse.slot.stanza
           and other.slot.letter != verse.slot.letter
           and not ends_in_guess(other)
       }
@@ -95,8 +125,20 @@ pub fn scan(poem: Str, shape: Form, corrections: Corrections) -> Scansion {
     every b in result.verses { (a.letter == b.letter) == (a.line.rhyme() == b.line.rhyme()) }
   }
 
-  // A rhyme is called missed exactly when the poem doesn't rhyme as the form asks.
-  claim rhymes_as_asked(result.verses) == not result.verses.any(verse => verse.breaks_pattern())
+  claim if rhymes_as_asked(result.verses) {
+    every verse in result.verses {
+      verse.slot.letter is none or verse.slot.letter == verse.letter
+    }
+  }
+
+  // No line is blamed for a line of another stanza, and no clash within a stanza goes unmarked.
+  claim blames_clashes(result.verses)
+  claim every a in result.verses {
+    every b in result.verses {
+      a.breaks_pattern() or b.breaks_pattern() or not clashes(a, b)
+    }
+  }
+
   claim doubts_guesses(result.verses) and doubts_partners(result.verses)
 
   var lines = List<TextLine>(), slots = List<Slot>(), choices = List<List<Line>>(), start: Size = 0
@@ -125,29 +167,34 @@ pub fn scan(poem: Str, shape: Form, corrections: Corrections) -> Scansion {
     }
   }
 
-  Scansion { lines, verses: with_rhymes(choices, slots, shape) }
+  (verses, cues) = with_rhymes(choices, slots, shape)
+  Scansion { lines, verses, cues }
 }
 
 // Settles on one reading of each line, and letters them.
-fn with_rhymes(choices: [List<Line>], slots: [Slot], shape: Form) -> List<Verse> {
+fn with_rhymes(choices: [List<Line>], slots: [Slot], shape: Form) -> (List<Verse>, Cues) {
   proved require choices.size == slots.size
-  claim result.size == slots.size
-  claim every at, verse in result { verse.slot == slots[at] and choices[at].has(verse.line) }
-  claim every a in result {
-    every b in result { (a.letter == b.letter) == (a.line.rhyme() == b.line.rhyme()) }
+  claim result.0.size == slots.size
+  claim every at, verse in result.0 { verse.slot == slots[at] and choices[at].has(verse.line) }
+  claim every a in result.0 {
+    every b in result.0 { (a.letter == b.letter) == (a.line.rhyme() == b.line.rhyme()) }
   }
 
-  claim if rhymes_as_asked(result) {
-    every verse in result { not verse.breaks_pattern() }
+  claim if rhymes_as_asked(result.0) {
+    every verse in result.0 {
+      verse.slot.letter is none or verse.slot.letter == verse.letter
+    }
   }
 
-  claim doubts_guesses(result)
-  claim doubts_partners(result)
+  claim blames_clashes(result.0)
+  claim doubts_guesses(result.0)
+  claim doubts_partners(result.0)
 
   wanted = slots.map(slot => slot.letter)
   ends = List.filled_by(slots.size, at => LineEnd {
     rhymes: choices[at].map(choice => choice.rhyme()),
     wanted: wanted[at],
+    stanza: slots[at].stanza,
   })
 
   picks = rhyme.choose(ends)
@@ -160,15 +207,22 @@ fn with_rhymes(choices: [List<Line>], slots: [Slot], shape: Form) -> List<Verse>
   letters = rhyme.letters(rhymes, wanted, first_spare)
   endings = List.filled_by(slots.size, at => ending(chosen[at], ends[at], rhymes[at]))
   doubts = doubt.of_letters(endings)
-  verses = List.filled_by(slots.size, at => Verse {
-    line: chosen[at],
-    slot: slots[at],
-    letter: letters[at],
-    letter_is_guessed: doubts[at],
+  missed = rhyme.misses(rhymes, slots)
+  cues = cues_of(wanted, letters, missed, doubts)
+  verses = List.filled_by(slots.size, at => {
+    arrow = if missed[at] { cue_in(cues, slots[at]) } else { none }
+    Verse {
+      line: chosen[at],
+      slot: slots[at],
+      letter: letters[at],
+      letter_is_guessed: doubts[at] or arrow?.is_guessed == true,
+      missed_letter: arrow?.letter,
+    }
   })
 
   prove every at, verse in verses {
     endings[at].wanted == verse.slot.letter
+      and endings[at].stanza == verse.slot.stanza
       and endings[at].chosen == rhymes[at]
       and (endings[at].is_guessed or not ends_in_guess(verse))
   }
@@ -181,8 +235,28 @@ fn with_rhymes(choices: [List<Line>], slots: [Slot], shape: Form) -> List<Verse>
     }
   }
 
-  verses
+  (verses, cues)
 }
+
+// Each stanza has letters of its own in the form, so the first line to meet one has set it.
+fn cues_of(wanted: [Int?], letters: [Int], missed: [Bool], doubts: [Bool]) -> Cues {
+  claim every _, cue in result { doubts.has(true) or not cue.is_guessed }
+
+  var cues = Map<Int, Cue>()
+  for at, letter in letters {
+    if wanted[at] is some(own) and own != letter and not missed[at] and not cues.has(own) {
+      cues[own] = Cue { letter, is_guessed: doubts[at] }
+    }
+  }
+
+  cues
+}
+
+fn cue_in(cues: Cues, slot: Slot) -> Cue? {
+  slot.letter.map(letter => cues.get(letter) else Cue { letter })
+}
+
+pub fn Scansion.cue_for(self, slot: Slot) -> Cue? { cue_in(@cues, slot) }
 
 fn ending(measured: Line, end: LineEnd, chosen: Str) -> Ending {
   is_guessed = measured.is_rhyme_guessed()
@@ -190,10 +264,10 @@ fn ending(measured: Line, end: LineEnd, chosen: Str) -> Ending {
   // A rhyme that's ruled out by a guessed count isn't ruled out for sure.
   ways = measured.last_word().entry.pronunciations
   rhymes = if is_guessed { ways.map(way => way.rhyme()) } else { end.rhymes }
-  Ending { chosen, rhymes, is_guessed, wanted: end.wanted }
+  Ending { chosen, rhymes, is_guessed, wanted: end.wanted, stanza: end.stanza }
 }
 
-pub fn Verse.breaks_pattern(self) -> Bool { @slot.letter is some(wanted) and wanted != @letter }
+pub fn Verse.breaks_pattern(self) -> Bool { @missed_letter is not none }
 
 pub fn Scansion.verse_on(self, index: Size) -> read Verse? {
   if not @lines[index].is_verse { return none }

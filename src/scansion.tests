@@ -149,3 +149,7 @@ test "each stanza is read and judged as if it stood alone" (words: EndWords) {
   alone = words.chunks(pattern.size).list().flat_map(stanza => scan_ends(stanza, pattern))
   expect rhymes_and_misses(scan_ends(words, pattern, "repeats")) == rhymes_and_misses(alone)
 }
+
+test "a guess in one stanza has no say in a word's sound in another" {
+  expect doubted("wind / find / sinned / pinned", "; AA; repeats") == "A A B? B?"
+}

@@ -38,7 +38,8 @@ pub proof fn correction_holds_everywhere(
 ) {
   claim if scan(poem, shape, corrections) returns scanned
       and index < scanned.lines.size
-      and scanned.verse_on(index) is some(verse) {
+      and scanned.verse_on(index) is some(verse)
+      and lexicon.words_in(corrections, scanned.lines[index].text) returns _ {
     every at, word in verse.line.words {
       written = scanned.lines[index].text[word.start..word.end]
       if corrections.get(lexicon.key(written)) is some(hers) {

@@ -121,9 +121,8 @@ fn margin_runs(gutter: Margin, poem: Draft, line: Size) -> List<Run> {
   if poem.scanned.verse_on(line) is some(verse) { return gutter.beside_verse(verse) }
   text_line = poem.scanned.lines[line]
   is_being_written = line == poem.cursor().line and not scansion.is_note(text_line.text)
-  gutter.beside_blank(
-    if is_being_written { poem.shape.slot(text_line.verses_before) } else { Slot {} }
-  )
+  slot = if is_being_written { poem.shape.slot(text_line.verses_before) } else { Slot {} }
+  gutter.beside_blank(slot, poem.scanned.cue_for(slot))
 }
 
 fn draw_row(poem: Draft, line: Size, row: Row, left: Int, y: Int, edit frame: Frame) {

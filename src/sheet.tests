@@ -80,12 +80,12 @@ test "a poem's margin agrees with the model as it's written and corrected" (
 
 test "a long poem in a repeating form has letters past Z" {
   words: List<Sample> = [:day, :heard, :grey, :wind, :find, :me, :beard]
-  items = List.filled_by(40, at => Item.one_word(words[at % words.size]))
+  items = List.filled_by(60, at => Item.one_word(words[at % words.size]))
   shape = Shape { lengths: [1, 2], pattern: [0, 1, 2, 1], repeats: true }
   poem = Poem { items, shape, corrections: [] }
   var editor = desk_with(poem, 80)
   check_margins(editor.press(""), poem)
-  expect editor.press("").contains("→D2")
+  expect editor.press("").contains("→S2")
 }
 
 type Syllables = Int where 1 <= it <= 3

@@ -32,7 +32,7 @@ pub fn about_line(poem: Draft) -> Text {
   index = poem.cursor().line
   verse = poem.scanned.verse_on(index) else return ""
   var about = about_length(verse, poem.scanned.lines[index].text)
-  if verse.breaks_pattern() and verse.slot.letter is some(wanted) {
+  if verse.missed_letter is some(wanted) {
     about.add(" The form wants rhyme {form.letter_name(wanted)} here.")
   }
 
