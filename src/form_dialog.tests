@@ -32,3 +32,8 @@ test "a form that makes no sense is explained, and not saved" {
   expect editor.press("s\tten\r").contains("whole numbers")
   expect own_forms(editor) == []
 }
+
+test "the dialog says what X means" {
+  var editor = Desk()
+  expect editor.press("{forms_key}nloose\t\tXAXA").contains("X leaves a line free of rhyme.")
+}

@@ -145,3 +145,16 @@ test "a letter that's borrowed from a guess has a question mark, in an arrow or 
   var editor = Desk("day\nway\nzay\n", couplets)
   expect editor.press("").contains("   /10  A?   │")
 }
+
+test "a line under X is lettered by its sound, and is asked nothing" {
+  loose = "loose; ; XAXA"
+  expect letters_beside("day night stone light", loose) == "B A C A"
+  expect letters_beside("night light stone bright", loose) == "A A B A"
+  expect letters_beside("night light stone day", loose) == "A A B C→A"
+  expect letters_beside("zork night stone light", loose) == "B? A C A"
+}
+
+test "X takes none of a repeating form's letters" {
+  expect letters_beside("day night stone light day moon sea soon", "loose; ; XAXA; repeats")
+    == "C A D A C B E B"
+}
