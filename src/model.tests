@@ -68,7 +68,8 @@ pub fn Item.written(self) -> Text {
 type Length = Int where 1 <= it <= 8
 type Letter = Int where 0 <= it <= 2
 
-pub data Shape { lengths: List<Length>, pattern: List<Letter>, repeats: Bool }
+// A line of the `pattern` that has no letter is an X.
+pub data Shape { lengths: List<Length>, pattern: List<Letter?>, repeats: Bool }
   where lengths.size <= 3 and pattern.size <= 6
 
 // Lengths that don't go evenly into the pattern would be refused, so then only the first is used.
@@ -78,7 +79,8 @@ fn Shape.even_lengths(self) -> [Length] {
 
 pub fn Shape.definition(self) -> Text {
   lengths = @even_lengths().map(length => "{length}").join(" ")
-  "test; {lengths}; {@pattern.map(letter => name(letter)).join("")}; {if @repeats { "repeats" } else { "" }}"
+  pattern = @pattern.map(letter => letter.map(each => name(each)) else "X").join("")
+  "test; {lengths}; {pattern}; {if @repeats { "repeats" } else { "" }}"
 }
 
 fn name(letter: Int) -> Text {
@@ -98,7 +100,7 @@ fn Shape.written_out(self, count: Size) -> List<Ask> {
     for at in 0..max(lengths.size, @pattern.size) {
       asks.push(Ask {
         length: if lengths.is_empty() { none } else { lengths[at % lengths.size] },
-        letter: @pattern.get(at).map(letter => first_new + letter),
+        letter: if @pattern.get(at) is some(some(letter)) { first_new + letter } else { none },
       })
     }
   }
@@ -213,7 +215,7 @@ fn letters(rhymes: [Text], asks: [Ask], shape: Shape) -> List<Int> {
   }
 
   var spare = 0
-  for letter in shape.pattern { spare = max(spare, letter + 1) }
+  for letter in shape.pattern { spare = max(spare, (letter else -1) + 1) }
   for ask in asks { spare = max(spare, (ask.letter else -1) + 1) }
   for rhyme in rhymes {
     if given.has(rhyme) { continue }
@@ -228,11 +230,14 @@ fn letters(rhymes: [Text], asks: [Ask], shape: Shape) -> List<Int> {
 pub data Measured { words: List<Sample>, reading: List<Way>, margin: Text }
 
 // The positions of the lines that are judged together. That's all of them, unless a pattern
-// repeats.
-fn Shape.stanzas(self, count: Size) -> List<List<Int>> {
-  lines: List<Int> = List.filled_by(count, at => at)
-  if not @repeats or @pattern.is_empty() { return [lines] }
-  lines.group_by(at => at / @pattern.size).values()
+// repeats. The lines under X go by themselves, as free verse.
+fn Shape.stanzas(self, asks: [Ask]) -> List<List<Int>> {
+  lines: List<Int> = List.filled_by(asks.size, at => at)
+  if @pattern.is_empty() { return [lines] }
+  (lines.group_by(at => {
+    if asks[at].letter is none and not asks[at].is_extra { return -1 }
+    if @repeats { at / @pattern.size } else { 0 }
+  })).values()
 }
 
 // Returns an item for each line of verse.
@@ -241,7 +246,7 @@ pub fn Poem.measure(self) -> List<Measured> {
   asks = @shape.written_out(verses.size)
   options = List.filled_by(verses.size, at => @readings(verses[at], asks[at].length))
   var readings = options.map(all => all[0]), alone = List.filled(verses.size, 0)
-  for stanza in @shape.stanzas(verses.size) {
+  for stanza in @shape.stanzas(asks) {
     own_asks = stanza.map(at => asks[at])
     chosen = choose(stanza.map(at => options[at]), own_asks)
     own_letters = letters(chosen.map(ending), own_asks, @shape)

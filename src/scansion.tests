@@ -153,3 +153,28 @@ test "each stanza is read and judged as if it stood alone" (words: EndWords) {
 test "a guess in one stanza has no say in a word's sound in another" {
   expect doubted("wind / find / sinned / pinned", "; AA; repeats") == "A A B? B?"
 }
+
+fn misses_and_doubts(measured: [Verse]) -> List<(Text, Bool, Bool)> {
+  measured.map(verse => (verse.line.rhyme(), verse.breaks_pattern(), verse.letter_is_guessed))
+}
+
+test "a line under X is never missed, and the rest fare as they would without it" (
+  words: EndWords,
+) {
+  pattern = each("XAXA", "XAXB", "ABXXA", "XABC", "AAXBB", "XX")
+  ending = each("", "repeats")
+  lines = if ending == "" { words.first_items(pattern.size) } else { words[..] }
+  measured = scan_ends(lines, pattern, ending)
+  var others = List<Verse>(), other_words = List<EndWord>()
+  for at, verse in measured {
+    if pattern[at % pattern.size] == 'X' {
+      expect not verse.breaks_pattern()
+    } else {
+      others.push(verse)
+      other_words.push(lines[at])
+    }
+  }
+
+  without = scan_ends(other_words, pattern.replace("X", ""), ending)
+  expect misses_and_doubts(others) == misses_and_doubts(without)
+}

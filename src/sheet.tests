@@ -271,6 +271,14 @@ fn busy_poem(seed: u64) -> Poem {
   Poem { items, shape, corrections: [] }
 }
 
+test "a busy poem with lines under X agrees with the model" {
+  seed = each(0..40)
+  var poem = busy_poem(u64(seed))
+  for at in seed % 3..poem.shape.pattern.size by 3 { poem.shape.pattern[at] = none }
+  var editor = desk_with(poem, 80)
+  check_margins(editor.press(""), poem)
+}
+
 test "a busy poem agrees with the model, before and after a correction" {
   seed = each(0..40)
   var poem = busy_poem(u64(seed))
