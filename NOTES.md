@@ -1,7 +1,7 @@
 # Notes
 
 ## Open questions about the spec
-- Should a form with one length and no rhymes hold for every line? Here it has one line unless it repeats, though the dialog says "10 for every line". And X in a pattern is a letter like any other, so XAXA asks the X lines to rhyme.
+- Should a form with one length and no rhymes hold for every line? Here it has one line unless it repeats, though the dialog says "10 for every line".
 - Should the top row and the sentence below the poem show doubt? Here only the margin and the word do, so "2 fit · 1 rhyme missed" may rest on a guess.
 - Should stresses be judged against a meter? A form is only "line lengths and rhyme pattern", so they're marked and never judged.
 
@@ -29,6 +29,7 @@
 - A word that counts one or two, such as "fire", "smile" or "heaven", has the same rhyme either way, unless it changes its sound as "blessed" does.
 - A last word with two sounds, such as "wind", takes the one that suits the pattern, but never at the cost of a fit. If any choice of sounds meets the whole pattern, it's found. Otherwise the word takes the sound that the most lines wanting its letter could share, then one that no other letter needs, and then the one that the fewest others could share. Each stanza of a repeating pattern chooses by itself.
 - A form's letter goes to the first new rhyme on a line that wants it. Within a stanza, lines that want different letters shouldn't rhyme.
+- A line under X has no say in another line's sound or miss. If it rhymes with no line that the form has lettered, it gets a spare letter, after the form's own. In the margin of a long poem, X is just the letter after W.
 - A stanza is one round of a repeating form, wherever the blank lines fall.
 - An arrow names the letter of the line that sets that rhyme in the stanza, above it or below, or else the form's letter for the place. So does the margin of a line that isn't written yet. Either has a `?` if it names a doubtful letter in place of the form's.
 - A letter has a `?` if its line ends in a guess, or a guess had a say in which of the last word's sounds is used. It also has one if such a line could have been the first to get that letter, or had a say in who got the letter that the form wants there, or in whether the line misses in its stanza. A guess casts no doubt on what known words above it have settled.

@@ -29,7 +29,7 @@ Press Ctrl-F, pick haiku, and write:
 | Key | What it does |
 |-|-|
 | Tab | Corrects the word at the cursor. Spell it as it sounds, with stresses in capitals: `per-SEF-uh-nee`, or `FY-er, FYR` for two ways |
-| Ctrl-F | Picks a form. There, `n` defines one by its line lengths (`8 6`) and rhyme pattern (`ABCB`) |
+| Ctrl-F | Picks a form. There, `n` defines one by its line lengths (`8 6`) and rhyme pattern (`ABCB`). X leaves a line free of rhyme, as in `XAXA`: it's lettered by its sound, is never missed and causes no miss |
 | Ctrl-Z, Ctrl-R | Undo and redo |
 | F1 | Help |
 | Ctrl-Q | Quits |
@@ -45,7 +45,7 @@ These hold for any poem, form and corrections.
 - **Lines.** Each line of verse is measured with its own words, against the length that the form gives its place. Dividing a line into words, telling a note from verse, and reading a form's definition are only tested.
 - **Fits.** A line is called a fit, and its verdict is `✓`, exactly when some combination of its words' pronunciations gives that length. The reading that's kept for it is such a combination. Which one is kept, when there are several, is only tested.
 - **Letters.** Two lines get the same letter exactly when the readings that are kept for them end in the same rhyme sound. Working out a sound, choosing between a word's two sounds, and a repeating form's later letters are only tested.
-- **Misses.** A line is missed exactly when it clashes, as it's read, with an earlier line of its own stanza that isn't missed. Two lines clash if they rhyme where the form parts them, or don't where it pairs them. That the choice between a word's two sounds ignores other stanzas, and which letter an arrow names, are only tested.
+- **Misses.** A line is missed exactly when it clashes, as it's read, with an earlier line of its own stanza that isn't missed. Two lines clash if they rhyme where the form parts them, or don't where it pairs them, and a line under X clashes with none. That the choice between a word's two sounds ignores other stanzas and lines under X, and which letter an arrow names, are only tested.
 - **Corrections.** Wherever a word that you've corrected stands in the poem, it's read in one of your ways. Any other word gets the list's entry, or else is labeled a guess. The poem is always measured by the corrections in the window's notebook, and correcting or forgetting a word leaves the others alone. Which spellings count as the same word is only tested.
 - **Guesses.** A line that ends in a guess has a doubtful letter, and a poem with no guess has none. If the first line to want a letter ends in a guess, every line that wants it has a doubtful letter, unless it rhymes with a known word in its stanza that the form doesn't pair it with. The other ways that doubt spreads are only tested. The style for a guess is underlined, and those for listed and corrected words aren't.
 - **Edits.** The measurements are always those of the text that's in the editor and the form that you've chosen. What each key does is only tested.
@@ -55,7 +55,7 @@ The proofs stop short of the screen and the files, and say nothing about a call 
 ## What's only tested
 - The screen. Generated poems, with notes, corrections, patterns and repeating forms, are read back from it and compared with a plain model that tries every combination. That covers the counts, verdicts, letters, marks and underlines, on lines that wrap and pages that scroll.
 - That words with two sounds meet the pattern whenever some choice of sounds would. That's compared with trying every combination, on poems of up to seven lines.
-- That each stanza of a repeating form is read and judged just as it is alone, on generated poems.
+- That each stanza of a repeating form is read and judged just as it is alone, and that lines under X make no difference to the rest, on generated poems.
 - That a letter with no `?` keeps its meaning when a guess turns out to rhyme with nothing, or with a line that the form pairs it with. That's tried on all three-line poems of two rhymes and two letters, and on generated longer ones.
 - The built-in list. Every word's rhymes, counts and stresses are compared with tables in ordinary spelling. The tables were drawn from the list and then checked by reading, with no dictionary, so they catch a later slip better than a shared mistake.
 - Which signs are counted, and that a word keeps its sound however it's typed or respelled.

@@ -8,11 +8,11 @@ pub data Ending {
   rhymes: List<Text>,
   is_guessed: Bool,
   wanted: Int?,
-  stanza: Int = 0,
+  stanza: Int? = 0,
 }
 
 // A rhyme in one stanza, which has no say in how the same rhyme fares in another.
-type Rhyme = (Int, Text)
+type Rhyme = (Int?, Text)
 
 fn Ending.taken(self) -> Rhyme { (@stanza, @chosen) }
 fn Ending.options(self) -> List<Rhyme> { @rhymes.map(rhyme => (@stanza, rhyme)) }

@@ -12,8 +12,9 @@ pub type Form {
 }
 
 // What a form asks of one line. Letters are numbered from 0, which is A. A line's rhyme is judged
-// only against the others of its `stanza`, which is one round of a repeating pattern.
-pub data Slot { length: Int? = none, letter: Int? = none, stanza: Int = 0, is_extra: Bool = false }
+// only against the others of its `stanza`, which is one round of a repeating pattern. A line under
+// X has no letter and is in no stanza, so that it can't sway another line's sound.
+pub data Slot { length: Int? = none, letter: Int? = none, stanza: Int? = 0, is_extra: Bool = false }
 
 pub table Problem | message: Str {
   no_name         | "Give the form a name."
@@ -82,8 +83,16 @@ fn parse_lengths(text: Str) -> List<Length> {
 
 pub fn Form.lengths_text(self) -> Text { @lengths.map(length => "{length}").join(" ") }
 
-pub fn Form.letters(self) -> List<Int> {
-  @pattern.bytes.filter(byte => byte != ' ').map(letter => Int(letter) - Int('A'))
+// There's one for each line of the pattern, which is none for an X.
+pub fn Form.letters(self) -> List<Int?> {
+  claim result.size == @pattern.bytes.filter(byte => byte != ' ').size
+  claim every at, letter in @pattern.bytes.filter(byte => byte != ' ') {
+    (result[at] is none) == (letter == 'X')
+  }
+
+  @pattern.bytes
+    .filter(byte => byte != ' ')
+    .map(letter => if letter == 'X' { none } else { Int(letter) - Int('A') })
 }
 
 // The lines in one round of the form. It's 0 for a form that asks nothing.
@@ -96,19 +105,27 @@ pub fn Form.slot(self, index: Size) -> Slot {
   claim result.length
     == if result.is_extra or @lengths.is_empty() { none } else { @lengths[index % @lengths.size] }
   claim if index < @letters().size { result.letter == @letters()[index] }
-  claim (result.letter is none) == (result.is_extra or @letters().is_empty())
-  claim result.stanza == if @repeats and @letters().size > 0 { index / @line_count() } else { 0 }
+  claim (result.letter is none)
+    == (result.is_extra or @letters().is_empty() or @letters()[index % @letters().size] is none)
+  claim if result.letter is not none {
+    result.stanza == if @repeats { index / @line_count() } else { 0 }
+  }
 
   count = @line_count()
   if count == 0 { return Slot {} }
   if index >= count and not @repeats { return Slot { is_extra: true } }
 
+  length: Int? = if @lengths.is_empty() { none } else { @lengths[index % @lengths.size] }
   letters = @letters()
-  Slot {
-    length: if @lengths.is_empty() { none } else { @lengths[index % @lengths.size] },
-    letter: letters.max().map(last => index / count * (last + 1) + letters[index % letters.size]),
-    stanza: if letters.is_empty() { 0 } else { index / count },
+  if letters.is_empty() { return Slot { length } }
+  letter = letters[index % letters.size] else return Slot { length, stanza: none }
+
+  var last = letter
+  for other in letters {
+    if other is some(later) and later > last { last = later }
   }
+
+  Slot { length, letter: index / count * (last + 1) + letter, stanza: index / count }
 }
 
 // After Z come A2, B2 and so on.

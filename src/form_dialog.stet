@@ -69,6 +69,7 @@ pub fn show_definition(edit state: App, take fields: FormFields) {
       input("Rhymes", edit fields.pattern, "such as ABAB CC, or nothing"),
     ]
 
+    ui.text("X leaves a line free of rhyme.", style: looks.quiet)
     ui.checkbox("repeats", "Repeat it for each stanza (Space)", edit fields.repeats)
     state.dialog = :definition(fields)
     if check_and_preview(fields, state.book.forms) is some(shape)

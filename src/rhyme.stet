@@ -4,7 +4,7 @@
 import ./form { Slot }
 
 // The rhymes that a line could end on, and the letter that the form wants there.
-pub data LineEnd { rhymes: List<Text>, wanted: Int?, stanza: Int = 0 } where rhymes.size > 0
+pub data LineEnd { rhymes: List<Text>, wanted: Int?, stanza: Int? = 0 } where rhymes.size > 0
 
 // Returns the position of the rhyme that each line should end on. Each stanza chooses by itself,
 // or else a word in one could cause a miss in another.
@@ -101,7 +101,7 @@ pub fn misses(rhymes: [Text], slots: [Slot]) -> List<Bool> {
   }
 
   // The lines that have met their rhymes, by their stanzas and their letters or rhymes.
-  var by_letter = Map<(Int, Int), Size>(), by_rhyme = Map<(Int, Text), Size>()
+  var by_letter = Map<(Int?, Int), Size>(), by_rhyme = Map<(Int?, Text), Size>()
   var missed = List<Bool>()
   for at, slot in slots {
     invariant missed.size == at

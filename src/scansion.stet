@@ -202,7 +202,7 @@ fn with_rhymes(choices: [List<Line>], slots: [Slot], shape: Form) -> (List<Verse
   rhymes = chosen.map(choice => choice.rhyme())
 
   // A stray rhyme mustn't take a letter that the form has a use for.
-  reserved = shape.letters() + wanted.filter_map(letter => letter)
+  reserved = (shape.letters() + wanted).filter_map(letter => letter)
   first_spare = reserved.max().map(last => last + 1) else 0
   letters = rhyme.letters(rhymes, wanted, first_spare)
   endings = List.filled_by(slots.size, at => ending(chosen[at], ends[at], rhymes[at]))

@@ -103,6 +103,10 @@ test "a letter is in doubt if a guess chose between its word's two sounds" {
   expect doubted("slithy fire / higher", "3 1; AA") == "A A"
 }
 
+test "a missed line that shares a spare letter with a guess under X is in doubt" {
+  expect doubted("shone / said / sinned / wind", "; XAXA") == "B A C? C?"
+}
+
 type Letter = Int where 0 <= it < 4
 
 test "a poem that follows a pattern gets that pattern's letters" (pattern: List<Letter>) {
@@ -154,10 +158,6 @@ test "a guess in one stanza has no say in a word's sound in another" {
   expect doubted("wind / find / sinned / pinned", "; AA; repeats") == "A A B? B?"
 }
 
-fn misses_and_doubts(measured: [Verse]) -> List<(Text, Bool, Bool)> {
-  measured.map(verse => (verse.line.rhyme(), verse.breaks_pattern(), verse.letter_is_guessed))
-}
-
 test "a line under X is never missed, and the rest fare as they would without it" (
   words: EndWords,
 ) {
@@ -176,5 +176,12 @@ test "a line under X is never missed, and the rest fare as they would without it
   }
 
   without = scan_ends(other_words, pattern.replace("X", ""), ending)
-  expect misses_and_doubts(others) == misses_and_doubts(without)
+  expect rhymes_and_misses(others) == rhymes_and_misses(without)
+
+  // A missed line may share its spare letter with a guess under X, and so its question mark.
+  has_free_guess = measured.any(verse => verse.slot.letter is none and verse.line.has_guess())
+  for at, verse in others {
+    if verse.breaks_pattern() and has_free_guess { continue }
+    expect (at, verse.letter_is_guessed) == (at, without[at].letter_is_guessed)
+  }
 }
