@@ -37,3 +37,15 @@ test "the dialog says what X means" {
   var editor = Desk()
   expect editor.press("{forms_key}nloose\t\tXAXA").contains("X leaves a line free of rhyme.")
 }
+
+test "a form with one length and no rhymes holds for every line" {
+  var editor = Desk("day\nway\nnight")
+  expect editor.press("{forms_key}ntens\t10").contains("Lines: 1, 2…")
+  screen = editor.press("\r")
+  expect screen.count("✗  1/10") == 3 and screen.starts_with("tens · 3 lines · 0 fit\n")
+}
+
+test "a form with several lengths still ends" {
+  var editor = Desk("day\nway\nnight\nlight")
+  expect editor.press("{forms_key}nmine\t5 7 5\r").contains("past the end of the form")
+}

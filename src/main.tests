@@ -132,3 +132,12 @@ test "no control key but Ctrl-C and Ctrl-Q leaves the editor, from any screen" {
   _ = main()
   expect Signals.exit_signal == :term and Stdout.out.utf8_lossy().count(leave_screen) == 1
 }
+
+test "a saved form with one length holds for every line, and isn't rewritten" {
+  run_as_written()
+  saved = "# form: tens; 10\nday\nway\nnight\n"
+  Fs.files["poem.txt"] = copy saved.bytes
+  Stdin.after(3s, "\x11")
+  expect main() == 0 and Fs.files["poem.txt"] == saved
+  expect Stdout.out.utf8_lossy().count("1/10") == 3
+}
