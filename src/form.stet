@@ -102,6 +102,7 @@ pub fn Form.line_count(self) -> Size { max(@lengths.size, @letters().size) }
 pub fn Form.slot(self, index: Size) -> Slot {
   // The lengths go round until the form ends, and the first round has the pattern's own letters.
   claim result.is_extra == (not @repeats and 0 < max(@lengths.size, @letters().size) <= index)
+  claim if @lengths.size == 1 and @letters().is_empty() { result.length == @lengths[0] }
   claim result.length
     == if result.is_extra or @lengths.is_empty() { none } else { @lengths[index % @lengths.size] }
   claim if index < @letters().size { result.letter == @letters()[index] }

@@ -94,6 +94,7 @@ data Ask { length: Int? = none, letter: Int? = none, is_extra: Bool = false }
 fn Shape.written_out(self, count: Size) -> List<Ask> {
   lengths = @even_lengths()
   if lengths.is_empty() and @pattern.is_empty() { return List.filled(count, Ask {}) }
+  if lengths is [length] and @pattern.is_empty() { return List.filled(count, Ask { length }) }
   var asks = List<Ask>()
   while asks.size < count and (@repeats or asks.is_empty()) {
     first_new = asks.filter_map(ask => ask.letter).max().map(last => last + 1) else 0
