@@ -1,7 +1,6 @@
 # Notes
 
 ## Open questions about the spec
-- Should a form with one length and no rhymes hold for every line? Here it has one line unless it repeats, though the dialog says "10 for every line".
 - Should the top row and the sentence below the poem show doubt? Here only the margin and the word do, so "2 fit · 1 rhyme missed" may rest on a guess.
 - Should stresses be judged against a meter? A form is only "line lengths and rhyme pattern", so they're marked and never judged.
 
@@ -34,7 +33,7 @@
 - An arrow names the letter of the line that sets that rhyme in the stanza, above it or below, or else the form's letter for the place. So does the margin of a line that isn't written yet. Either has a `?` if it names a doubtful letter in place of the form's.
 - A letter has a `?` if its line ends in a guess, or a guess had a say in which of the last word's sounds is used. It also has one if such a line could have been the first to get that letter, or had a say in who got the letter that the form wants there, or in whether the line misses in its stanza. A guess casts no doubt on what known words above it have settled.
 - No other letter has a `?`, though a guess might turn out to rhyme with any line. So under AB, "me" after "Persephone" is a plain `B`.
-- A form's lengths go round until its pattern ends, and have to go into it evenly. A form that repeats has new letters for each stanza. Otherwise a line past its end is marked `✗` and `/-`.
+- A form's lengths go round until its pattern ends, and have to go into it evenly. A form that repeats has new letters for each stanza. One length with no rhymes holds for every line, whether or not it's set to repeat, but with `XXXX` it's four lines. Otherwise a line past its end is marked `✗` and `/-`.
 - A poet's form can't take a built-in name, and replaces her own of the same name. A poem keeps its copy of a form that's later changed or removed.
 - A file's first line can name a built-in form alone, as in `# form: haiku`. Any other form needs its definition, after a semicolon, or else the line is just a note. With no form, the poem is free verse.
 - A poem that isn't edited isn't rewritten. One that is gets LF line ends.

@@ -3,7 +3,7 @@
 type Length = Int where it >= 1
 
 // `lengths` go round until the rhyme `pattern` ends. Either may be empty, and then asks nothing. A
-// form that `repeats` starts again, with new rhymes, after its last line.
+// form that `repeats` starts again, with new letters, after its last line.
 pub type Form {
   pub readonly name: Text,
   lengths: List<Length> = [],
@@ -98,10 +98,17 @@ pub fn Form.letters(self) -> List<Int?> {
 // The lines in one round of the form. It's 0 for a form that asks nothing.
 pub fn Form.line_count(self) -> Size { max(@lengths.size, @letters().size) }
 
+// Whether it starts again after each round. One length with no rhymes does, even if it isn't set
+// to.
+pub fn Form.goes_on(self) -> Bool { @repeats or (@lengths.size == 1 and @letters().is_empty()) }
+
 // `index` counts the lines of verse from 0.
 pub fn Form.slot(self, index: Size) -> Slot {
   // The lengths go round until the form ends, and the first round has the pattern's own letters.
-  claim result.is_extra == (not @repeats and 0 < max(@lengths.size, @letters().size) <= index)
+  claim result.is_extra
+    == (not @repeats
+      and (@lengths.size > 1 or @letters().size > 0)
+      and max(@lengths.size, @letters().size) <= index)
   claim if @lengths.size == 1 and @letters().is_empty() { result.length == @lengths[0] }
   claim result.length
     == if result.is_extra or @lengths.is_empty() { none } else { @lengths[index % @lengths.size] }
@@ -114,7 +121,7 @@ pub fn Form.slot(self, index: Size) -> Slot {
 
   count = @line_count()
   if count == 0 { return Slot {} }
-  if index >= count and not @repeats { return Slot { is_extra: true } }
+  if index >= count and not @goes_on() { return Slot { is_extra: true } }
 
   length: Int? = if @lengths.is_empty() { none } else { @lengths[index % @lengths.size] }
   letters = @letters()

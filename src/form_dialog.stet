@@ -48,7 +48,7 @@ fn cells(shape: Form) -> List<Text> {
 
 fn line_count(shape: Form) -> Text {
   count = shape.line_count()
-  if count == 0 { "any" } else if shape.repeats { "{count}, {count * 2}…" } else { "{count}" }
+  if count == 0 { "any" } else if shape.goes_on() { "{count}, {count * 2}…" } else { "{count}" }
 }
 
 fn fields_of(shape: Form) -> FormFields {

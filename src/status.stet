@@ -10,7 +10,7 @@ import ./scansion { Verse }
 pub fn about_poem(poem: Draft) -> Text {
   verses = poem.scanned.verses
   var parts: List<Text> = [poem.shape.name]
-  if poem.shape.repeats or poem.shape.line_count() == 0 {
+  if poem.shape.goes_on() or poem.shape.line_count() == 0 {
     parts.push(verses.size.with_noun("line", "lines"))
   } else {
     parts.push(
