@@ -37,3 +37,19 @@ test "there's nothing to correct on a blank line" {
   var editor = Desk("fire\n")
   expect not editor.press("\t").contains("How do you say")
 }
+
+test "a correction rhymes with mother, whether it has TH or DH" {
+  var editor = Desk("mother\nsmother", "pair; ; AA")
+  screen = editor.press("\t{clear}{each("SMUDH-er", "SMUTH-er")}\r")
+  expect screen.count(" 2     A    │") == 2 and not screen.contains("?")
+}
+
+test "breathe doesn't rhyme with beneath" {
+  var editor = Desk("breathe\nbeneath", "pair; ; AA")
+  expect editor.press("").contains("1 rhyme missed")
+}
+
+test "the key shows TH and DH" {
+  var editor = Desk("smother")
+  expect editor.press("\t").contains("th  breath  dh  breathe")
+}
