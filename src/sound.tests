@@ -53,6 +53,34 @@ test "finger doesn't rhyme with singer" {
   expect rhymes("BIG-ger", "TRIG-er")
 }
 
+test "TH and DH are one sound between any two vowels, wherever the hyphen is" {
+  between = each("TH-", "DH-", "-th", "-dh")
+  for first in vowels {
+    start = "M{first.spelling.upper_ascii()}"
+    for second in vowels {
+      typed = "{start}{between}{second.spelling}"
+      expect (typed, rhymes(typed, "{start}TH-{second.spelling}")) == (typed, true)
+    }
+  }
+}
+
+test "TH and DH differ at the end of a word, and beside a consonant" {
+  (before, after) = each(("", ""), ("", "-lee"), ("N", "-er"), ("-u", ""))
+  for vowel in vowels {
+    start = "M{vowel.spelling.upper_ascii()}{before}"
+    expect not rhymes("{start}th{after}", "{start}dh{after}")
+  }
+}
+
+test "a D before an H in the next syllable isn't DH" {
+  expect not rhymes("GOD-hed", "POT-hed") and not rhymes("GOD-hed", "GOTH-ed")
+}
+
+test "an r that's part of the vowel leaves TH between two vowels" {
+  expect rhymes("FAR-ther", each("FAR-dher", "FARDH-er", "FAH-rdher"))
+  expect rhymes("NOR-thern", "NAWR-dhern")
+}
+
 test "any text is refused, or reads back as it's printed" (text: Text) {
   all = parse_all(text) catch _ { return }
   expect parse_all(format_all(all)) == all
