@@ -24,6 +24,7 @@
 - A correction overrides the list as well as a guess.
 - If several readings fit, the earlier words keep their usual pronunciations. A line that can't fit is read in its usual way, apart from a last word that changes for the rhyme.
 - Only full rhymes count, and a word rhymes with itself when it's read the same way. A word that's stressed on its next to last syllable rhymes from there, and any other on its last, so "eternity" rhymes with "me".
+- TH and DH are one sound between two of the key's vowels, as in "mother" and "farther". At the end of a word or beside a consonant they differ, so "breathe" misses "beneath".
 - Lines rhyme as they're read, so "history" in two syllables misses "mystery" in three.
 - A word that counts one or two, such as "fire", "smile" or "heaven", has the same rhyme either way, unless it changes its sound as "blessed" does.
 - A last word with two sounds, such as "wind", takes the one that suits the pattern, but never at the cost of a fit. If any choice of sounds meets the whole pattern, it's found. Otherwise the word takes the sound that the most lines wanting its letter could share, then one that no other letter needs, and then the one that the fewest others could share. Each stanza of a repeating pattern chooses by itself.

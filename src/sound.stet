@@ -125,7 +125,15 @@ pub fn Pronunciation.rhyme(self) -> Text {
   }
 
   stressed = @syllables[@count() - 2]
-  strong = plain_sound(stressed.usual_vowel(), stressed.coda + last.onset)
+  var strong = plain_sound(stressed.usual_vowel(), stressed.coda + last.onset)
+
+  // TH and DH are one sound between two vowels, but "GOD-hed" has no DH.
+  if strong.strip_suffix("dh") is some(before)
+      and vowels.any(vowel => vowel.spelling == before)
+      and last.onset != "h" {
+    strong = "{before}th"
+  }
+
   var weak = last.usual_vowel()
 
   // Short vowels sound alike when they have no stress.

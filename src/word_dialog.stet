@@ -83,4 +83,11 @@ fn key() {
       Run { text: example.pad_end(6), style: looks.quiet },
     ]))
   }
+
+  ui.styled_text([
+    Run { text: "th  ", style: looks.strong },
+    Run { text: "breath  ", style: looks.quiet },
+    Run { text: "dh  ", style: looks.strong },
+    Run { text: "breathe  (between two vowels, either will do)", style: looks.quiet },
+  ])
 }
