@@ -1,4 +1,4 @@
-import ./desk { Desk, left }
+import ./desk { Desk, clear, left }
 
 test "the screen says which reading makes the line fit" {
   var editor = Desk(shape: "haiku; 5 7 5")
@@ -23,4 +23,36 @@ test "the top row sums the poem up" {
   var editor = Desk("day\nnight", "tercet; 1 2 3; AAA")
   expect editor.press("").contains("tercet · 2 of 3 lines · 1 fit · 1 rhyme missed")
   expect editor.press("").contains("1 syllable short. The form wants rhyme A here.")
+}
+
+test "the top row and the sentence own up to a guess until it's corrected" {
+  var editor = Desk("the day\nthe squire", "pair; 2; AA")
+  expect editor.press("").contains("2 fit? · 1 rhyme missed?\n")
+  expect editor.press("").contains("All of this rests on a guess. Fits, reading squire")
+
+  screen = editor.press("\t{clear}SKWYR\r")
+  expect screen.contains("2 fit · 1 rhyme missed\n")
+  expect not screen.contains("?") and not screen.contains("guess")
+}
+
+test "a guessed count casts no doubt on a miss, nor a guessed rhyme on a count" {
+  var editor = Desk("the day\nzork night", "pair; 2; AA")
+  expect editor.press("").contains("2 fit? · 1 rhyme missed\n")
+  expect editor.press("").contains("The count rests on a guess. Fits. The form wants")
+
+  editor = Desk("zork\nnight", "pair; ; AA")
+  expect editor.press("").contains("The miss rests on a guess. 1 syllable. The form wants")
+}
+
+test "a guess past the end of the form casts no doubt on the fits" {
+  var editor = Desk("day\nway\nzork", "pair; 1; AA")
+  expect editor.press("").contains("2 fit\n") and not editor.press("").contains("rests on")
+}
+
+test "the smallest window cuts off no sign of a guess" {
+  name = each("pair", "a form whose name is as wide as the whole window")
+  var editor = Desk("day\n" + "squire ".repeat(10), "{name}; 10; AA", (40, 12))
+  rows = editor.press("").lines().map(row => "{row}")
+  expect rows[0].starts_with(name[..4]) and rows[0].ends_with(" · 1 fit? · 1 rhyme missed?")
+  expect rows.any(row => row.contains("rests on a guess"))
 }
