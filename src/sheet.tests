@@ -88,6 +88,40 @@ test "a long poem in a repeating form has letters past Z" {
   expect editor.press("").contains("→S2")
 }
 
+// A margin's count has a question mark if there's one left when its letter's is taken out.
+fn has_doubtful_count(margin: Str) -> Bool { without_doubt(margin).0.contains("?") }
+
+fn has_doubtful_miss(margin: Str) -> Bool { margin.contains("?→") }
+
+// Compares the top row with the margin, and then the sentence with each line's.
+fn check_doubts_are_repeated(poem: Poem, columns: Int) {
+  var editor = desk_with(poem, columns)
+  screen = editor.press("")
+  shown = margins(screen)
+  measured = shown.filter(margin => margin.contains("/") and not margin.contains("/-"))
+  expect screen.lines()[0].contains(" fit?") == measured.any(margin => has_doubtful_count(margin))
+  expect screen.lines()[0].contains(" missed?") == shown.any(margin => has_doubtful_miss(margin))
+
+  while editor.state.poem.cursor().line > 0 {
+    below = editor.press(up).cut_text("──\n").1 else panic("there's no rule below the poem")
+    line = editor.state.poem.scanned.lines[editor.state.poem.cursor().line]
+    margin = if line.is_verse { shown[line.verses_before] } else { "" }
+    is_doubtful =
+      (has_doubtful_count(margin) and not margin.contains("/-")) or has_doubtful_miss(margin)
+    expect (margin, below.contains("rests on a guess")) == (margin, is_doubtful)
+  }
+}
+
+type Width = Int where 40 <= it <= 80
+
+test "the top row and the sentence have the margin's doubts, at any width" (
+  items: Items,
+  shape: Shape,
+  columns: Width,
+) {
+  check_doubts_are_repeated(Poem { items, shape, corrections: [] }, columns)
+}
+
 type Syllables = Int where 1 <= it <= 3
 
 // Corrects the word to a sound that rhymes with no other.
@@ -289,4 +323,9 @@ test "a busy poem agrees with the model, before and after a correction" {
   take_step(edit editor, edit poem, :correct(Correction.all[seed % Correction.all.size]))
   check_margins(editor.press(""), poem)
   check_page(editor.frame(), poem)
+}
+
+test "a busy poem's top row and sentence have the margin's doubts" {
+  seed = each(0..20)
+  check_doubts_are_repeated(busy_poem(u64(seed)), 40 + seed)
 }
