@@ -1,13 +1,12 @@
 # Notes
 
 ## Open questions about the spec
-- Should the top row and the sentence below the poem show doubt? Here only the margin and the word do, so "2 fit · 1 rhyme missed" may rest on a guess.
 - Should stresses be judged against a meter? A form is only "line lengths and rhyme pattern", so they're marked and never judged.
 
 ## Rules that must always hold
 1. My line is called a fit whenever some way of saying its words gives the count, and never otherwise.
 2. The reading that I'm shown is the one that was counted, with one mark for each syllable.
-3. A guess never looks like a pronunciation that's known, even without color.
+3. A guess never looks like something that's known, anywhere on the screen, even without color.
 4. Once I correct a word, it's said my way everywhere, today and the next time.
 5. Two lines share a letter exactly when they rhyme as they're read, anywhere in the poem.
 6. I never lose a poem or a correction without being told.
@@ -34,6 +33,8 @@
 - An arrow names the letter of the line that sets that rhyme in the stanza, above it or below, or else the form's letter for the place. So does the margin of a line that isn't written yet. Either has a `?` if it names a doubtful letter in place of the form's.
 - A letter has a `?` if its line ends in a guess, or a guess had a say in which of the last word's sounds is used. It also has one if such a line could have been the first to get that letter, or had a say in who got the letter that the form wants there, or in whether the line misses in its stanza. A guess casts no doubt on what known words above it have settled.
 - No other letter has a `?`, though a guess might turn out to rhyme with any line. So under AB, "me" after "Persephone" is a plain `B`.
+- The sentence about a guess comes first. It's there for a guessed count in free verse too, but not past the end of a form, where no count is reported.
+- If a top row with a `?` is too wide, it leaves out the number of lines, and then shortens the form's name.
 - A form's lengths go round until its pattern ends, and have to go into it evenly. A form that repeats has new letters for each stanza. One length with no rhymes holds for every line, whether or not it's set to repeat, but with `XXXX` it's four lines. Otherwise a line past its end is marked `✗` and `/-`.
 - A poet's form can't take a built-in name, and replaces her own of the same name. A poem keeps its copy of a form that's later changed or removed.
 - A file's first line can name a built-in form alone, as in `# form: haiku`. Any other form needs its definition, after a semicolon, or else the line is just a note. With no form, the poem is free verse.

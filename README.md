@@ -7,7 +7,7 @@ A poetry editor for the terminal. As you type, it counts syllables, marks stress
 
 Press Ctrl-F, pick haiku, and write:
 
-    haiku · 3 of 3 lines · 2 fit
+    haiku · 3 of 3 lines · 2 fit?
                   │ /  ˘   ˘    ˘  /
     ✓  5/5 ? A    │ Embers of the fire
                   │   ˘ /   ˘    /     /     /  ˘
@@ -16,7 +16,7 @@ Press Ctrl-F, pick haiku, and write:
     ✗  3/5   B    │ one cold star
                   │
     ────────────────────────────────────────────────────────────────
-    Fits, reading fire as FYR (1).
+    The count rests on a guess. Fits, reading fire as FYR (1).
     fire (listed): FY-er [FYR]
     tab correct word  ctrl+f form  f1 help  ctrl+q quit
 
@@ -25,6 +25,7 @@ Press Ctrl-F, pick haiku, and write:
 - `C →A` means that the line has rhyme C where the form wants A. In a form that repeats, each stanza is judged as if it stood alone, so it may use a rhyme again, which then shows its old letter.
 - Pronunciations come from your corrections, then a list of about 1,300 words, and then spelling rules. A word that's left to the rules is a guess. It's underlined and yellow, and its line's count has a `?`.
 - A letter has a `?` if its line's rhyme is guessed, or if it was judged against a guess in another line. Under AA, "heard" after "beard" shows `A?`. A plain letter can still change if a guess turns out to make a rhyme that the form didn't ask for.
+- The top row says `2 fit?` if any count that's measured against a length has a `?`, and `1 rhyme missed?` if any missed line's letter has one. The sentence below the poem says when its count or its miss rests on a guess.
 
 | Key | What it does |
 |-|-|
@@ -53,7 +54,7 @@ These hold for any poem, form and corrections.
 The proofs stop short of the screen and the files, and say nothing about a call that panics.
 
 ## What's only tested
-- The screen. Generated poems, with notes, corrections, patterns and repeating forms, are read back from it and compared with a plain model that tries every combination. That covers the counts, verdicts, letters, marks and underlines, on lines that wrap and pages that scroll.
+- The screen. Generated poems, with notes, corrections, patterns and repeating forms, are read back from it and compared with a plain model that tries every combination. That covers the counts, verdicts, letters, marks and underlines, on lines that wrap and pages that scroll. The doubts in the top row and the sentence are compared with the margin's, from 40 columns up.
 - That words with two sounds meet the pattern whenever some choice of sounds would. That's compared with trying every combination, on poems of up to seven lines.
 - That each stanza of a repeating form is read and judged just as it is alone, and that lines under X make no difference to the rest, on generated poems.
 - That a letter with no `?` keeps its meaning when a guess turns out to rhyme with nothing, or with a line that the form pairs it with. That's tried on all three-line poems of two rhymes and two letters, and on generated longer ones.

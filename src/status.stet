@@ -6,37 +6,74 @@ import ./line { Line }
 import ./looks
 import ./scansion { Verse }
 
-// Such as "sonnet · 9 of 14 lines · 8 fit · 1 rhyme missed".
-pub fn about_poem(poem: Draft) -> Text {
-  verses = poem.scanned.verses
-  var parts: List<Text> = [poem.shape.name]
-  if poem.shape.goes_on() or poem.shape.line_count() == 0 {
-    parts.push(verses.size.with_noun("line", "lines"))
-  } else {
-    parts.push(
-      "{verses.size.with_commas()} of {poem.shape.line_count().with_noun("line", "lines")}"
-    )
+const divider = " · "
+
+// Such as "sonnet · 9 of 14 lines · 8 fit? · 1 rhyme missed".
+pub fn about_poem(poem: Draft, columns: Size) -> Text {
+  totals = totals_of(poem)
+  whole = ([poem.shape.name, progress(poem)] + totals).join(divider)
+  if tui.display_width(whole) <= columns or not totals.any(total => total.ends_with("?")) {
+    return whole
   }
 
+  // A narrow window cuts off the end of the row, and mustn't take a question mark with it.
+  end = totals.join(divider)
+  room = Size.of(columns - tui.display_width(divider + end)) else return end
+  tui.truncate(poem.shape.name, room) + divider + end
+}
+
+fn progress(poem: Draft) -> Text {
+  written = poem.scanned.verses.size
+  if poem.shape.goes_on() or poem.shape.line_count() == 0 {
+    written.with_noun("line", "lines")
+  } else {
+    "{written.with_commas()} of {poem.shape.line_count().with_noun("line", "lines")}"
+  }
+}
+
+fn totals_of(poem: Draft) -> List<Text> {
+  verses = poem.scanned.verses
+  var totals = List<Text>()
   if poem.shape.slot(0).length is not none {
-    parts.push("{verses.count(verse => verse.line.fits()).with_commas()} fit")
+    fits = verses.count(verse => verse.line.fits())
+    is_guessed = verses.any(verse => verse.slot.length is not none and verse.line.has_guess())
+    totals.push("{fits.with_commas()} fit{doubt(is_guessed)}")
   }
 
   missed = verses.count(verse => verse.breaks_pattern())
-  if missed > 0 { parts.push("{missed.with_noun("rhyme", "rhymes")} missed") }
-  parts.join(" · ")
+  if missed > 0 {
+    totals.push("{missed.with_noun("rhyme", "rhymes")} missed{doubt(verses.any(is_miss_guessed))}")
+  }
+
+  totals
 }
+
+fn doubt(is_guessed: Bool) -> Str {
+  if is_guessed { "?" } else { "" }
+}
+
+fn is_miss_guessed(verse: Verse) -> Bool { verse.breaks_pattern() and verse.letter_is_guessed }
 
 // Such as "Fits, reading fire as FYR (1).", for the cursor's line.
 pub fn about_line(poem: Draft) -> Text {
   index = poem.cursor().line
   verse = poem.scanned.verse_on(index) else return ""
-  var about = about_length(verse, poem.scanned.lines[index].text)
+
+  // This comes first, since a long sentence loses its end. An extra line's count isn't reported.
+  warning = about_guess(verse.line.has_guess() and not verse.slot.is_extra, is_miss_guessed(verse))
+  var about = warning + about_length(verse, poem.scanned.lines[index].text)
   if verse.missed_letter is some(wanted) {
     about.add(" The form wants rhyme {form.letter_name(wanted)} here.")
   }
 
   about
+}
+
+table about_guess(in_count: Bool, in_miss: Bool) -> Str {
+  true  | true  => "All of this rests on a guess. "
+  true  | false => "The count rests on a guess. "
+  false | true  => "The miss rests on a guess. "
+  false | false => ""
 }
 
 fn about_length(verse: Verse, text: Str) -> Text {
@@ -57,8 +94,8 @@ fn choices_made(measured: Line, text: Str) -> List<Text> {
   for at, word in measured.words {
     said = measured.reading[at]
     if word.entry.pronunciations.any(other => other.count() != said.count()) {
-      doubt = if word.is_guessed() { "?" } else { "" }
-      choices.push("{text[word.start..word.end]} as {said}{doubt} ({said.count()})")
+      written = text[word.start..word.end]
+      choices.push("{written} as {said}{doubt(word.is_guessed())} ({said.count()})")
     }
   }
 

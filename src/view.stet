@@ -8,7 +8,10 @@ import ./status
 import ./word_dialog
 
 pub fn show(edit state: App) {
-  ui.label(status.about_poem(state.poem), style: looks.strong)
+  ui.with_size(height: :fixed(1), (columns, _) => {
+    ui.label(status.about_poem(state.poem, columns), style: looks.strong)
+  })
+
   for warning in state.warnings { ui.text(warning, style: looks.bad) }
   ui.with_size((columns, rows) => {
     state.page.arrange(state.poem, columns, rows)

@@ -2,7 +2,7 @@ import ./desk { Desk, clear, escape }
 
 test "a correction changes every use of the word" {
   var editor = Desk("PERSEPHONE, come back to me\nthe sea\no Persephone", "x; 8 2 5; AAA")
-  expect editor.press("").contains("1 fit · 1 rhyme missed")
+  expect editor.press("").contains("1 fit? · 1 rhyme missed?")
   screen = editor.press("\t{clear}per-SEF-uh-nee\r")
   expect screen.contains("3 fit\n") and screen.contains("Persephone (yours): per-SEF-uh-nee")
   expect editor.underlined() == [] and not screen.contains("?")
