@@ -24,6 +24,18 @@ test "marks stand over the vowels that are sounded" {
   expect marks("sometimes whispered rhythm") == " /   /      /  ˘      /  ˘"
 }
 
+// The word, with a capital for each letter that has a mark.
+fn marked(word: Str) -> Text {
+  cells = rows(word, measured(word, none), 80)[0]
+  letters = cells.map(cell => if cell.mark is none { cell.text } else { cell.text.upper_ascii() })
+  letters.join("").trim_end()
+}
+
+test "a mark stands over the e that's said, and not the silent one" {
+  word = each("fArewEll", "mOvemEnt", "cArelEss", "sOmethIng", "EvenIng")
+  expect marked(word.lower_ascii()) == word
+}
+
 test "the marks follow the reading that fits" {
   expect marks("the fire", 3) == "  ˘  / ˘" and marks("the fire", 2) == "  ˘  /"
 }
