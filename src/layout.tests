@@ -1,5 +1,6 @@
 import ./form { Slot }
 import ./lexicon
+import ./word_list
 
 fn measured(text: Str, target: Int?) -> Verse? {
   words = lexicon.words_in(Map(), text)
@@ -34,6 +35,25 @@ fn marked(word: Str) -> Text {
 test "a mark stands over the e that's said, and not the silent one" {
   word = each("fArewEll", "mOvemEnt", "cArelEss", "sOmethIng", "EvenIng")
   expect marked(word.lower_ascii()) == word
+}
+
+test "an ending doesn't move the marks of a listed word that ends in e" {
+  var moved = Set<Text>()
+  for stem, all in word_list.words {
+    // An ending is only added to a word with a stress, and is otherwise sounded out with it.
+    if not stem.ends_with("e") or not all[0].syllables.any(each => each.is_stressed) { continue }
+    for ending in "fUl lEss lY mEnt nEss lEsslY lEssnEss".words() {
+      if marked(stem + ending.lower_ascii()) != marked(stem) + ending { moved.add(stem) }
+    }
+  }
+
+  // These have two vowels that aren't said, which is past what the rule can tell.
+  expect moved.keys() == ["chocolate", "everywhere", "favorite", "somewhere", "tongue"]
+}
+
+test "the marks of a compound, or of a word that drops an e, stand over vowels that are said" {
+  words = "sOmewhEre ElsewhEre EverYwhEre thErefOre dIfferEnt dIfferEnce sErEnelY"
+  for word in words.words() { expect marked(word.lower_ascii()) == word }
 }
 
 test "the marks follow the reading that fits" {
