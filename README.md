@@ -20,7 +20,7 @@ Press Ctrl-F, pick haiku, and write:
     fire (listed): FY-er [FYR]
     tab correct word  ctrl+f form  f1 help  ctrl+q quit
 
-- `/` is a stressed syllable, and `˘` an unstressed one.
+- `/` is a stressed syllable, and `˘` an unstressed one. Spelling decides which letter a mark stands over. When there's a choice between two e's inside a word, one that comes just before another syllable's consonant and vowel is taken as silent ("farewell"), and otherwise the earlier is ("somewhere"). So a mark can still stand over a silent e that touches another vowel ("someone"), or in a word with several ("nonetheless"), or if the count is guessed too high.
 - `✓` means that some way of saying the words gives the form's count. The marks show that way, and the rows at the bottom name it.
 - `C →A` means that the line has rhyme C where the form wants A. In a form that repeats, each stanza is judged as if it stood alone, so it may use a rhyme again, which then shows its old letter.
 - Pronunciations come from your corrections, then a list of about 1,300 words, and then spelling rules. A word that's left to the rules is a guess. It's underlined and yellow, and its line's count has a `?`.

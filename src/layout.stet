@@ -82,14 +82,27 @@ fn mark_places(letters: [u8], count: Size) -> List<Int> {
 
   first_vowel = List.filled_by(letters.size, at => is_vowel(letters, at)).find(true)
   var places: List<Int> = List.filled_by(letters.size, at => at)
-  places.sort_by(
-    at => Int(if at == first_vowel { Standing.first_vowel } else { standing(letters, at) })
-  )
+  places.sort_by(at => {
+    rank = if at == first_vowel { Standing.first_vowel } else { standing(letters, at) }
+
+    // A silent e ends a word's first part, so the later one is said, as in "somewhere".
+    (Int(rank), if rank is :inner_e { -at } else { at })
+  })
+
   places.first_items(count).sorted()
 }
 
-// How likely a letter is to be a syllable's vowel, from the most to the least.
-type Standing = first_vowel | new_vowel | inner_e | final_e | second_vowel | last_letter | consonant
+// How likely a letter is to be a syllable's vowel, from the most to the least. A `joining_e` comes
+// just before another syllable's consonant and vowel, as the first in "farewell" does.
+type Standing =
+  | first_vowel
+  | new_vowel
+  | inner_e
+  | joining_e
+  | final_e
+  | second_vowel
+  | last_letter
+  | consonant
 
 fn standing(letters: [u8], at: Int) -> Standing {
   rest = letters[at..]
@@ -98,9 +111,12 @@ fn standing(letters: [u8], at: Int) -> Standing {
   }
 
   if is_vowel(letters, at - 1) { return :second_vowel }
-  if rest == "e" or rest == "es" or rest == "ed" { return :final_e }
-  if rest[0] == 'e' and not is_vowel(letters, at + 1) { :inner_e } else { :new_vowel }
+  if is_final_e(rest) { return :final_e }
+  if rest[0] != 'e' or is_vowel(letters, at + 1) { return :new_vowel }
+  if is_vowel(letters, at + 2) and not is_final_e(rest[2..]) { :joining_e } else { :inner_e }
 }
+
+fn is_final_e(rest: [u8]) -> Bool { rest == "e" or rest == "es" or rest == "ed" }
 
 // Breaks after a space where it can, and otherwise where the row is full.
 fn wrap(take cells: List<Cell>, columns: Int) -> List<Row> {

@@ -56,6 +56,10 @@ test "the marks of a compound, or of a word that drops an e, stand over vowels t
   for word in words.words() { expect marked(word.lower_ascii()) == word }
 }
 
+test "the rule for a silent e has the limits that README.md gives" {
+  expect marked("someone") == "sOmEone" and marked("wavelength") == "wAvElEngth"
+}
+
 test "the marks follow the reading that fits" {
   expect marks("the fire", 3) == "  ˘  / ˘" and marks("the fire", 2) == "  ˘  /"
 }
