@@ -107,6 +107,16 @@ test "a missed line that shares a spare letter with a guess under X is in doubt"
   expect doubted("shone / said / sinned / wind", "; XAXA") == "B A C? C?"
 }
 
+test "a spare letter is in doubt if a guess kept a line under X from getting it first" {
+  expect doubted("sinned / said / wind / find", "; XAXA") == "B? A B? C?"
+}
+
+test "a guess casts no doubt on a spare letter that a known word under X got first" {
+  expect doubted("need / sinned / stone / wind", "; AA; repeats") == "A C? B C?"
+  expect doubted("stone / need / wind / sinned / read / stone / wind / wind", "; XAXA; repeats")
+    == "B A C C? A B C C"
+}
+
 type Letter = Int where 0 <= it < 4
 
 test "a poem that follows a pattern gets that pattern's letters" (pattern: List<Letter>) {
@@ -165,10 +175,11 @@ test "a line under X is never missed, and the rest fare as they would without it
   ending = each("", "repeats")
   lines = if ending == "" { words.first_items(pattern.size) } else { words[..] }
   measured = scan_ends(lines, pattern, ending)
-  var others = List<Verse>(), other_words = List<EndWord>()
+  var others = List<Verse>(), other_words = List<EndWord>(), free_rhymes = Set<Text>()
   for at, verse in measured {
     if pattern[at % pattern.size] == 'X' {
       expect not verse.breaks_pattern()
+      free_rhymes.extend(verse.line.rhyme_choices().map(way => way.rhyme()))
     } else {
       others.push(verse)
       other_words.push(lines[at])
@@ -178,10 +189,10 @@ test "a line under X is never missed, and the rest fare as they would without it
   without = scan_ends(other_words, pattern.replace("X", ""), ending)
   expect rhymes_and_misses(others) == rhymes_and_misses(without)
 
-  // A missed line may share its spare letter with a guess under X, and so its question mark.
-  has_free_guess = measured.any(verse => verse.slot.letter is none and verse.line.has_guess())
   for at, verse in others {
-    if verse.breaks_pattern() and has_free_guess { continue }
+    // A missed line may have a spare letter. A line under X that could have that rhyme may get
+    // the letter first, and so has a say in its doubt.
+    if verse.breaks_pattern() and free_rhymes.has(verse.line.rhyme()) { continue }
     expect (at, verse.letter_is_guessed) == (at, without[at].letter_is_guessed)
   }
 }
