@@ -1,16 +1,18 @@
 # Notes
 
 ## Open questions about the spec
-- Should stresses be judged against a meter? A form is only "line lengths and rhyme pattern", so they're marked and never judged.
+- Is a dash that's typed with hyphens a pause? Few keyboards have a dash, so `--` and a hyphen with a space on each side are taken for one. Likewise `…` is taken for `...`.
 
 ## Rules that must always hold
-1. My line is called a fit whenever some way of saying its words gives the count, and never otherwise.
-2. The reading that I'm shown is the one that was counted, with one mark for each syllable.
+1. My line is called a fit whenever some way of saying its words gives the count, and never otherwise. Under a meter, that's the count up to the last beat, and if that beat has a stress, a weak ending may follow.
+2. The count, the marks and the rhyme that I'm shown all come from one reading, with one mark for each syllable.
 3. A guess never looks like something that's known, anywhere on the screen, even without color.
 4. Once I correct a word, it's said my way everywhere, today and the next time.
 5. Two lines share a letter exactly when they rhyme as they're read, anywhere in the poem.
 6. I never lose a poem or a correction without being told.
 7. In a form that repeats, changing a word in one stanza never adds or removes a miss in another.
+8. My line is called off the beat only when no way of saying its words both fits and keeps the beat.
+9. Under a form with no meter, only my syllables are counted, and my stresses are never judged.
 
 ## Other rules
 - A line with no words, or one that starts with `#`, takes no place in the form.
@@ -21,22 +23,26 @@
 - The list has a general American accent, so "sorry" rhymes with "starry", and "finger" doesn't rhyme with "singer". Small words such as "the" and "of" are unstressed wherever they stand.
 - A line may fit by a guess, and its count then has a `?`.
 - A correction overrides the list as well as a guess.
-- If several readings fit, the earlier words keep their usual pronunciations. A line that can't fit is read in its usual way, apart from a last word that changes for the rhyme.
+- If several readings fit, those with the fewest words off the beat are kept. Among them the last word's sound is chosen for the rhyme, then the shortest weak ending, and then the usual pronunciations of the earlier words.
+- A line that can't fit is read in its usual way, apart from a last word that changes for the rhyme. It's shown against the nearest length, and its stresses aren't judged. An unwritten line shows the shortest length.
+- An anapestic line is tried with one syllable before its first beat and with two, so nine syllables may be `9/9` or `8+1/8`. The same order of preference decides.
+- A stressed syllable is next to another even if there's a pause between them.
+- Under a meter, the sentence also says how a word was read if it could have had other stresses, as "present" could.
 - Only full rhymes count, and a word rhymes with itself when it's read the same way. A word that's stressed on its next to last syllable rhymes from there, and any other on its last, so "eternity" rhymes with "me".
 - TH and DH are one sound between two of the key's vowels, as in "mother" and "farther". At the end of a word or beside a consonant they differ, so "breathe" misses "beneath".
 - Lines rhyme as they're read, so "history" in two syllables misses "mystery" in three.
 - A word that counts one or two, such as "fire", "smile" or "heaven", has the same rhyme either way, unless it changes its sound as "blessed" does.
-- A last word with two sounds, such as "wind", takes the one that suits the pattern, but never at the cost of a fit. If any choice of sounds meets the whole pattern, it's found. Otherwise the word takes the sound that the most lines wanting its letter could share, then one that no other letter needs, and then the one that the fewest others could share. Each stanza of a repeating pattern chooses by itself.
+- A last word with two sounds, such as "wind", takes the one that suits the pattern, but never at the cost of a fit or of the beat. If any choice of sounds meets the whole pattern, it's found. Otherwise the word takes the sound that the most lines wanting its letter could share, then one that no other letter needs, and then the one that the fewest others could share. Each stanza of a repeating pattern chooses by itself.
 - A form's letter goes to the first new rhyme on a line that wants it. Within a stanza, lines that want different letters shouldn't rhyme.
 - A line under X has no say in another line's sound or miss. If it rhymes with no line that the form has lettered, it gets a spare letter, after the form's own. In the margin of a long poem, X is just the letter after W.
 - A stanza is one round of a repeating form, wherever the blank lines fall.
 - An arrow names the letter of the line that sets that rhyme in the stanza, above it or below, or else the form's letter for the place. So does the margin of a line that isn't written yet. Either has a `?` if it names a doubtful letter in place of the form's.
-- A letter has a `?` if its line ends in a guess, or a guess had a say in which of the last word's sounds is used. It also has one if such a line could have been the first to get that letter, or had a say in who got the letter that the form wants there, or in whether the line misses in its stanza. A guess casts no doubt on what known words above it have settled.
+- A letter has a `?` if its line ends in a guess, or a guess had a say in which of the last word's sounds is used, by the count or by the beat. It also has one if such a line could have been the first to get that letter, or had a say in who got the letter that the form wants there, or in whether the line misses in its stanza. A guess casts no doubt on what known words above it have settled.
 - No other letter has a `?`, though a guess might turn out to rhyme with any line. So under AB, "me" after "Persephone" is a plain `B`.
-- The sentence about a guess comes first. It's there for a guessed count in free verse too, but not past the end of a form, where no count is reported.
-- If a top row with a `?` is too wide, it leaves out the number of lines, and then shortens the form's name.
+- The sentence about a guess comes first, and then the words that are off the beat. It's there for a guessed count in free verse too, but not past the end of a form, where no count is reported.
+- If a top row with a `?` or with lines off the beat is too wide, it leaves out the number of lines, then shortens the form's name, and then the totals' words, as in `2 off?` and `1 missed?`.
 - A form's lengths go round until its pattern ends, and have to go into it evenly. A form that repeats has new letters for each stanza. One length with no rhymes holds for every line, whether or not it's set to repeat, but with `XXXX` it's four lines. Otherwise a line past its end is marked `✗` and `/-`.
-- A poet's form can't take a built-in name, and replaces her own of the same name. A poem keeps its copy of a form that's later changed or removed.
+- A poet's form can't take a built-in name, and replaces her own of the same name. A poem keeps its copy of a form that's later changed or removed. So a sonnet that was saved as `10` still counts syllables, until the sonnet is picked again. The list opens on it.
 - A file's first line can name a built-in form alone, as in `# form: haiku`. Any other form needs its definition, after a semicolon, or else the line is just a note. With no form, the poem is free verse.
 - A poem that isn't edited isn't rewritten. One that is gets LF line ends.
 - If something else changes the poem's file, saving stops with a warning until Ctrl-S overwrites it. Whatever is unsaved at the end is printed, and the exit code is 1.
