@@ -1,11 +1,14 @@
 // Verse forms: how long each line should be, and which lines should rhyme.
+import ./meter { Meter, max_beats }
 
 type Length = Int where it >= 1
 
 // `lengths` go round until the rhyme `pattern` ends. Either may be empty, and then asks nothing. A
-// form that `repeats` starts again, with new letters, after its last line.
+// form that `repeats` starts again, with new letters, after its last line. If it has a `meter`, its
+// lengths count beats.
 pub type Form {
   pub readonly name: Text,
+  meter: Meter? = none,
   lengths: List<Length> = [],
   pub readonly pattern: Text = "",
   pub readonly repeats: Bool = false,
@@ -13,14 +16,23 @@ pub type Form {
 
 // What a form asks of one line. Letters are numbered from 0, which is A. A line's rhyme is judged
 // only against the others of its `stanza`, which is one round of a repeating pattern. A line under
-// X has no letter and is in no stanza, so that it can't sway another line's sound.
-pub data Slot { length: Int? = none, letter: Int? = none, stanza: Int? = 0, is_extra: Bool = false }
+// X has no letter and is in no stanza, so that it can't sway another line's sound. The `length`
+// is in syllables, and under a `meter` it's the shortest that will do.
+pub data Slot {
+  length: Int? = none,
+  meter: Meter? = none,
+  letter: Int? = none,
+  stanza: Int? = 0,
+  is_extra: Bool = false,
+}
 
 pub table Problem | message: Str {
   no_name         | "Give the form a name."
   bad_name        | "A name can't have a semicolon or a control character."
   built_in_name   | "A built-in form has that name."
   bad_length      | "Lengths are whole numbers from 1 up, such as 5 7 5."
+  bad_meter       | "A meter is iambic, trochaic, anapestic or dactylic."
+  no_beats        | "Give the meter its beats, such as iambic 4 3."
   bad_pattern     | "A rhyme pattern has only the letters A to Z, such as ABAB CC."
   uneven          | "The lengths have to go evenly into the pattern's lines."
 }
@@ -56,15 +68,30 @@ fn define(name: Str, lengths: Str, pattern: Str, repeats: Bool) -> Form {
   if name.chars.any(char => char == ';' or char.is_unsafe_to_print()) { fail Problem.bad_name }
   if not pattern.bytes.all(byte => byte.is_letter() or byte == ' ') { fail Problem.bad_pattern }
 
+  (meter, numbers) = split_meter(lengths)
   form = Form {
     name: name.trim(),
-    lengths: parse_lengths(lengths),
+    meter,
+    lengths: parse_lengths(numbers),
     pattern: pattern.trim().upper_ascii(),
     repeats,
   }
 
+  if meter is not none and form.lengths.is_empty() { fail Problem.no_beats }
+  if meter is not none and form.lengths.any(beats => beats > max_beats) { fail Problem.bad_length }
   if form.lengths.size > 0 and form.letters().size % form.lengths.size != 0 { fail Problem.uneven }
   form
+}
+
+// Takes the meter off the front of "iambic 4 3". A lone word, such as "five", may be meant as a
+// length.
+fn split_meter(text: Str) -> (Meter?, Text) {
+  spaced = text.replace(",", " ")
+  words = spaced.words().list()
+  first = words.first() else return (none, text)
+  if Meter.from_name(first.lower_ascii()) is some(meter) { return (meter, words[1..].join(" ")) }
+  if first[0].is_letter() and words.size > 1 { fail Problem.bad_meter }
+  (none, text)
 }
 
 // Reads "5 7 5", "5, 7, 5" or "5-7-5".
@@ -81,7 +108,14 @@ fn parse_lengths(text: Str) -> List<Length> {
   lengths
 }
 
-pub fn Form.lengths_text(self) -> Text { @lengths.map(length => "{length}").join(" ") }
+pub fn Form.lengths_text(self) -> Text {
+  numbers = @lengths.map(length => "{length}").join(" ")
+  if @meter is some(meter) { "{meter.name} {numbers}" } else { numbers }
+}
+
+fn Form.in_syllables(self, length: Length) -> Int {
+  if @meter is some(meter) { meter.shortest_length(length) } else { length }
+}
 
 // There's one for each line of the pattern, which is none for an X.
 pub fn Form.letters(self) -> List<Int?> {
@@ -109,9 +143,18 @@ pub fn Form.slot(self, index: Size) -> Slot {
     == (not @repeats
       and (@lengths.size > 1 or @letters().size > 0)
       and max(@lengths.size, @letters().size) <= index)
-  claim if @lengths.size == 1 and @letters().is_empty() { result.length == @lengths[0] }
+  claim if @lengths.size == 1 and @letters().is_empty() {
+    result.length == @in_syllables(@lengths[0])
+  }
+
   claim result.length
-    == if result.is_extra or @lengths.is_empty() { none } else { @lengths[index % @lengths.size] }
+    == if result.is_extra or @lengths.is_empty() {
+      none
+    } else {
+      @in_syllables(@lengths[index % @lengths.size])
+    }
+
+  claim result.meter == if result.length is none { none } else { @meter }
   claim if index < @letters().size { result.letter == @letters()[index] }
   claim (result.letter is none)
     == (result.is_extra or @letters().is_empty() or @letters()[index % @letters().size] is none)
@@ -123,17 +166,23 @@ pub fn Form.slot(self, index: Size) -> Slot {
   if count == 0 { return Slot {} }
   if index >= count and not @goes_on() { return Slot { is_extra: true } }
 
-  length: Int? = if @lengths.is_empty() { none } else { @lengths[index % @lengths.size] }
+  length: Int? = if @lengths.is_empty() {
+    none
+  } else {
+    @in_syllables(@lengths[index % @lengths.size])
+  }
+
+  meter: Meter? = if length is none { none } else { @meter }
   letters = @letters()
-  if letters.is_empty() { return Slot { length } }
-  letter = letters[index % letters.size] else return Slot { length, stanza: none }
+  if letters.is_empty() { return Slot { length, meter } }
+  letter = letters[index % letters.size] else return Slot { length, meter, stanza: none }
 
   var last = letter
   for other in letters {
     if other is some(later) and later > last { last = later }
   }
 
-  Slot { length, letter: index / count * (last + 1) + letter, stanza: index / count }
+  Slot { length, meter, letter: index / count * (last + 1) + letter, stanza: index / count }
 }
 
 // After Z come A2, B2 and so on.
@@ -144,7 +193,7 @@ pub fn letter_name(letter: Int) -> Text {
   if letter < 26 { "{char}" } else { "{char}{letter / 26 + 1}" }
 }
 
-// A form is saved as text, such as "ballad; 8 6; ABCB; repeats".
+// A form is saved as text, such as "ballad; iambic 4 3; ABCB; repeats".
 pub Form is Shown {
   fn text(self) -> Text {
     var parts: List<Text> = [

@@ -38,12 +38,34 @@ test "a form that makes no sense is refused" {
   expect define("a", "5 7 5", each("AB", "ABAB"), false) fails :uneven
 }
 
+test "lengths that begin with a meter count beats" {
+  hymn = define("hymn", each("iambic 4 3", " Iambic  4-3", "IAMBIC, 4, 3"), "ABAB", true)
+  expect "{hymn}" == "hymn; iambic 4 3; ABAB; repeats"
+  expect hymn.slot(0) == Slot { length: 8, meter: :iambic, letter: 0 }
+  expect hymn.slot(5) == Slot { length: 6, meter: :iambic, letter: 3, stanza: 1 }
+  expect define("a", "dactylic 2", "", false).slot(9) == Slot { length: 4, meter: :dactylic }
+  expect define("a", "dactylic 2 2", "", false).slot(2) == Slot { is_extra: true }
+}
+
+test "a meter has to be one of the four, and come before some beats" {
+  expect define("a", each("spondaic 4", "iamb 5"), "", false) fails :bad_meter
+  expect define("a", each("iambic", "Iambic , "), "", false) fails :no_beats
+  lengths = each("iambic 0", "iambic five", "5 iambic", "iambic 4 trochaic 3")
+  expect define("a", lengths, "", false) fails :bad_length
+  expect define("a", "iambic 4 3", "ABA", false) fails :uneven
+}
+
+test "beats whose syllables can't be counted are refused" {
+  expect define("a", "iambic {Int.max_value()}", "", false) fails :bad_length
+  expect define("a", "anapestic {max_beats}", "", false).slot(0).length == max_beats * 3 - 1
+}
+
 test "the built-in forms read back as they're saved" {
   for form in built_in { expect Form.read("{form}") == form }
 }
 
 test "a poet's form reads back as it's saved" (name: Text, lengths: List<u8>, repeats: Bool) {
-  typed = lengths.map(length => "{length}").join(" ")
+  typed = each("", "Anapestic ") + lengths.map(length => "{length}").join(" ")
   form = define(name, typed, each("", " ab ba "), repeats) catch _ { return }
   expect Form.read("{form}") == form
 }
