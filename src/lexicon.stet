@@ -16,7 +16,7 @@ pub table Source | label: Str {
 pub data Entry { source: Source, pronunciations: Pronunciations }
 
 // `start` and `end` are byte offsets in the word's line.
-pub data Word { start: Size, end: Size, entry: Entry }
+pub data Word { start: Size, end: Size, entry: Entry, follows_pause: Bool = false }
 
 pub fn Word.is_guessed(self) -> Bool { @entry.source is :guessed }
 
@@ -97,12 +97,24 @@ fn word_spans(line: Str) -> List<(Size, Size)> {
   spans
 }
 
+// Whether there's a pause in what stands between two words. A hyphen isn't one, unless it's doubled
+// or spaced to make a dash.
+fn has_pause(gap: Str) -> Bool {
+  gap.chars.any(char => char is ',' | ';' | ':' | '.' | '…' | '!' | '?' | '‒' | '–' | '—' | '―')
+    or gap.contains("--")
+    or gap.contains(" - ")
+}
+
 pub fn words_in(corrections: Corrections, line: Str) -> List<Word> {
   // Each word is said as the text at its own place is.
   claim every word in result {
     word.entry == look_up(corrections, line[word.start..word.end])
   }
 
-  word_spans(line)
-    .map(((start, end)) => Word { start, end, entry: look_up(corrections, line[start..end]) })
+  spans = word_spans(line)
+  List.filled_by(spans.size, at => {
+    (start, end) = spans[at]
+    follows_pause = at > 0 and has_pause(line[spans[at - 1].1..start])
+    Word { start, end, entry: look_up(corrections, line[start..end]), follows_pause }
+  })
 }

@@ -62,3 +62,15 @@ test "a word is the same word however it's typed" {
     expect (typed, found.map(each => each.entry)) == (typed, [look_up(Map(), word)])
   }
 }
+
+fn pauses(line: Str) -> List<Bool> { words_in(Map(), line).map(word => word.follows_pause) }
+
+test "a stop or a dash is a pause before the next word alone" {
+  gap = each(", ", ";", ": ", ". ", "!” ", "? (", "…", "—", " – ", "―", "‒", "--", " - ")
+  expect pauses("cold{gap}nothing here") == [false, true, false]
+}
+
+test "a hyphen, a quote or a bracket isn't a pause" {
+  gap = each(" ", "-", "- ", "‐", "‑", " “", "’ ", " (", " / ")
+  expect pauses("cold{gap}nothing here.") == [false, false, false]
+}
