@@ -110,6 +110,9 @@ pub Pronunciation is FromText {
 
 pub fn Pronunciation.count(self) -> Size { @syllables.size }
 
+pub fn Pronunciation.begins_with_stress(self) -> Bool { @syllables[0].is_stressed }
+pub fn Pronunciation.ends_with_stress(self) -> Bool { @syllables[@count() - 1].is_stressed }
+
 pub fn Syllable.usual_vowel(self) -> Text {
   vowels.first_where(vowel => vowel.spelling == @vowel)?.same_as else @vowel
 }
