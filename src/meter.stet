@@ -16,7 +16,13 @@ pub fn Meter.shortest_length(self, beats: Int) -> Int {
   @shortest_lead + (beats - 1) * (@gap + 1) + 1
 }
 
+// A longer lead makes a longer line of the same beats.
+pub fn Meter.longest_length(self, shortest: Int) -> Int {
+  shortest + @longest_lead - @shortest_lead
+}
+
 test "a length counts the syllables up to the last beat" {
   expect Meter.all.map(each => each.shortest_length(1)) == [2, 1, 2, 1]
   expect Meter.all.map(each => each.shortest_length(3)) == [6, 5, 8, 7]
+  expect Meter.all.map(each => each.longest_length(each.shortest_length(3))) == [6, 5, 9, 7]
 }

@@ -1,0 +1,130 @@
+// Searches for the ways to say a line that fit a meter with the fewest words off the beat.
+import ./beat { Beats, Place }
+import ./fit { Reading }
+import ./lexicon { Word }
+import ./meter { Meter }
+import ./sound { Pronunciation }
+
+// A reading that fits these beats, and how many of its words are off them.
+pub data Fit { reading: Reading, beats: Beats, off_count: Int }
+
+// The pronunciations that have been chosen so far. Ways that began alike share that part.
+type Trail = start | then(Frozen<Trail>, Pronunciation)
+
+fn Trail.reading(self) -> Reading {
+  var reading = List<Pronunciation>(), rest = self
+  while rest is :then(before, said) {
+    reading.push(said)
+    rest = before.value
+  }
+
+  reading.reverse()
+  reading
+}
+
+// More unstressed syllables than any weak ending has.
+const long_tail = 3
+
+// All that the rest of a line can tell about its start. `tail` counts the syllables since the last
+// stress, up to `long_tail`. A last word that `awaits_stress` is off the beat unless one comes
+// next.
+data State { count: Size = 0, tail: Int = long_tail, awaits_stress: Bool = false }
+
+// A way to say the start of a line. Its `off_count` is what it would be if the line ended here.
+data Way { trail: Frozen<Trail>, state: State = State {}, off_count: Int = 0 }
+
+fn tail_after(before: Int, said: Pronunciation) -> Int {
+  var tail = before
+  for syllable in said.syllables {
+    tail = if syllable.is_stressed { 0 } else { min(tail + 1, long_tail) }
+  }
+
+  tail
+}
+
+fn Way.then(self, beats: Beats, said: Pronunciation, opens_phrase: Bool) -> Way {
+  place = Place { start: @state.count, opens_phrase, is_beside_stress: @state.tail == 0 }
+  is_off = beats.is_word_off(said, place)
+  mends_last = @state.awaits_stress and said.begins_with_stress()
+  Way {
+    trail: Frozen.of(Trail.then(@trail, said)),
+    state: State {
+      count: @state.count + said.count(),
+      tail: tail_after(@state.tail, said),
+      awaits_stress: is_off and said.count() == 1,
+    },
+    off_count: @off_count + (if is_off { 1 } else { 0 }) - (if mends_last { 1 } else { 0 }),
+  }
+}
+
+fn State.can_end(self, beats: Beats) -> Bool {
+  weak = @count - beats.length
+  weak == 0 or (0 < weak <= beats.meter.longest_weak_ending and @tail == weak)
+}
+
+// Ways in the same state fare alike from here on, so only the first of the best has to go on. That
+// keeps their number in proportion to the line's length.
+fn best_in_each_state(take ways: List<Way>) -> List<Way> {
+  if ways.size <= 1 { return ways }
+  var best = Map<State, Size>()
+  for at, way in ways {
+    if best.get(way.state) is some(rival) and ways[rival].off_count <= way.off_count { continue }
+    best[way.state] = at
+  }
+
+  var kept = List<Way>()
+  for at, way in ways {
+    if best.get(way.state) == at { kept.push(way) }
+  }
+
+  kept
+}
+
+// Goes on from each way by each pronunciation, in order, unless that makes the line too long.
+fn extended(ways: [Way], beats: Beats, word: Word, opens_phrase: Bool) -> List<Way> {
+  var longer = List<Way>()
+  for way in ways {
+    for said in word.entry.pronunciations {
+      if way.state.count + said.count() - beats.length <= beats.meter.longest_weak_ending {
+        longer.push(way.then(beats, said, opens_phrase))
+      }
+    }
+  }
+
+  longer
+}
+
+// The ways aren't thinned out after the last word, since each of its sounds may be needed to rhyme.
+fn fits_of(words: [Word], beats: Beats) -> List<Fit> {
+  var ways: List<Way> = [Way { trail: Frozen.of(Trail.start) }]
+  for at, word in words {
+    ways = extended(best_in_each_state(ways), beats, word, at == 0 or word.follows_pause)
+  }
+
+  ways
+    .filter(way => way.state.can_end(beats))
+    .map(way => Fit { reading: way.trail.reading(), beats, off_count: way.off_count })
+}
+
+// The shortest weak ending comes first, and then the usual pronunciations of the earlier words.
+fn Fit.rank(self, words: [Word]) -> (Int, List<Int>) {
+  (
+    @reading.sum(said => said.count()) - @beats.length,
+    List.filled_by(words.size, at => {
+      words[at].entry.pronunciations.find(@reading[at]) else panic("the word isn't said that way")
+    }),
+  )
+}
+
+// Returns readings that fit with the fewest words off the beat, with the preferred one first. They
+// include the preferred one for each way that the last word can be said in such a reading.
+pub fn best_fits(words: [Word], meter: Meter, shortest: Int) -> List<Fit> {
+  var found = List<Fit>()
+  for length in shortest..meter.longest_length(shortest) + 1 {
+    found.append(fits_of(words, Beats { meter, length }))
+  }
+
+  if found.size <= 1 { return found }
+  fewest = found.map(each => each.off_count).min()
+  found.filter(each => fewest == each.off_count).sorted_by(each => each.rank(words))
+}
