@@ -1,5 +1,5 @@
 // Judges one reading of a line against the beats of a meter.
-import ./fit { total }
+import ./fit { is_reading, total }
 import ./lexicon { Word }
 import ./meter { Meter }
 import ./sound { Pronunciation }
@@ -25,6 +25,20 @@ pub spec fn fits(beats: Beats, reading: [Pronunciation]) -> Bool {
       and every at in beats.length..line.size { not line[at] })
 }
 
+// Whether this is a way to say the words that fits the meter, at one of the lengths that it allows.
+pub spec fn scans(
+  words: [Word],
+  meter: Meter,
+  shortest: Int,
+  reading: [Pronunciation],
+  beats: Beats,
+) -> Bool {
+  is_reading(words, reading)
+    and beats.meter == meter
+    and shortest <= beats.length <= shortest + meter.longest_lead - meter.shortest_lead
+    and fits(beats, reading)
+}
+
 pub spec fn is_beat(beats: Beats, position: Int) -> Bool {
   position < beats.length and (beats.length - 1 - position) % (beats.meter.gap + 1) == 0
 }
@@ -46,6 +60,16 @@ pub spec fn is_off(beats: Beats, words: [Word], reading: [Pronunciation], at: In
     and not (reading[at].syllables.size == 1
       and ((at > 0 and reading[at - 1].ends_with_stress())
         or (at + 1 < reading.size and reading[at + 1].begins_with_stress())))
+}
+
+// How many of the first `done` words are off the beat.
+pub spec fn count_off(beats: Beats, words: [Word], reading: [Pronunciation], done: Int) -> Int {
+  claim result >= 0
+  claim (result > 0) == any at in 0..done { is_off(beats, words, reading, at) }
+
+  if done <= 0 { return 0 }
+  count_off(beats, words, reading, done - 1)
+    + if is_off(beats, words, reading, done - 1) { 1 } else { 0 }
 }
 
 // `position` counts the line's syllables from 0.

@@ -1,5 +1,5 @@
 // Searches for the ways to say a line that fit a meter with the fewest words off the beat.
-import ./beat { Beats, Place }
+import ./beat { Beats, Place, count_off, scans }
 import ./fit { Reading }
 import ./lexicon { Word }
 import ./meter { Meter }
@@ -7,6 +7,32 @@ import ./sound { Pronunciation }
 
 // A reading that fits these beats, and how many of its words are off them.
 pub data Fit { reading: Reading, beats: Beats, off_count: Int }
+
+// Whether the reading fits, has `off_count` words off the beat, and no reading that fits has fewer.
+pub spec fn is_best(
+  words: [Word],
+  meter: Meter,
+  shortest: Int,
+  reading: [Pronunciation],
+  beats: Beats,
+  off_count: Int,
+) -> Bool {
+  scans(words, meter, shortest, reading, beats)
+    and off_count == count_off(beats, words, reading, words.size)
+    and every other: Reading {
+      every its_beats: Beats {
+        if scans(words, meter, shortest, other, its_beats) {
+          off_count <= count_off(its_beats, words, other, words.size)
+        }
+      }
+    }
+}
+
+pub spec fn cannot_fit(words: [Word], meter: Meter, shortest: Int) -> Bool {
+  every reading: Reading {
+    every beats: Beats { not scans(words, meter, shortest, reading, beats) }
+  }
+}
 
 // The pronunciations that have been chosen so far. Ways that began alike share that part.
 type Trail = start | then(Frozen<Trail>, Pronunciation)
@@ -119,6 +145,12 @@ fn Fit.rank(self, words: [Word]) -> (Int, List<Int>) {
 // Returns readings that fit with the fewest words off the beat, with the preferred one first. They
 // include the preferred one for each way that the last word can be said in such a reading.
 pub fn best_fits(words: [Word], meter: Meter, shortest: Int) -> List<Fit> {
+  claim every each in result {
+    is_best(words, meter, shortest, each.reading, each.beats, each.off_count)
+  }
+
+  claim if result.is_empty() { cannot_fit(words, meter, shortest) }
+
   var found = List<Fit>()
   for length in shortest..meter.longest_length(shortest) + 1 {
     found.append(fits_of(words, Beats { meter, length }))

@@ -1,27 +1,54 @@
 // One line of verse, measured against its length. The margin, the marks and the rhyme all come from
 // the one reading that's held here, so they can't disagree.
+import ./beat { Beats, scans }
+import ./beat_search { Fit, cannot_fit, is_best }
 import ./fit { Reading, can_total, is_reading, total }
 import ./lexicon { Word }
+import ./meter { Meter }
 import ./sound { Pronunciation }
 
 pub type Words = List<Word> where it.size > 0
 
-// `target` is the count that the form asks for, if it asks for one.
+// `target` is the count that the form asks for, if it asks for one. Under a `meter`, it's the
+// shortest length, and a line that fits has `beats`, with `off_count` of its words off them.
 pub type Line {
   pub readonly words: Words,
   pub readonly target: Int?,
+  pub readonly meter: Meter?,
   pub readonly reading: Reading,
+  pub readonly beats: Beats? = none,
+  pub readonly off_count: Int = 0,
 }
   claim is_reading(@words, @reading)
-  claim if @target is some(wanted) and can_total(@words, wanted) { total(@reading) == wanted }
+  claim if @meter is none and @target is some(wanted) and can_total(@words, wanted) {
+    total(@reading) == wanted
+  }
+  claim if @beats is some(beats) {
+    @meter is some(meter)
+      and @target is some(shortest)
+      and is_best(@words, meter, shortest, @reading, beats, @off_count)
+  } else {
+    @off_count == 0
+      and if @meter is some(meter) and @target is some(shortest) {
+        cannot_fit(@words, meter, shortest)
+      }
+  }
 
 // A line that can't fit is read in its usual way.
-pub fn Line.new(take words: Words, target: Int?) -> Line {
-  claim result.words == old words and result.target == target
+pub fn Line.new(take words: Words, target: Int?, meter: Meter? = none) -> Line {
+  claim result.words == old words and result.target == target and result.meter == meter
 
-  fitting = if target is some(wanted) { fit.find_reading(words, wanted) } else { none }
-  reading = fitting else words.map(word => word.entry.pronunciations[0])
-  Line { words, target, reading }
+  if meter is some(its_meter) and target is some(shortest) {
+    found = beat_search.best_fits(words, its_meter, shortest)
+    if found.first() is some(Fit { reading, beats, off_count }) {
+      return Line { words, target, meter, reading, beats, off_count }
+    }
+  } else if target is some(wanted) and fit.find_reading(words, wanted) is some(reading) {
+    return Line { words, target, meter, reading }
+  }
+
+  reading = words.map(word => word.entry.pronunciations[0])
+  Line { words, target, meter, reading }
 }
 
 pub fn Line.count(self) -> Int {
@@ -33,17 +60,44 @@ pub fn Line.count(self) -> Int {
 pub fn Line.fits(self) -> Bool {
   // If any combination of pronunciations gives the count, the line is called a fit.
   claim every other: List<Pronunciation> {
-    if is_reading(@words, other) and @target is some(wanted) and total(other) == wanted { result }
+    if @meter is none
+        and is_reading(@words, other)
+        and @target is some(wanted)
+        and total(other) == wanted {
+      result
+    }
   } by {
     fit.covers_every_reading(@words, other)
   }
 
   // The poet is never told that it fits unless the reading that she's shown has that count.
-  claim if result {
+  claim if result and @meter is none {
     is_reading(@words, @reading) and @target is some(wanted) and total(@reading) == wanted
   }
 
-  @target == @count()
+  // The same goes for a meter, where a weak ending may follow the count.
+  claim if @meter is some(meter) and @target is some(shortest) {
+    if result {
+      @beats is some(beats) and scans(@words, meter, shortest, @reading, beats)
+    } else {
+      cannot_fit(@words, meter, shortest)
+    }
+  }
+
+  if @meter is none { @target == @count() } else { @beats is not none }
+}
+
+// The length that the line fits, or else the nearest one.
+pub fn Line.length(self) -> Int? {
+  if @beats is some(beats) { return beats.length }
+  shortest = try @target
+  meter = @meter else return shortest
+  @count().clamp(shortest, meter.longest_length(shortest))
+}
+
+// The syllables after the last beat, in a line that fits a meter.
+pub fn Line.weak_ending(self) -> Int {
+  if @beats is some(beats) { @count() - beats.length } else { 0 }
 }
 
 pub fn Line.has_guess(self) -> Bool {
@@ -77,10 +131,12 @@ pub fn Line.is_rhyme_guessed(self) -> Bool {
 
 // Returns a reading that ends in this way, unless that would cost the line its fit.
 fn Line.reading_ending_in(self, ending: Pronunciation) -> Reading? {
-  proved require @last_word().entry.pronunciations.has(ending)
+  proved require @beats is none and @last_word().entry.pronunciations.has(ending)
   claim if result is some(found) {
     is_reading(@words, found)
-      and if @target is some(wanted) and total(@reading) == wanted { total(found) == wanted }
+      and if @meter is none and @target is some(wanted) and total(@reading) == wanted {
+        total(found) == wanted
+      }
   }
 
   last = @words.size - 1
@@ -95,11 +151,23 @@ fn Line.reading_ending_in(self, ending: Pronunciation) -> Reading? {
 }
 
 // Returns this line, and then a rereading for each other rhyme that it could end on, as "wind" can
-// rhyme with "sinned" or with "find".
+// rhyme with "sinned" or with "find". None of them has more words off the beat.
 pub fn Line.rhyme_choices(self) -> List<Line> {
-  claim every choice in result { choice.words == @words and choice.target == @target }
+  claim every choice in result {
+    choice.words == @words and choice.target == @target and choice.meter == @meter
+  }
 
   var choices: List<Line> = [self]
+  if @last_word().entry.pronunciations.size == 1 { return choices }
+  if @beats is not none and @meter is some(meter) and @target is some(shortest) {
+    for best in beat_search.best_fits(@words, meter, shortest) {
+      other = Line { ..self, reading: best.reading, beats: best.beats, off_count: best.off_count }
+      if not choices.any(choice => choice.rhyme() == other.rhyme()) { choices.push(other) }
+    }
+
+    return choices
+  }
+
   for ending in @last_word().entry.pronunciations {
     if choices.any(choice => choice.rhyme() == ending.rhyme()) { continue }
     if @reading_ending_in(ending) is some(reading) { choices.push(Line { ..self, reading }) }

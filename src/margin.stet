@@ -1,22 +1,25 @@
-// The margin beside each line, such as "✓ 10/10  A" or "✗  9/10? H→B".
+// The margin beside each line, such as "✓ 10/10  A", "✓ 10+1/10  A" or "✗  9/10? H→B".
 import extra/tui { Run }
 import ./draft { Draft }
 import ./form { Slot, letter_name }
+import ./line { Line }
 import ./looks
 import ./scansion { Cue, Verse }
 
 // How wide its numbers and its letters are, so that they line up down the whole poem.
-pub type Margin { digits: Size, letter_width: Size }
+pub type Margin { digits: Size, count_width: Size, letter_width: Size }
 
 pub fn Margin.new(poem: Draft) -> Margin {
   next = poem.shape.slot(poem.scanned.verses.size)
-  var count = next.length else 0, letter = next.letter else 0
+  var count = next.length else 0, letter = next.letter else 0, count_width: Size = 0
   for verse in poem.scanned.verses {
-    count = max(count, max(verse.line.count(), verse.slot.length else 0))
+    count = max(count, max(verse.line.count(), verse.line.length() else 0))
+    if verse.line.weak_ending() > 0 { count_width = max(count_width, count_of(verse.line).size) }
     letter = max(letter, max(verse.letter, verse.slot.letter else 0))
   }
 
-  Margin { digits: max("{count}".size, 2), letter_width: letter_name(letter).size }
+  digits = max("{count}".size, 2)
+  Margin { digits, count_width: max(count_width, digits), letter_width: letter_name(letter).size }
 }
 
 pub fn Margin.width(self) -> Size { tui.row_width(@beside_blank(Slot {})) }
@@ -24,7 +27,7 @@ pub fn Margin.width(self) -> Size { tui.row_width(@beside_blank(Slot {})) }
 // A line that isn't written yet shows what the form will ask of it.
 pub fn Margin.beside_blank(self, slot: Slot, cue: Cue? = none) -> List<Run> {
   @lined_up(Columns {
-    count: Run { text: @count_text("", slot), style: looks.quiet },
+    count: Run { text: @count_text("", slot.length, slot.is_extra), style: looks.quiet },
     letter: Run { text: cue.map(each => letter_name(each.letter)) else "", style: looks.quiet },
     letter_is_guessed: cue?.is_guessed == true,
   })
@@ -34,7 +37,10 @@ pub fn Margin.beside_verse(self, verse: Verse) -> List<Run> {
   judged = verdict(verse)
   @lined_up(Columns {
     verdict: judged,
-    count: Run { text: @count_text("{verse.line.count()}", verse.slot), style: judged.style },
+    count: Run {
+      text: @count_text(count_of(verse.line), verse.line.length(), verse.slot.is_extra),
+      style: judged.style,
+    },
     count_is_guessed: verse.line.has_guess(),
     letter: Run {
       text: letter_name(verse.letter),
@@ -53,9 +59,15 @@ fn verdict(verse: Verse) -> Run {
   Run { text: "✗", style: looks.bad }
 }
 
-fn Margin.count_text(self, count: Str, slot: Slot) -> Text {
-  wanted = if slot.length is some(length) { "/{length}" } else if slot.is_extra { "/-" } else { "" }
-  count.pad_start(@digits) + wanted.pad_end(@digits + 1)
+// A weak ending is counted apart, as in "10+1".
+fn count_of(measured: Line) -> Text {
+  weak = measured.weak_ending()
+  if weak == 0 { "{measured.count()}" } else { "{measured.count() - weak}+{weak}" }
+}
+
+fn Margin.count_text(self, count: Str, length: Int?, is_extra: Bool) -> Text {
+  wanted = if length is some(number) { "/{number}" } else if is_extra { "/-" } else { "" }
+  count.pad_start(@count_width) + wanted.pad_end(@digits + 1)
 }
 
 data Columns {

@@ -158,3 +158,64 @@ test "X takes none of a repeating form's letters" {
   expect letters_beside("day night stone light day moon sea soon", "loose; ; XAXA; repeats")
     == "C A D A C B E B"
 }
+
+// The margin of a poem's one line.
+fn alone(text: Str, lengths: Str) -> Text {
+  var editor = Desk(text, "x; {lengths}")
+  beside(editor.press(""), text)
+}
+
+test "a weak ending is counted after the last beat" {
+  expect alone("To be, or not to be, that is the question", "iambic 5") == "✓ 10+1/10 A"
+  expect alone("Dark behind it rose the forest", "trochaic 4") == "✓ 7+1/7 A"
+  expect alone("In the forest of the night", "trochaic 4") == "✓ 7/7 A"
+  expect alone("Under the sea", "dactylic 2") == "✓ 4/4 A"
+  expect alone("Over the river", "dactylic 2") == "✓ 4+1/4 A"
+  expect alone("Over the memory", "dactylic 2") == "✓ 4+1/4 A"
+  expect alone("Over the river and", "dactylic 2") == "✓ 4+2/4 A"
+  expect alone("beside the fire", "iambic 2") == "✓ 4/4 A"
+}
+
+test "a line that can't fit a meter shows all its syllables against the nearest length" {
+  expect alone("The summer sun is on the cold gray sea wall", "iambic 5") == "✗ 11/10 A"
+  expect alone("The summer sun is on the water", "iambic 5") == "✗ 9/10 A"
+  expect alone("The forest in the dark of night", "trochaic 4") == "✗ 8/7 A"
+  expect alone("The moon and stars and the sea", "anapestic 3") == "✗ 7/8 A"
+  expect alone("And the moon and the stars and the cold sea", "anapestic 3") == "✗ 10/9 A"
+}
+
+test "an anapestic line has two lengths, and shows the shorter until it's written" {
+  expect alone("And the moon and the stars and the sea", "anapestic 3") == "✓ 9/9 A"
+
+  var editor = Desk(shape: "x; anapestic 3")
+  expect editor.press("").contains(" /8 ")
+  line = "There once was a man from Nantucket"
+  expect beside(editor.press("{line}\t{clear}nan-TUK-it\r"), line) == "✓ 8+1/8 A"
+}
+
+test "a weak ending widens the whole margin" {
+  var editor = Desk("the day\nthe river\n", "x; iambic 1")
+  margins =
+    editor.press("").lines().filter(row => row.contains("│")).map(row => "{row.cut_text("│").0}")
+  expect margins.filter(row => not row.is_blank())
+    == ["✓   2/2   A    ", "✓ 2+1/2   B    ", "     /2        "]
+}
+
+test "a word keeps the beat even if it then misses its rhyme" {
+  var editor = Desk("the day is pleasant", "x; iambic 2; AA")
+  var screen = editor.press("\t{clear}PLEZ-unt\r\rI will present")
+  expect beside(screen, "the day is pleasant") == "✓ 4+1/4 A"
+  expect beside(screen, "I will present") == "✓ 4/4 B →A" and screen.contains("[pri-ZENT]")
+
+  editor = Desk("the day is pleasant", "x; 4; AA")
+  screen = editor.press("\t{clear}PLEZ-unt\r\rI will present")
+  expect beside(screen, "the day is pleasant") == "✗ 5/4 A"
+  expect beside(screen, "I will present") == "✓ 4/4 A"
+}
+
+test "a word takes a longer weak ending for the sake of its rhyme" {
+  var editor = Desk("my beloved\nin the sea", "x; anapestic 1; AA")
+  expect beside(editor.press(""), "my beloved") == "✓ 3/3 A"
+  screen = editor.press("{clear}the covid\t{clear}KUV-id\r")
+  expect beside(screen, "my beloved") == "✓ 3+1/3 A" and beside(screen, "the covid") == "✓ 2+1/2 A"
+}

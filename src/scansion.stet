@@ -1,4 +1,5 @@
 // Measures a whole poem against its form.
+import ./beat { Beats }
 import ./doubt { Ending }
 import ./fit { Reading, is_reading, total }
 import ./form { Form, Slot }
@@ -117,7 +118,9 @@ pub fn scan(poem: Str, shape: Form, corrections: Corrections) -> Scansion {
   }
 
   claim every at, verse in result.verses {
-    verse.slot == shape.slot(at) and verse.line.target == shape.slot(at).length
+    verse.slot == shape.slot(at)
+      and verse.line.target == shape.slot(at).length
+      and verse.line.meter == shape.slot(at).meter
   }
 
   // The letters go by the readings that are shown.
@@ -146,7 +149,9 @@ pub fn scan(poem: Str, shape: Form, corrections: Corrections) -> Scansion {
     invariant choices.size == slots.size and is_numbered(lines, slots.size)
     invariant every at, slot in slots { slot == shape.slot(at) }
     invariant every at, ways in choices {
-      every way in ways { way.target == slots[at].length }
+      every way in ways {
+        way.target == slots[at].length and way.meter == slots[at].meter
+      }
     }
 
     invariant every each in lines {
@@ -163,7 +168,7 @@ pub fn scan(poem: Str, shape: Form, corrections: Corrections) -> Scansion {
     if words.size > 0 {
       slot = shape.slot(slots.size)
       slots.push(slot)
-      choices.push(Line(words, slot.length).rhyme_choices())
+      choices.push(Line(words, slot.length, slot.meter).rhyme_choices())
     }
   }
 

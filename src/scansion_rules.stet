@@ -2,14 +2,16 @@
 // about a line and a word, so that nothing can slip between them.
 part of scansion
 
-// A line fits if any way of saying its words has the count that the form asks of its place, and the
-// reading that's kept for a line that fits is such a way.
+// A line fits if any way of saying its words has the count that the form asks of its place, with
+// any weak ending that its meter allows, and the reading that's kept for a line that fits is such a
+// way.
 pub proof fn fits_by_any_reading(
   poem: Str,
   shape: Form,
   corrections: Corrections,
   index: Size,
   way: Reading,
+  its_beats: Beats,
 ) {
   claim if scan(poem, shape, corrections) returns scanned
       and index < scanned.lines.size
@@ -18,15 +20,17 @@ pub proof fn fits_by_any_reading(
       and shape.slot(scanned.lines[..index].count(above => above.is_verse)) returns slot
       and verse.line.fits() returns is_fit {
     if is_fit {
-      has_count(words, verse.line.reading, slot)
+      meets(words, verse.line.reading, verse.line.beats, slot)
     } else {
-      not has_count(words, way, slot)
+      not meets(words, way, its_beats, slot)
     }
   }
 }
 
-spec fn has_count(words: [lexicon.Word], way: Reading, slot: Slot) -> Bool {
-  is_reading(words, way) and slot.length is some(count) and total(way) == count
+spec fn meets(words: [lexicon.Word], way: Reading, beats: Beats?, slot: Slot) -> Bool {
+  length = slot.length else return false
+  meter = slot.meter else return is_reading(words, way) and total(way) == length
+  beats is some(its_beats) and beat.scans(words, meter, length, way, its_beats)
 }
 
 // Wherever a word that she has corrected stands in the poem, it's read in one of her ways.

@@ -79,9 +79,9 @@ table about_guess(in_count: Bool, in_miss: Bool) -> Str {
 fn about_length(verse: Verse, text: Str) -> Text {
   if verse.slot.is_extra { return "This line is past the end of the form." }
   count = verse.line.count()
-  wanted = verse.slot.length else return "{syllables(count)}."
+  wanted = verse.line.length() else return "{syllables(count)}."
   if count < wanted { return "{syllables(wanted - count)} short." }
-  if count > wanted { return "{syllables(count - wanted)} over." }
+  if not verse.line.fits() { return "{syllables(count - wanted)} over." }
   choices = choices_made(verse.line, text)
   if choices.is_empty() { "Fits." } else { "Fits, reading {choices.join(", ")}." }
 }

@@ -56,3 +56,10 @@ test "the smallest window cuts off no sign of a guess" {
   expect rows[0].starts_with(name[..4]) and rows[0].ends_with(" · 1 fit? · 1 rhyme missed?")
   expect rows.any(row => row.contains("rests on a guess"))
 }
+
+test "under a meter, a line is short of or over the nearest length" {
+  var editor = Desk("And the moon and the stars and the", "x; anapestic 3")
+  expect editor.press(" river").contains("\nFits.\n")
+  expect editor.press(" bank").contains("2 syllables over.")
+  expect editor.press("{clear}The moon and the stars").contains("3 syllables short.")
+}
