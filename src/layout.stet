@@ -1,6 +1,7 @@
 // Lays a line of text out in rows, with a stress mark placed over each syllable.
 import unicode
 import extra/tui
+import ./lexicon { Word }
 import ./line { Line }
 import ./scansion { Verse }
 import ./sound { Syllable }
@@ -9,13 +10,34 @@ import ./sound { Syllable }
 // position of the word that it's in.
 pub data Cell { text: Text, offset: Size, width: Size = 1, word: Size? = none, mark: Mark? = none }
 
+// A `promoted` syllable has no stress of its own, but carries a beat.
 pub table Mark | symbol: Str {
   stressed     | "/"
   unstressed   | "˘"
+  promoted     | "\\"
+  off_beat     | "!"
 }
 
 pub fn Mark.over(syllable: Syllable) -> Mark {
   if syllable.is_stressed { :stressed } else { :unstressed }
+}
+
+// Returns the marks of each word. Only a line that fits a meter is judged.
+fn marks_of(measured: Line) -> List<List<Mark>> {
+  var marks = measured.reading.map(said => said.syllables.map(syllable => Mark.over(syllable)))
+  beats = measured.beats else return marks
+  stresses = measured.reading.flat_map(said => said.syllables.map(each => each.is_stressed))
+  var position = 0
+  for index, is_off in measured.words_off_beat() {
+    for edit mark in marks[index] {
+      if is_off and mark is :stressed { mark = :off_beat }
+      is_near_stress = [-1, 0, 1].any(step => stresses.get(position + step) == true)
+      if beats.fall_on(position) and not is_near_stress { mark = :promoted }
+      position += 1
+    }
+  }
+
+  marks
 }
 
 pub type Row = List<Cell>
@@ -26,9 +48,10 @@ const tab = "    "
 pub fn rows(text: Str, measured: read Verse?, columns: Int) -> List<Row> {
   var cells = List<Cell>(), done: Size = 0
   if measured is some(verse) {
+    marks = marks_of(verse.line)
     for index, word in verse.line.words {
       cells.append(plain_cells(text, done, word.start))
-      cells.append(word_cells(text, verse.line, index))
+      cells.append(word_cells(text, word, index, marks[index]))
       done = word.end
     }
   }
@@ -49,16 +72,14 @@ fn plain_cells(text: Str, start: Size, end: Size) -> List<Cell> {
   cells
 }
 
-fn word_cells(text: Str, verse: Line, index: Size) -> List<Cell> {
-  word = verse.words[index]
-  syllables = verse.reading[index].syllables
+fn word_cells(text: Str, word: Word, index: Size, marks: [Mark]) -> List<Cell> {
   var cells = plain_cells(text, word.start, word.end)
 
   // "7" needs room for two marks.
-  while cells.size < syllables.size { cells.push(Cell { text: " ", offset: word.end }) }
+  while cells.size < marks.size { cells.push(Cell { text: " ", offset: word.end }) }
   for edit cell in cells { cell.word = index }
-  for at, place in mark_places(cells.map(cell => base_letter(cell.text)), syllables.size) {
-    cells[place].mark = Mark.over(syllables[at])
+  for at, place in mark_places(cells.map(cell => base_letter(cell.text)), marks.size) {
+    cells[place].mark = marks[at]
   }
 
   cells

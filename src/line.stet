@@ -1,6 +1,6 @@
 // One line of verse, measured against its length. The margin, the marks and the rhyme all come from
 // the one reading that's held here, so they can't disagree.
-import ./beat { Beats, scans }
+import ./beat { Beats, is_off, scans }
 import ./beat_search { Fit, cannot_fit, is_best }
 import ./fit { Reading, can_total, is_reading, total }
 import ./lexicon { Word }
@@ -98,6 +98,37 @@ pub fn Line.length(self) -> Int? {
 // The syllables after the last beat, in a line that fits a meter.
 pub fn Line.weak_ending(self) -> Int {
   if @beats is some(beats) { @count() - beats.length } else { 0 }
+}
+
+pub fn Line.is_off_beat(self) -> Bool {
+  // It's off the beat only if every way of saying its words that fits has a word off the beat.
+  claim if result and @meter is some(meter) and @target is some(shortest) {
+    every other: Reading {
+      every beats: Beats {
+        if scans(@words, meter, shortest, other, beats) {
+          any at in 0..@words.size { is_off(beats, @words, other, at) }
+        }
+      }
+    }
+  }
+
+  // It goes by the reading that's shown, and only a line that fits a meter is judged.
+  claim result
+    == (@beats is some(beats) and any at in 0..@words.size { is_off(beats, @words, @reading, at) })
+  claim if @meter is none { not result }
+
+  @off_count > 0
+}
+
+// Says of each word whether it's off the beat.
+pub fn Line.words_off_beat(self) -> List<Bool> {
+  claim result.size == @words.size
+  claim every at, is_found in result {
+    is_found == (@beats is some(beats) and is_off(beats, @words, @reading, at))
+  }
+
+  beats = @beats else return List.filled(@words.size, false)
+  beats.words_off(@words, @reading)
 }
 
 pub fn Line.has_guess(self) -> Bool {

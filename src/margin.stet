@@ -14,7 +14,7 @@ pub fn Margin.new(poem: Draft) -> Margin {
   var count = next.length else 0, letter = next.letter else 0, count_width: Size = 0
   for verse in poem.scanned.verses {
     count = max(count, max(verse.line.count(), verse.line.length() else 0))
-    if verse.line.weak_ending() > 0 { count_width = max(count_width, count_of(verse.line).size) }
+    count_width = max(count_width, room_for_count(verse.line))
     letter = max(letter, max(verse.letter, verse.slot.letter else 0))
   }
 
@@ -52,8 +52,10 @@ pub fn Margin.beside_verse(self, verse: Verse) -> List<Run> {
 }
 
 fn verdict(verse: Verse) -> Run {
-  claim (result.text == "✓") == verse.line.fits()
+  claim (result.text == "✓" or result.text == "✓!") == verse.line.fits()
+  claim (result.text == "✓!") == verse.line.is_off_beat()
 
+  if verse.line.is_off_beat() { return Run { text: "✓!", style: looks.good } }
   if verse.line.fits() { return Run { text: "✓", style: looks.good } }
   if verse.slot.length is none and not verse.slot.is_extra { return Run { text: "" } }
   Run { text: "✗", style: looks.bad }
@@ -63,6 +65,13 @@ fn verdict(verse: Verse) -> Run {
 fn count_of(measured: Line) -> Text {
   weak = measured.weak_ending()
   if weak == 0 { "{measured.count()}" } else { "{measured.count() - weak}+{weak}" }
+}
+
+// A "!" fills the verdict's column, so the count then needs a space before it. Under a form with no
+// meter, the digits are room enough.
+fn room_for_count(measured: Line) -> Size {
+  if measured.is_off_beat() { return count_of(measured).size + 1 }
+  if measured.weak_ending() > 0 { count_of(measured).size } else { 0 }
 }
 
 fn Margin.count_text(self, count: Str, length: Int?, is_extra: Bool) -> Text {

@@ -219,3 +219,47 @@ test "a word takes a longer weak ending for the sake of its rhyme" {
   screen = editor.press("{clear}the covid\t{clear}KUV-id\r")
   expect beside(screen, "my beloved") == "✓ 3+1/3 A" and beside(screen, "the covid") == "✓ 2+1/2 A"
 }
+
+// The marks above the row that has this text, with single spaces.
+fn above(screen: Str, text: Str) -> Text {
+  rows = screen.lines()
+  at = rows.find_where(each => each.ends_with("│ {text}")) else panic("it isn't shown")
+  marks = rows[at - 1].cut_text("│").1 else panic("the row has no margin")
+  marks.replace(" ", "").chars.map(mark => "{mark}").join(" ")
+}
+
+fn marks_alone(text: Str, lengths: Str) -> Text {
+  var editor = Desk(text, "x; {lengths}")
+  above(editor.press(""), text)
+}
+
+test "a small word carries a beat if no stress is next to it" {
+  expect marks_alone("To be, or not to be, that is the question", "iambic 5")
+    == `˘ \ ˘ / ˘ \ ˘ \ ˘ / ˘`
+  expect marks_alone("the present day", "iambic 2") == "˘ / ˘ /"
+  expect marks_alone("I will present", "iambic 2") == `˘ \ ˘ /`
+  expect marks_alone("the memory", "iambic 2") == `˘ / ˘ \`
+  expect alone(each("the present day", "I will present"), "iambic 2") == "✓ 4/4 A"
+}
+
+test "a word that's off the beat is marked, and so is its line" {
+  line = "Only the moon is awake in the night"
+  expect alone(line, "iambic 5") == "✓! 10/10 A"
+  expect marks_alone(line, "iambic 5") == "/ ˘ ˘ / ˘ ˘ ! ˘ ˘ /"
+  expect alone("Only the moon is awake in the river", "iambic 5") == "✓! 10+1/10 A"
+  expect marks_alone("the moonlight and of the sea", "dactylic 3") == "˘ ! ! ˘ ˘ ˘ /"
+}
+
+test "the two liberties leave a line plain" {
+  expect alone("A little yellow bird sat on the roof", "iambic 5") == "✓ 10/10 A"
+  expect alone("The night is dark and cold, nothing is here", "iambic 5") == "✓ 10/10 A"
+  expect marks_alone("The night is dark and cold nothing is here", "iambic 5")
+    == "˘ / ˘ / ˘ / ! ˘ ˘ /"
+}
+
+test "stresses aren't judged in a line that can't fit, or under a form with no meter" {
+  expect marks_alone("The summer sun is on the cold gray sea wall", "iambic 5")
+    == "˘ / ˘ / ˘ ˘ ˘ / / / /"
+  expect marks_alone("The summer sun is on the water", "iambic 5") == "˘ / ˘ / ˘ ˘ ˘ / ˘"
+  expect marks_alone("Only the moon is awake in the night", "10") == "/ ˘ ˘ / ˘ ˘ / ˘ ˘ /"
+}

@@ -140,7 +140,7 @@ fn draw_row(poem: Draft, line: Size, row: Row, left: Int, y: Int, edit frame: Fr
     if cell.mark is some(mark) {
       frame.put(x, y - 1, mark.symbol, Style {
         color: style.color,
-        bold: mark is :stressed,
+        bold: mark is :stressed | :off_beat,
         dim: mark is :unstressed,
       })
     }
