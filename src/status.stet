@@ -7,19 +7,33 @@ import ./looks
 import ./scansion { Verse }
 
 const divider = " · "
+const off_the_beat = "off the beat"
 
-// Such as "sonnet · 9 of 14 lines · 8 fit? · 1 rhyme missed".
+// The totals can do without these, which go in turn until the rest fits.
+const spare_words = [" rhymes", " rhyme", " the beat", " ·"]
+
+// Such as "sonnet · 9 of 14 lines · 8 fit? · 2 off the beat · 1 rhyme missed".
 pub fn about_poem(poem: Draft, columns: Size) -> Text {
   totals = totals_of(poem)
   whole = ([poem.shape.name, progress(poem)] + totals).join(divider)
-  if tui.display_width(whole) <= columns or not totals.any(total => total.ends_with("?")) {
-    return whole
+
+  // A narrow window cuts off the end of the row, and mustn't take a question mark with it, or the
+  // lines that are off the beat.
+  must_show_totals = totals.any(total => total.ends_with("?") or total.ends_with(off_the_beat))
+  if tui.display_width(whole) <= columns or not must_show_totals { return whole }
+
+  end = totals.join(divider)
+  room = Size.of(columns - tui.display_width(divider + end)) else return shortened(end, columns)
+  tui.truncate(poem.shape.name, room) + divider + end
+}
+
+fn shortened(totals: Str, columns: Size) -> Text {
+  var short = "{totals}"
+  for words in spare_words {
+    if tui.display_width(short) > columns { short = short.replace(words, "") }
   }
 
-  // A narrow window cuts off the end of the row, and mustn't take a question mark with it.
-  end = totals.join(divider)
-  room = Size.of(columns - tui.display_width(divider + end)) else return end
-  tui.truncate(poem.shape.name, room) + divider + end
+  short
 }
 
 fn progress(poem: Draft) -> Text {
@@ -40,6 +54,11 @@ fn totals_of(poem: Draft) -> List<Text> {
     totals.push("{fits.with_commas()} fit{doubt(is_guessed)}")
   }
 
+  off = verses.count(verse => verse.line.is_off_beat())
+  if off > 0 {
+    totals.push("{off.with_commas()} {off_the_beat}{doubt(verses.any(is_beat_guessed))}")
+  }
+
   missed = verses.count(verse => verse.breaks_pattern())
   if missed > 0 {
     totals.push("{missed.with_noun("rhyme", "rhymes")} missed{doubt(verses.any(is_miss_guessed))}")
@@ -52,6 +71,7 @@ fn doubt(is_guessed: Bool) -> Str {
   if is_guessed { "?" } else { "" }
 }
 
+fn is_beat_guessed(verse: Verse) -> Bool { verse.line.is_off_beat() and verse.line.has_guess() }
 fn is_miss_guessed(verse: Verse) -> Bool { verse.breaks_pattern() and verse.letter_is_guessed }
 
 // Such as "Fits, reading fire as FYR (1).", for the cursor's line.
@@ -60,8 +80,10 @@ pub fn about_line(poem: Draft) -> Text {
   verse = poem.scanned.verse_on(index) else return ""
 
   // This comes first, since a long sentence loses its end. An extra line's count isn't reported.
-  warning = about_guess(verse.line.has_guess() and not verse.slot.is_extra, is_miss_guessed(verse))
-  var about = warning + about_length(verse, poem.scanned.lines[index].text)
+  is_count_guessed = verse.line.has_guess() and not verse.slot.is_extra
+  warning = about_guess(is_count_guessed, is_beat_guessed(verse), is_miss_guessed(verse))
+  text = poem.scanned.lines[index].text
+  var about = warning + about_beat(verse.line, text) + about_length(verse, text)
   if verse.missed_letter is some(wanted) {
     about.add(" The form wants rhyme {form.letter_name(wanted)} here.")
   }
@@ -69,11 +91,23 @@ pub fn about_line(poem: Draft) -> Text {
   about
 }
 
-table about_guess(in_count: Bool, in_miss: Bool) -> Str {
-  true  | true  => "All of this rests on a guess. "
-  true  | false => "The count rests on a guess. "
-  false | true  => "The miss rests on a guess. "
-  false | false => ""
+table about_guess(in_count: Bool, in_beat: Bool, in_miss: Bool) -> Str {
+  true  | _     | true  => "All of this rests on a guess. "
+  true  | true  | false => "The count rests on a guess, as does the beat. "
+  true  | false | false => "The count rests on a guess. "
+  false | _     | true  => "The miss rests on a guess. "
+  false | _     | false => ""
+}
+
+// The words are quoted, or "nothing" would be misread.
+fn about_beat(measured: Line, text: Str) -> Text {
+  var named = List<Text>()
+  for at, is_off in measured.words_off_beat() {
+    word = measured.words[at]
+    if is_off { named.push("“{text[word.start..word.end]}”") }
+  }
+
+  if named.is_empty() { "" } else { "Off the beat: {named.join(", ")}. " }
 }
 
 fn about_length(verse: Verse, text: Str) -> Text {

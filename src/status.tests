@@ -1,4 +1,4 @@
-import ./desk { Desk, clear, left }
+import ./desk { Desk, clear, left, up }
 
 test "the screen says which reading makes the line fit" {
   var editor = Desk(shape: "haiku; 5 7 5")
@@ -62,4 +62,55 @@ test "under a meter, a line is short of or over the nearest length" {
   expect editor.press(" river").contains("\nFits.\n")
   expect editor.press(" bank").contains("2 syllables over.")
   expect editor.press("{clear}The moon and the stars").contains("3 syllables short.")
+}
+
+const heroic_lines = """
+  A little yellow bird sat on the roof
+  The night is dark and cold, nothing is here
+  The night is dark and cold nothing is here
+  Only the moon is awake in the night
+  """
+
+test "the top row counts the lines that are off the beat, and the sentence names the words" {
+  var editor = Desk(heroic_lines, "heroic; iambic 5")
+  expect editor.press("").starts_with("heroic · 4 lines · 4 fit · 2 off the beat\n")
+  expect editor.press("").contains("\nOff the beat: “awake”. Fits.\n")
+  expect editor.press(up).contains("\nOff the beat: “nothing”. Fits.\n")
+  expect editor.press(up).contains("\nFits.\n")
+
+  editor = Desk("awake beside the", "x; trochaic 3")
+  expect editor.press("").contains("Off the beat: “awake”, “beside”. Fits.")
+}
+
+test "a line that's off the beat owns up to a guess until it's corrected" {
+  var editor = Desk("of that colossal wave", "x; iambic 3")
+  var screen = editor.press("")
+  expect screen.contains("✓! 6/6 ?") and screen.contains("1 fit? · 1 off the beat?\n")
+  expect screen.contains("The count rests on a guess, as does the beat. Off the beat: “colossal”.")
+
+  screen = editor.press("{left.repeat(6)}\t{clear}kuh-LOS-ul\r")
+  expect screen.contains("✓  6/6   A") and screen.starts_with("x · 1 line · 1 fit\n")
+  expect screen.lines()[1].replace(" ", "") == `│˘\˘/˘/`
+}
+
+test "a guess in a line that keeps the beat casts no doubt on one that doesn't" {
+  var editor = Desk("the slithy night\nin the night and", "x; iambic 2")
+  expect editor.press("").contains("2 fit? · 1 off the beat\n")
+  expect not editor.press("").contains("guess")
+}
+
+test "the smallest window has room for the lines that are off the beat" {
+  var editor = Desk(heroic_lines, "blank verse; iambic 5", (40, 12))
+  expect editor.press("").starts_with("blank verse · 4 fit · 2 off the beat\n")
+
+  editor = Desk("the day\nof that colossal zork", "x; iambic 1 3; AA", (40, 12))
+  screen = editor.press("")
+  expect screen.starts_with("2 fit? · 1 off the beat? · 1 missed?\n")
+  expect screen.contains("rests on a guess") and screen.contains("“colossal”")
+}
+
+test "the largest totals keep their question marks" {
+  totals = "10,564 fit? · 10,564 off the beat? · 5,282 rhymes missed?"
+  expect shortened(totals, 45) == "10,564 fit? · 10,564 off? · 5,282 missed?"
+  expect shortened(totals, 40) == "10,564 fit? 10,564 off? 5,282 missed?"
 }
