@@ -26,7 +26,7 @@ pub fn Mark.over(syllable: Syllable) -> Mark {
 fn marks_of(measured: Line) -> List<List<Mark>> {
   var marks = measured.reading.map(said => said.syllables.map(syllable => Mark.over(syllable)))
   beats = measured.beats else return marks
-  stresses = measured.reading.flat_map(said => said.syllables.map(each => each.is_stressed))
+  stresses = measured.reading.flat_map(said => said.stresses())
   var position = 0
   for index, is_off in measured.words_off_beat() {
     for edit mark in marks[index] {

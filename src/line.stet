@@ -146,8 +146,16 @@ pub fn Line.rhyme(self) -> Text {
   @reading[@words.size - 1].rhyme()
 }
 
+// Whether the word has ways that are measured differently: by their counts, or under a meter by
+// their stresses.
+pub fn Line.has_choice_in(self, word: Word) -> Bool {
+  ways = word.entry.pronunciations
+  ways.any(way => way.count() != ways[0].count())
+    or (@meter is not none and ways.any(way => way.stresses() != ways[0].stresses()))
+}
+
 // A guess earlier in the line counts too if the fit decides how the last word ends, as it does for
-// "beloved".
+// "beloved", or the beat does, as for "present".
 pub fn Line.is_rhyme_guessed(self) -> Bool {
   claim if @last_word().is_guessed() { result }
   claim if result { @has_guess() }
@@ -156,7 +164,7 @@ pub fn Line.is_rhyme_guessed(self) -> Bool {
   @last_word().is_guessed()
     or (@target is not none
       and @has_guess()
-      and ways.any(way => way.count() != ways[0].count())
+      and @has_choice_in(@last_word())
       and ways.any(way => way.rhyme() != ways[0].rhyme()))
 }
 

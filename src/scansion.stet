@@ -266,7 +266,7 @@ pub fn Scansion.cue_for(self, slot: Slot) -> Cue? { cue_in(@cues, slot) }
 fn ending(measured: Line, end: LineEnd, chosen: Str) -> Ending {
   is_guessed = measured.is_rhyme_guessed()
 
-  // A rhyme that's ruled out by a guessed count isn't ruled out for sure.
+  // A rhyme that's ruled out by a guessed count or stress isn't ruled out for sure.
   ways = measured.last_word().entry.pronunciations
   rhymes = if is_guessed { ways.map(way => way.rhyme()) } else { end.rhymes }
   Ending { chosen, rhymes, is_guessed, wanted: end.wanted, stanza: end.stanza }

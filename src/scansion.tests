@@ -103,6 +103,13 @@ test "a letter is in doubt if a guess chose between its word's two sounds" {
   expect doubted("slithy fire / higher", "3 1; AA") == "A A"
 }
 
+test "a letter is in doubt if a guess put the beat where it chose its word's sound" {
+  expect doubted("the toves present / the day they went", "iambic 2; AA") == "A? A?"
+  expect doubted("the day present / the day they went", "iambic 2; AA") == "A A"
+  expect doubted("the toves present / the day they went", "4; AA") == "A A"
+  expect doubted("the slithy wind / the day they find", "iambic 2; AA") == "A A"
+}
+
 test "a missed line that shares a spare letter with a guess under X is in doubt" {
   expect doubted("shone / said / sinned / wind", "; XAXA") == "B A C? C?"
 }

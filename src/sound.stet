@@ -110,6 +110,7 @@ pub Pronunciation is FromText {
 
 pub fn Pronunciation.count(self) -> Size { @syllables.size }
 
+pub fn Pronunciation.stresses(self) -> List<Bool> { @syllables.map(each => each.is_stressed) }
 pub fn Pronunciation.begins_with_stress(self) -> Bool { @syllables[0].is_stressed }
 pub fn Pronunciation.ends_with_stress(self) -> Bool { @syllables[@count() - 1].is_stressed }
 

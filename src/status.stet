@@ -122,12 +122,12 @@ fn about_length(verse: Verse, text: Str) -> Text {
 
 fn syllables(count: Int) -> Text { count.with_noun("syllable", "syllables") }
 
-// Says how each word that could have had another count was read.
+// Says how each word that could have been measured in another way was read.
 fn choices_made(measured: Line, text: Str) -> List<Text> {
   var choices = List<Text>()
   for at, word in measured.words {
     said = measured.reading[at]
-    if word.entry.pronunciations.any(other => other.count() != said.count()) {
+    if measured.has_choice_in(word) {
       written = text[word.start..word.end]
       choices.push("{written} as {said}{doubt(word.is_guessed())} ({said.count()})")
     }

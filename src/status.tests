@@ -114,3 +114,11 @@ test "the largest totals keep their question marks" {
   expect shortened(totals, 45) == "10,564 fit? · 10,564 off? · 5,282 missed?"
   expect shortened(totals, 40) == "10,564 fit? 10,564 off? 5,282 missed?"
 }
+
+test "under a meter, the screen says which stresses were chosen" {
+  var editor = Desk("I will present", "x; iambic 2")
+  expect editor.press("").contains("Fits, reading present as pri-ZENT (2).")
+
+  editor = Desk("I will present", "x; 4")
+  expect editor.press("").contains("\nFits.\n")
+}
