@@ -41,16 +41,16 @@ pub const free_verse = Form { name: "free verse" }
 
 pub const built_in: List<Form> = [
   free_verse,
-  Form { name: "sonnet", lengths: [10], pattern: "ABAB CDCD EFEF GG" },
-  Form { name: "Petrarchan sonnet", lengths: [10], pattern: "ABBA ABBA CDE CDE" },
+  Form { name: "sonnet", meter: :iambic, lengths: [5], pattern: "ABAB CDCD EFEF GG" },
+  Form { name: "Petrarchan sonnet", meter: :iambic, lengths: [5], pattern: "ABBA ABBA CDE CDE" },
   Form { name: "haiku", lengths: [5, 7, 5] },
   Form { name: "tanka", lengths: [5, 7, 5, 7, 7] },
   Form { name: "cinquain", lengths: [2, 4, 6, 8, 2] },
-  Form { name: "limerick", lengths: [8, 8, 5, 5, 8], pattern: "AABBA" },
-  Form { name: "villanelle", lengths: [10], pattern: "ABA ABA ABA ABA ABA ABAA" },
-  Form { name: "ballad", lengths: [8, 6], pattern: "ABCB", repeats: true },
-  Form { name: "heroic couplets", lengths: [10], pattern: "AA", repeats: true },
-  Form { name: "blank verse", lengths: [10], repeats: true },
+  Form { name: "limerick", meter: :anapestic, lengths: [3, 3, 2, 2, 3], pattern: "AABBA" },
+  Form { name: "villanelle", meter: :iambic, lengths: [5], pattern: "ABA ABA ABA ABA ABA ABAA" },
+  Form { name: "ballad", meter: :iambic, lengths: [4, 3], pattern: "ABCB", repeats: true },
+  Form { name: "heroic couplets", meter: :iambic, lengths: [5], pattern: "AA", repeats: true },
+  Form { name: "blank verse", meter: :iambic, lengths: [5], repeats: true },
 ]
 
 pub fn built_in_named(name: Str) -> Form? {

@@ -8,7 +8,7 @@ test "a haiku has three lines, and asks for no rhyme" {
 }
 
 test "a sonnet's one length serves for all fourteen lines" {
-  expect named("sonnet").slot(13) == Slot { length: 10, letter: 6 }
+  expect named("sonnet").slot(13) == Slot { length: 10, meter: :iambic, letter: 6 }
   expect named("sonnet").slot(14) == Slot { is_extra: true }
 }
 
@@ -16,6 +16,13 @@ test "a ballad starts each stanza with new rhymes" {
   slots = List.filled_by(8, index => named("ballad").slot(index))
   expect slots.filter_map(slot => slot.letter).map(letter_name).join("") == "ABCBDEFE"
   expect slots.filter_map(slot => slot.length) == [8, 6, 8, 6, 8, 6, 8, 6]
+}
+
+test "the built-in forms have their meters" {
+  heroic = each("sonnet", "Petrarchan sonnet", "villanelle", "heroic couplets", "blank verse")
+  expect named(heroic).lengths_text() == "iambic 5"
+  expect ["ballad", "limerick", "haiku"].map(name => named(name).lengths_text())
+    == ["iambic 4 3", "anapestic 3 3 2 2 3", "5 7 5"]
 }
 
 test "free verse asks nothing" (index: Size) { expect free_verse.slot(index) == Slot {} }

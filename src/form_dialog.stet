@@ -6,20 +6,22 @@ import ./looks
 
 const form_columns = [
   ui.TableColumn { title: "Form", width: :fixed(22) },
-  ui.TableColumn { title: "Syllables", width: :fixed(14) },
+  ui.TableColumn { title: "Lengths", width: :fixed(19) },
   ui.TableColumn { title: "Rhymes" },
   ui.TableColumn { title: "Lines", width: :fixed(8) },
 ]
 
 fn all_forms(state: App) -> List<Form> { form.built_in + state.book.forms }
 
+// A poem may have a built-in form as it was defined before it had a meter.
 pub fn open(edit state: App) {
-  state.dialog = :forms(all_forms(state).find(state.poem.shape) else 0)
+  shape = form.built_in_named(state.poem.shape.name) else state.poem.shape
+  state.dialog = :forms(all_forms(state).find(shape) else 0)
 }
 
 pub fn show_list(edit state: App, was_selected: Size) {
   forms = all_forms(state)
-  ui.dialog("forms", "Choose a form", width: :fixed(76), height: :fixed(18), () => {
+  ui.dialog("forms", "Choose a form", width: :fixed(80), height: :fixed(18), () => {
     selected = ui.table_list(
       "list",
       form_columns,

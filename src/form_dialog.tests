@@ -49,3 +49,10 @@ test "a form with several lengths still ends" {
   var editor = Desk("day\nway\nnight\nlight")
   expect editor.press("{forms_key}nmine\t5 7 5\r").contains("past the end of the form")
 }
+
+test "the list opens on the sonnet for a poem that has it with no meter" {
+  var editor = Desk("day", "sonnet; 10; ABAB CDCD EFEF GG")
+  expect editor.press(forms_key).contains("anapestic 3 3 2 2 3")
+  _ = editor.press("\r")
+  expect "{editor.state.poem.shape}" == "sonnet; iambic 5; ABAB CDCD EFEF GG"
+}

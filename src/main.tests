@@ -141,3 +141,31 @@ test "a saved form with one length holds for every line, and isn't rewritten" {
   expect main() == 0 and Fs.files["poem.txt"] == saved
   expect Stdout.out.utf8_lossy().count("1/10") == 3
 }
+
+const hamlet = "To be, or not to be, that is the question\n"
+
+test "a poem that was saved with a count of syllables keeps it" {
+  run_as_written()
+  saved = "# form: sonnet; 10; ABAB CDCD EFEF GG\n{hamlet}"
+  Fs.files["poem.txt"] = copy saved.bytes
+  Stdin.after(3s, "\x11")
+  expect main() == 0 and Fs.files["poem.txt"] == saved
+  expect Stdout.out.contains("11/10") and not Stdout.out.contains("\\")
+}
+
+test "a poem has the sonnet's meter once that's picked again" {
+  run_as_written()
+  Fs.files["poem.txt"] = copy "# form: sonnet; 10; ABAB CDCD EFEF GG\n{hamlet}".bytes
+  Stdin.after(1s, "\x06\r")
+  Stdin.after(3s, "\x11")
+  expect main() == 0 and Stdout.out.contains("10+1/10")
+  expect Fs.files["poem.txt"] == "# form: sonnet; iambic 5; ABAB CDCD EFEF GG\n{hamlet}"
+}
+
+test "a poem opens with its meter, whether its form is defined or only named" {
+  run_as_written()
+  shape = each("sonnet; iambic 5; ABAB CDCD EFEF GG", "blank verse")
+  Fs.files["poem.txt"] = copy "# form: {shape}\n{hamlet}".bytes
+  Stdin.after(3s, "\x11")
+  expect main() == 0 and Stdout.out.contains("10+1/10")
+}
