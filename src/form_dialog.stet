@@ -3,12 +3,13 @@ import extra/term_ui as ui
 import ./app { App, FormFields }
 import ./form { Form }
 import ./looks
+import ./meter { Meter }
 
 const form_columns = [
   ui.TableColumn { title: "Form", width: :fixed(22) },
   ui.TableColumn { title: "Lengths", width: :fixed(19) },
   ui.TableColumn { title: "Rhymes" },
-  ui.TableColumn { title: "Lines", width: :fixed(8) },
+  ui.TableColumn { title: "Lines", width: :fixed(7) },
 ]
 
 fn all_forms(state: App) -> List<Form> { form.built_in + state.book.forms }
@@ -67,10 +68,11 @@ pub fn show_definition(edit state: App, take fields: FormFields) {
   ui.dialog("definition", "Define a form", width: :fixed(66), () => {
     entered = [
       input("Name", edit fields.name, "such as rondelet"),
-      input("Syllables", edit fields.lengths, "such as 5 7 5, or 10 for every line"),
+      input("Lengths", edit fields.lengths, "5 7 5 in syllables, or iambic 4 3 in beats"),
       input("Rhymes", edit fields.pattern, "such as ABAB CC, or nothing"),
     ]
 
+    ui.text("Meters: {Meter.all.map(each => each.name).join(", ")}.", style: looks.quiet)
     ui.text("X leaves a line free of rhyme.", style: looks.quiet)
     ui.checkbox("repeats", "Repeat it for each stanza (Space)", edit fields.repeats)
     state.dialog = :definition(fields)

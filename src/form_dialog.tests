@@ -56,3 +56,23 @@ test "the list opens on the sonnet for a poem that has it with no meter" {
   _ = editor.press("\r")
   expect "{editor.state.poem.shape}" == "sonnet; iambic 5; ABAB CDCD EFEF GG"
 }
+
+test "a form may have one of the four meters, even in the smallest window" {
+  var editor = Desk("day", size: each([(80, 24), (40, 12)]))
+  _ = editor.press("{forms_key}nhymn\t")
+  for name in ["iambic,", "trochaic,", "anapestic,", "dactylic."] {
+    expect editor.press("").contains(name)
+  }
+
+  expect editor.press("iambic\r").contains("Give the meter its beats")
+  expect editor.press("{clear}spondaic 4\r").contains("A meter is iambic, trochaic,")
+  expect own_forms(editor) == []
+  expect editor.press("{clear}Iambic 4 3\tABAB\r").contains("✗  1/8")
+  expect own_forms(editor) == ["hymn; iambic 4 3; ABAB"]
+}
+
+test "a form that she adapts keeps its meter" {
+  var editor = Desk(shape: "blank verse")
+  _ = editor.press("{forms_key}e\r")
+  expect own_forms(editor) == ["my blank verse; iambic 5; ; repeats"]
+}

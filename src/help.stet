@@ -9,10 +9,14 @@ const sample_width = 16
 pub fn show(edit state: App) {
   ui.dialog("help", "Verse With a Margin", width: :fixed(74), () => {
     explain("/ ˘", "a stressed syllable, and an unstressed one")
+    explain("\\", "an unstressed syllable that carries a beat")
+    explain("!", "a stress of a word that's off the beat")
     explain("✓ 5/5", "some reading of the line has the form's count", looks.good)
     explain("✗ 4/5", "no reading has it", looks.bad)
+    explain("✓ 10+1/10", "it fits, with a weak ending after the last beat", looks.good)
+    explain("✓!", "it fits, but a word is off the beat", looks.good)
     explain("C →A", "the line has rhyme C, and the form wants A", looks.bad)
-    explain("?", "the count or the letter rests on a guess", looks.doubtful)
+    explain("?", "the count, the beat or the letter rests on a guess", looks.doubtful)
     explain("slithy", "a word whose pronunciation is guessed", looks.of_source(:guessed))
     explain("Persephone", "a word that you've corrected", looks.of_source(:corrected))
     explain("# Title", "a line that starts with # isn't measured", looks.quiet)

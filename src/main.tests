@@ -169,3 +169,13 @@ test "a poem opens with its meter, whether its form is defined or only named" {
   Stdin.after(3s, "\x11")
   expect main() == 0 and Stdout.out.contains("10+1/10")
 }
+
+test "a form with a meter is there for another poem the next time" {
+  run_as_written()
+  Stdin.after(1s, "\x06nhymn\tIambic 4 3\tABAB\r\x11")
+  expect main() == 0
+
+  Env.arguments = ["other.txt"]
+  Stdin.after(5s, "day\x06{"\x1b[B".repeat(11)}\r\x11")
+  expect main() == 0 and Fs.files["other.txt"] == "# form: hymn; iambic 4 3; ABAB\nday\n"
+}

@@ -38,6 +38,12 @@ test "F1 explains the margin, and keys don't reach the poem behind it" {
   expect not editor.press("\x1b").contains("rests on a guess") and editor.state.poem.text == "fire"
 }
 
+test "F1 explains a meter's marks, on pages that fit the smallest window" {
+  var editor = Desk("fire", size: (40, 12))
+  pages = editor.press("\x1bOP") + editor.press(page_down) + editor.press(page_down)
+  for sample in ["\\", "!", "✓ 10+1/10", "✓!"] { expect pages.contains("│ {sample}  ") }
+}
+
 test "Ctrl-Q quits from any dialog" {
   var editor = Desk("fire")
   _ = editor.press(each("", "\t", "\x06", "\x06n", "\x1bOP") + "\x11")
