@@ -1,4 +1,6 @@
-import ./lexicon
+import random
+import ./lexicon { Entry }
+import ./meter_model { Foot }
 
 // Each fit as its reading, its length and how many of its words are off the beat.
 fn found(line: Str, meter: Meter, beats: Int) -> List<Text> {
@@ -34,4 +36,53 @@ test "a line with words off the beat still fits" {
 
 test "two hundred doubtful words take no time" {
   expect not found("fire ".repeat(200), :iambic, 150).is_empty()
+}
+
+// Short words come up more often, as they do in verse.
+const shapes = "la LA la LA la LA LA-la la-LA LA-LA la-la LA-la-la la-LA-la la-la-LA LA-la-LA"
+
+fn random_word(edit rng: random.Rng) -> Word {
+  all = shapes.words().list()
+  respellings = List.filled_by(1 + rng.below(3), _ => all[rng.below(all.size)]).join(" ")
+  pronunciations = sound.parse_all(respellings) catch _ { panic("a bad respelling") }
+  entry = Entry { source: :corrected, pronunciations }
+  Word { start: 0, end: 0, entry, follows_pause: rng.below(4) == 0 }
+}
+
+fn marks(said: Pronunciation) -> Text {
+  said.syllables.map(syllable => if syllable.is_stressed { "/" } else { "˘" }).join("")
+}
+
+// Only the first fit for each way of ending the line can be shown.
+fn first_of_each_ending(all: [Fit]) -> List<Fit> {
+  all.group_by(each => marks(each.reading[each.reading.size - 1])).values().map(group => group[0])
+}
+
+fn check_against_model(words: [Word], meter: Meter, beats: Int) {
+  var readings: List<Reading> = [[]]
+  for word in words {
+    readings = readings.flat_map(start => word.entry.pronunciations.map(said => start + [said]))
+  }
+
+  ways = readings.map(reading => reading.map(marks))
+  foot = Foot.from_name(meter.name) else panic("the model has no such meter")
+  expected = meter_model.best_scans(ways, words.map(word => word.follows_pause), foot, beats)
+    .map(each => Fit {
+      reading: readings[each.way],
+      beats: Beats { meter, length: each.length },
+      off_count: each.words_off,
+    })
+
+  actual = best_fits(words, meter, meter.shortest_length(beats))
+  expect first_of_each_ending(actual) == first_of_each_ending(expected)
+}
+
+test "words with any stresses are read just as trying every combination would read them" {
+  var rng = random.new(u64(each(0..40)))
+  for _ in 0..10 {
+    words = List.filled_by(1 + rng.below(5), _ => random_word(edit rng))
+    for meter in Meter.all {
+      for beats in 1..=4 { check_against_model(words, meter, beats) }
+    }
+  }
 }
