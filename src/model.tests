@@ -1,5 +1,6 @@
 // A slow, plain account of what the margin should say, for the tests in sheet.tests. It imports
-// nothing and has its own small dictionary, so that it shares no mistake with the code.
+// none of the code and has its own small dictionary, so that it shares no mistake with it.
+import ./meter_model { Foot }
 
 // Each of a word's `ways` is its stress marks and a name for its rhyme.
 pub table Sample | written: Str | is_listed: Bool | ways: Str {
@@ -22,6 +23,10 @@ pub table Sample | written: Str | is_listed: Bool | ways: Str {
   naive          | "naïve"      | false           | "˘/:eve"
   seven          | "7"          | false           | "/˘:even"
   moon           | "月"         | false           | "/:uh"
+  the            | "the"        | true            | "˘:uh"
+  awake          | "awake"      | true            | "˘/:ake"
+  present        | "present"    | true            | "/˘:ezent ˘/:ent"
+  went           | "went"       | true            | "/:ent"
 }
 
 pub table Correction | word: Str    | respellings: Str  | ways: Str {
@@ -54,6 +59,12 @@ pub fn Item.words(self) -> List<Sample> {
   }
 }
 
+// Whether each of its words follows a pause.
+fn Item.pauses(self) -> List<Bool> {
+  if self is :four_words(_, :comma | :dash) { return [false, true, true, true] }
+  @words().map(_ => false)
+}
+
 pub fn Item.written(self) -> Text {
   match self {
     :one_word(word) => "{word.written}!"
@@ -68,8 +79,8 @@ pub fn Item.written(self) -> Text {
 type Length = Int where 1 <= it <= 8
 type Letter = Int where 0 <= it <= 2
 
-// A line of the `pattern` that has no letter is an X.
-pub data Shape { lengths: List<Length>, pattern: List<Letter?>, repeats: Bool }
+// A line of the `pattern` that has no letter is an X. With a `meter`, the lengths count beats.
+pub data Shape { lengths: List<Length>, pattern: List<Letter?>, repeats: Bool, meter: Foot? = none }
   where lengths.size <= 3 and pattern.size <= 6
 
 // Lengths that don't go evenly into the pattern would be refused, so then only the first is used.
@@ -80,7 +91,8 @@ fn Shape.even_lengths(self) -> [Length] {
 pub fn Shape.definition(self) -> Text {
   lengths = @even_lengths().map(length => "{length}").join(" ")
   pattern = @pattern.map(letter => letter.map(each => name(each)) else "X").join("")
-  "test; {lengths}; {pattern}; {if @repeats { "repeats" } else { "" }}"
+  meter = if @meter is some(foot) and lengths != "" { foot.name } else { "" }
+  "test; {meter} {lengths}; {pattern}; {if @repeats { "repeats" } else { "" }}"
 }
 
 fn name(letter: Int) -> Text {
@@ -112,7 +124,9 @@ fn Shape.written_out(self, count: Size) -> List<Ask> {
 }
 
 pub data Way { marks: Text, rhyme: Text }
-type Reading = List<Way>
+
+// `count` is the verdict and the count, as the margin has them.
+data Reading { ways: List<Way>, count: Text }
 
 pub data Poem { items: List<Item>, shape: Shape, corrections: List<Correction> }
 
@@ -129,22 +143,48 @@ fn Poem.ways_of(self, word: Sample) -> List<Way> {
   ways.words().map(way => Way { marks: way.cut(':').0, rhyme: way.cut(':').1 else panic("{way}") })
 }
 
-fn count(reading: Reading) -> Int { reading.sum(way => way.marks.char_count()) }
-fn ending(reading: Reading) -> Text { reading[reading.size - 1].rhyme }
+fn count(ways: [Way]) -> Int { ways.sum(way => way.marks.char_count()) }
+fn ending(reading: Reading) -> Text { reading.ways[reading.ways.size - 1].rhyme }
 
 // Tries every combination, with the earlier words' usual ways first, and keeps the first that ends
 // on each rhyme. If any of them fit, it keeps only those.
-fn Poem.readings(self, words: [Sample], length: Int?) -> List<Reading> {
-  var all: List<Reading> = [[]]
-  for word in words {
+fn Poem.readings(self, item: Item, ask: Ask) -> List<Reading> {
+  var all: List<List<Way>> = [[]]
+  for word in item.words() {
     all = all.flat_map(start => @ways_of(word).map(way => start + [way]))
   }
 
-  if all.any(reading => length == count(reading)) {
-    all.retain(reading => length == count(reading))
+  kept = if @shape.meter is some(foot) and ask.length is some(beats) {
+    scanned(all, item.pauses(), foot, beats)
+  } else {
+    counted(all, ask)
   }
 
-  all.filter(reading => all.first_where(other => ending(other) == ending(reading)) == reading)
+  kept.group_by(ending).values().map(alike => alike[0])
+}
+
+fn counted(all: [List<Way>], ask: Ask) -> List<Reading> {
+  can_fit = all.any(ways => ask.length == count(ways))
+  all
+    .filter(ways => not can_fit or ask.length == count(ways))
+    .map(ways => Reading { ways, count: judged(count(ways), ask) })
+}
+
+fn scanned(all: [List<Way>], pauses: [Bool], foot: Foot, beats: Int) -> List<Reading> {
+  scans = meter_model.best_scans(all.map(ways => ways.map(way => way.marks)), pauses, foot, beats)
+  if scans.is_empty() {
+    return all.map(ways => {
+      nearest = foot.drawings(beats).min_by(drawing => (drawing.size - count(ways)).abs())?.size
+      Reading { ways, count: judged(count(ways), Ask { length: nearest }) }
+    })
+  }
+
+  scans.map(scan => {
+    ways = List.filled_by(pauses.size, at => Way { ..all[scan.way][at], marks: scan.marks[at] })
+    verdict = if scan.words_off > 0 { "✓!" } else { "✓" }
+    weak = if scan.weak_ending > 0 { "+{scan.weak_ending}" } else { "" }
+    Reading { ways, count: "{verdict}{scan.length}{weak}/{scan.length}" }
+  })
 }
 
 // The rhymes that a line could have, with the letter that it wants.
@@ -243,9 +283,10 @@ fn Shape.stanzas(self, asks: [Ask]) -> List<List<Int>> {
 
 // Returns an item for each line of verse.
 pub fn Poem.measure(self) -> List<Measured> {
-  verses = @items.map(item => item.words()).filter(words => not words.is_empty())
+  lines = @items.filter(item => not item.words().is_empty())
+  verses = lines.map(item => item.words())
   asks = @shape.written_out(verses.size)
-  options = List.filled_by(verses.size, at => @readings(verses[at], asks[at].length))
+  options = List.filled_by(verses.size, at => @readings(lines[at], asks[at]))
   var readings = options.map(all => all[0]), alone = List.filled(verses.size, 0)
   for stanza in @shape.stanzas(asks) {
     own_asks = stanza.map(at => asks[at])
@@ -269,8 +310,8 @@ pub fn Poem.measure(self) -> List<Measured> {
       ""
     }
 
-    margin = "{judged(count(readings[at]), asks[at])}{doubt}{name(lettered[at])}{missed}"
-    Measured { words: verses[at], reading: readings[at], margin }
+    margin = "{readings[at].count}{doubt}{name(lettered[at])}{missed}"
+    Measured { words: verses[at], reading: readings[at].ways, margin }
   })
 }
 

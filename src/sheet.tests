@@ -2,6 +2,7 @@
 import random
 import extra/tui { Frame, Run }
 import ./desk { Desk, clear, down, escape, up }
+import ./meter_model { Foot }
 import ./model { Correction, Item, Poem, Sample, Shape }
 
 // Has room for any of these poems.
@@ -102,6 +103,12 @@ fn check_doubts_are_repeated(poem: Poem, columns: Int) {
   expect screen.lines()[0].contains(" fit?") == measured.any(margin => has_doubtful_count(margin))
   expect screen.lines()[0].contains(" missed?") == shown.any(margin => has_doubtful_miss(margin))
 
+  off = shown.filter(margin => margin.starts_with("✓!"))
+  expect screen.lines()[0].contains(if off.is_empty() { " off" } else { " {off.size} off" })
+    == not off.is_empty()
+  expect screen.lines()[0].replace(" the beat", "").contains(" off?")
+    == off.any(margin => has_doubtful_count(margin))
+
   while editor.state.poem.cursor().line > 0 {
     below = editor.press(up).cut_text("──\n").1 else panic("there's no rule below the poem")
     line = editor.state.poem.scanned.lines[editor.state.poem.cursor().line]
@@ -109,6 +116,7 @@ fn check_doubts_are_repeated(poem: Poem, columns: Int) {
     is_doubtful =
       (has_doubtful_count(margin) and not margin.contains("/-")) or has_doubtful_miss(margin)
     expect (margin, below.contains("rests on a guess")) == (margin, is_doubtful)
+    expect (margin, below.contains("Off")) == (margin, margin.starts_with("✓!"))
   }
 }
 
@@ -153,14 +161,14 @@ test "a guessed count can keep two known words from rhyming" {
 }
 
 // A character of the poem as it's drawn, with the stress marks over it or over blanks after it.
-data Glyph { char: Char, is_underlined: Bool, marks: Text = "" }
+data Glyph { char: Char, is_underlined: Bool, is_bold: Bool = false, marks: Text = "" }
 
 // Returns the part of a row that's right of the margin, with a glyph for each column.
 fn glyphs_in(row: [Run]) -> List<Glyph> {
   var glyphs = List<Glyph>()
   for run in row {
     for char in run.text.chars {
-      glyphs.push(Glyph { char, is_underlined: run.style.underline })
+      glyphs.push(Glyph { char, is_underlined: run.style.underline, is_bold: run.style.bold })
       if char == '月' { glyphs.push(Glyph { char: ' ', is_underlined: false }) }
     }
   }
@@ -184,7 +192,11 @@ fn read_page(frame: Frame) -> List<Glyph> {
   var page = List<Glyph>(), marks = List<Glyph>()
   for row in page_rows(frame) + [[Run { text: "│" }]] {
     glyphs = glyphs_in(row)
-    if glyphs.any(glyph => glyph.char is '/' | '˘') {
+
+    // A "!" that's part of the poem isn't bold.
+    if glyphs.any(
+      glyph => glyph.char is '/' | '˘' | '\\' or (glyph.char == '!' and glyph.is_bold)
+    ) {
       expect marks.is_empty()
       marks = glyphs
       continue
@@ -328,4 +340,29 @@ test "a busy poem agrees with the model, before and after a correction" {
 test "a busy poem's top row and sentence have the margin's doubts" {
   seed = each(0..20)
   check_doubts_are_repeated(busy_poem(u64(seed)), 40 + seed)
+}
+
+// With so few beats, many of the lines fit.
+fn metered_poem(seed: Size) -> Poem {
+  var poem = busy_poem(u64(seed))
+  poem.shape.meter = Foot.all[seed % 4]
+  poem.shape.lengths = [1 + seed / 4 % 3]
+  poem.shape.repeats = true
+  poem
+}
+
+test "a busy poem in a meter agrees with the model, before and after a correction" {
+  seed = each(0..48)
+  var poem = metered_poem(seed)
+  var editor = desk_with(poem, 80)
+  check_margins(editor.press(""), poem)
+  take_step(edit editor, edit poem, :correct(Correction.all[seed / 12]))
+  editor.session.resize((40 + seed, tall))
+  check_margins(editor.press(""), poem)
+  check_page(editor.frame(), poem)
+}
+
+test "the top row and the sentence have the margin's doubts about the beat" {
+  seed = each(0..24)
+  check_doubts_are_repeated(metered_poem(seed), 40 + seed)
 }
