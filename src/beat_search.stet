@@ -34,13 +34,15 @@ pub spec fn cannot_fit(words: [Word], meter: Meter, shortest: Int) -> Bool {
   }
 }
 
-// The pronunciations that have been chosen so far. Ways that began alike share that part.
-type Trail = start | then(Frozen<Trail>, Pronunciation)
+// The position of the pronunciation that's been chosen for each word so far. Ways that began alike
+// share that part.
+type Trail = start | then(Frozen<Trail>, Size)
 
-fn Trail.reading(self) -> Reading {
+fn Trail.reading(self, words: [Word]) -> Reading {
   var reading = List<Pronunciation>(), rest = self
-  while rest is :then(before, said) {
-    reading.push(said)
+  for word in reverse words {
+    :then(before, choice) = rest else panic("the trail is shorter than the line")
+    reading.push(word.entry.pronunciations[choice])
     rest = before.value
   }
 
@@ -68,12 +70,14 @@ fn tail_after(before: Int, said: Pronunciation) -> Int {
   tail
 }
 
-fn Way.then(self, beats: Beats, said: Pronunciation, opens_phrase: Bool) -> Way {
+fn Way.then(self, beats: Beats, word: Word, choice: Size) -> Way {
+  said = word.entry.pronunciations[choice]
+  opens_phrase = @state.count == 0 or word.follows_pause
   place = Place { start: @state.count, opens_phrase, is_beside_stress: @state.tail == 0 }
   is_off = beats.is_word_off(said, place)
   mends_last = @state.awaits_stress and said.begins_with_stress()
   Way {
-    trail: Frozen.of(Trail.then(@trail, said)),
+    trail: Frozen.of(Trail.then(@trail, choice)),
     state: State {
       count: @state.count + said.count(),
       tail: tail_after(@state.tail, said),
@@ -107,12 +111,12 @@ fn best_in_each_state(take ways: List<Way>) -> List<Way> {
 }
 
 // Goes on from each way by each pronunciation, in order, unless that makes the line too long.
-fn extended(ways: [Way], beats: Beats, word: Word, opens_phrase: Bool) -> List<Way> {
+fn extended(ways: [Way], beats: Beats, word: Word) -> List<Way> {
   var longer = List<Way>()
   for way in ways {
-    for said in word.entry.pronunciations {
+    for choice, said in word.entry.pronunciations {
       if way.state.count + said.count() - beats.length <= beats.meter.longest_weak_ending {
-        longer.push(way.then(beats, said, opens_phrase))
+        longer.push(way.then(beats, word, choice))
       }
     }
   }
@@ -123,13 +127,11 @@ fn extended(ways: [Way], beats: Beats, word: Word, opens_phrase: Bool) -> List<W
 // The ways aren't thinned out after the last word, since each of its sounds may be needed to rhyme.
 fn fits_of(words: [Word], beats: Beats) -> List<Fit> {
   var ways: List<Way> = [Way { trail: Frozen.of(Trail.start) }]
-  for at, word in words {
-    ways = extended(best_in_each_state(ways), beats, word, at == 0 or word.follows_pause)
-  }
+  for word in words { ways = extended(best_in_each_state(ways), beats, word) }
 
   ways
     .filter(way => way.state.can_end(beats))
-    .map(way => Fit { reading: way.trail.reading(), beats, off_count: way.off_count })
+    .map(way => Fit { reading: way.trail.reading(words), beats, off_count: way.off_count })
 }
 
 // The shortest weak ending comes first, and then the usual pronunciations of the earlier words.

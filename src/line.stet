@@ -197,7 +197,9 @@ pub fn Line.rhyme_choices(self) -> List<Line> {
   }
 
   var choices: List<Line> = [self]
-  if @last_word().entry.pronunciations.size == 1 { return choices }
+  endings = @last_word().entry.pronunciations
+  if endings[1..].all(ending => ending.rhyme() == endings[0].rhyme()) { return choices }
+
   if @beats is not none and @meter is some(meter) and @target is some(shortest) {
     for best in beat_search.best_fits(@words, meter, shortest) {
       other = Line { ..self, reading: best.reading, beats: best.beats, off_count: best.off_count }
@@ -207,7 +209,7 @@ pub fn Line.rhyme_choices(self) -> List<Line> {
     return choices
   }
 
-  for ending in @last_word().entry.pronunciations {
+  for ending in endings {
     if choices.any(choice => choice.rhyme() == ending.rhyme()) { continue }
     if @reading_ending_in(ending) is some(reading) { choices.push(Line { ..self, reading }) }
   }
