@@ -73,9 +73,7 @@ fn tail_after(before: Tail, said: Pronunciation) -> Tail {
   claim result == tail_of(before, said.syllables.map(syllable => syllable.is_stressed))
 
   var tail = before
-  for at, syllable in said.syllables {
-    invariant tail == tail_of(before, said.syllables.map(each => each.is_stressed)[..at])
-
+  for syllable in said.syllables {
     tail = if syllable.is_stressed { 0 } else { min(tail + 1, long_tail) }
   }
 
@@ -130,7 +128,6 @@ fn best_in_each_state(take ways: List<Way>) -> List<Way> {
 
   var kept = List<Way>()
   for at, way in ways {
-    invariant every each in kept { ways.has(each) }
     invariant every _, index in best { index >= at or kept.has(ways[index]) }
 
     if best.get(way.state) == at { kept.push(way) }
@@ -145,13 +142,9 @@ fn extended(ways: [Way], beats: Beats, word: Word) -> List<Way> {
 
   var longer = List<Way>()
   for at, way in ways {
-    invariant are_steps(ways, longer, beats, word)
-      and has_every_step(ways[..at], longer, beats, word)
-
     for choice, said in word.entry.pronunciations {
       invariant are_steps(ways, longer, beats, word)
         and has_every_step(ways[..at], longer, beats, word)
-      invariant has_steps(way, choice, longer, beats, word)
 
       if way.state.count + said.count() - beats.length <= beats.meter.longest_weak_ending {
         longer.push(way.then(beats, word, choice))

@@ -80,23 +80,6 @@ spec fn is_step(way: Way, next: Way, beats: Beats, word: Word, choice: Int) -> B
     and last == choice
 }
 
-// A word has no say in whether any but the one before it is off the beat.
-proof fn earlier_words_stand(
-  beats: Beats,
-  words: [Word],
-  reading: [Pronunciation],
-  said: Pronunciation,
-  done: Int,
-) {
-  require done < reading.size
-  claim count_off(beats, words, reading + [said], done) == count_off(beats, words, reading, done)
-
-  if done > 0 {
-    earlier_words_stand(beats, words, reading, said, done - 1)
-    prove (reading + [said])[..done - 1] == reading[..done - 1]
-  }
-}
-
 // The state is all that it takes to tell what one more word does to a reading.
 proof fn one_more_word(
   state: State,
@@ -112,22 +95,6 @@ proof fn one_more_word(
   claim count_off(beats, words, reading + [said], reading.size + 1)
     == count_off(beats, words, reading, reading.size)
       + added_off(state, beats, words[reading.size], said)
-
-  longer = reading + [said]
-  prove longer[..reading.size] == reading
-  prove stresses(longer) == stresses(reading) + said.syllables.map(syllable => syllable.is_stressed)
-  prove (state.count == 0) == (reading.size == 0)
-  prove (state.tail == 0) == (reading.size > 0 and reading[reading.size - 1].ends_with_stress())
-  prove is_off(beats, words, longer, reading.size)
-    == lands_off(state, beats, words[reading.size], said)
-  if reading.size > 0 {
-    last = reading.size - 1
-    earlier_words_stand(beats, words, reading, said, last)
-    prove longer[..last] == reading[..last]
-    prove is_off(beats, words, longer, last)
-      == (is_off(beats, words, reading, last)
-        and not (state.awaits_stress and said.begins_with_stress()))
-  }
 }
 
 proof fn step_is_real(way: Way, next: Way, beats: Beats, words: [Word], done: Int, choice: Int) {
@@ -142,7 +109,6 @@ proof fn step_is_real(way: Way, next: Way, beats: Beats, words: [Word], done: In
       and is_step(way, next, beats, words[done], choice) {
     reading = chosen(words, done, way.trail.value)
     said = words[done].entry.pronunciations[choice]
-    prove chosen(words, done + 1, next.trail.value) == reading + [said]
     one_more_word(way.state, next.state, beats, words, reading, said)
   }
 }
@@ -187,15 +153,11 @@ proof fn steps_cover(
   if is_reading(words[..done + 1], reading) and has_room(beats, total(reading)) {
     start = reading[..done]
     said = reading[done]
-    prove reading == start + [said]
-    prove is_reading(words[..done], start) and has_room(beats, total(start))
-    prove any way in ways { matches(way, beats, words, start) }
     if ways.first_where(each => matches(each, beats, words, start)) is some(way)
         and words[done].entry.pronunciations.find(said) is some(choice) {
       prove any next in longer { is_step(way, next, beats, words[done], choice) }
       if longer.first_where(each => is_step(way, each, beats, words[done], choice)) is some(next) {
         one_more_word(way.state, next.state, beats, words, start, said)
-        prove matches(next, beats, words, reading)
       }
     }
   }
