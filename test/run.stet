@@ -17,8 +17,15 @@ fn wait_for(terminal: net.Conn, edit screen: tui.Pane, text: Str) {
 }
 
 fn main() {
+  write_epic("10", "Fits, reading fire as FYR (1).")
+  io.remove_tree("data")
+  write_epic("iambic 5", "Off the beat: “adamantine”.")
+}
+
+// Adds a line to the poem, waits for this sentence about it, and corrects its last word.
+fn write_epic(lengths: Str, sentence: Str) {
   program = settings.program("PROGRAM") else panic("PROGRAM isn't set")
-  epic = "# form: blank verse; 10; ; repeats\n"
+  epic = "# form: blank verse; {lengths}; ; repeats\n"
     + "Of man's first disobedience, and the fruit\n".repeat(10_564)
   io.save("poem.txt", epic)
   options = exec.Start {
@@ -36,7 +43,7 @@ fn main() {
   wait_for(terminal, edit screen, "10,564 lines · 10,564 fit")
   last_line = "In adamantine chains and penal fire"
   terminal.add("\x1b[200~\r{last_line}\x1b[201~".bytes)
-  wait_for(terminal, edit screen, "Fits, reading fire as FYR (1).")
+  wait_for(terminal, edit screen, sentence)
   terminal.add("\t\x15FYR\r".bytes)
   wait_for(terminal, edit screen, "fire (yours): FYR")
   terminal.add("\x11".bytes)
