@@ -1,6 +1,6 @@
 # Verse With a Margin
 
-A poetry editor for the terminal. As you type, it counts syllables, marks stresses and letters the rhymes, against the form that you've chosen.
+A poetry editor for the terminal. As you type, it counts syllables, marks stresses, checks the beat and letters the rhymes, against the form that you've chosen.
 
     stet build
     tmp/main poem.txt
@@ -30,7 +30,7 @@ Press Ctrl-F, pick haiku, and write:
 | Key | What it does |
 |-|-|
 | Tab | Corrects the word at the cursor. Spell it as it sounds, with stresses in capitals: `per-SEF-uh-nee`, or `FY-er, FYR` for two ways |
-| Ctrl-F | Picks a form. There, `n` defines one by its line lengths (`8 6`) and rhyme pattern (`ABCB`). X leaves a line free of rhyme, as in `XAXA`: it's lettered by its sound, is never missed and causes no miss |
+| Ctrl-F | Picks a form. There, `n` defines one by its line lengths (`8 6`, or `iambic 4 3`) and rhyme pattern (`ABCB`). X leaves a line free of rhyme, as in `XAXA`: it's lettered by its sound, is never missed and causes no miss |
 | Ctrl-Z, Ctrl-R | Undo and redo |
 | F1 | Help |
 | Ctrl-Q | Quits |
@@ -39,12 +39,41 @@ The poem is saved every second and when you leave, as plain text with its form o
 
 The window has to be at least 40 columns by 12 rows. A smaller one may leave no room for the poem.
 
-Each edit measures the whole poem again, which takes about 10 ms for every thousand lines.
+Each edit measures the whole poem again, which takes about 20 ms for every thousand lines.
+
+## Meters
+If a form's lengths begin with a meter, they count beats: `# form: hymn; iambic 4 3; ABAB; repeats`.
+
+| Meter | Syllables before the first beat | Between beats | Longest weak ending |
+|-|-|-|-|
+| iambic | 1 | 1 | 1 |
+| trochaic | 0 | 1 | 1 |
+| anapestic | 1 or 2 | 2 | 2 |
+| dactylic | 0 | 2 | 2 |
+
+The sonnets, the villanelle, heroic couplets and blank verse are iambic 5, the ballad is iambic 4 3, and the limerick anapestic 3 3 2 2 3. A poem that was saved with a count of syllables keeps it until you pick its form again.
+
+    blank verse · 2 lines · 2 fit · 1 off the beat
+                    │  ˘  \  ˘   /   ˘  \    ˘  \    ˘   /  ˘
+    ✓ 10+1/10  A    │ To be, or not to be, that is the question
+                    │ /  ˘   ˘  /   ˘  ˘ !   ˘    ˘  /
+    ✓!  10/10  B    │ Only the moon is awake in the night
+                    │
+    ────────────────────────────────────────────────────────────────────
+    Off the beat: “awake”. Fits.
+    night (listed): NYT
+
+- `10+1/10` is a line that has a stress on its last beat and then a weak ending, of unstressed syllables. The length is the count up to the last beat. A line that can't fit shows all its syllables against the nearest length, as `✗ 11/10`, and its stresses aren't judged.
+- `!` marks the stresses of a word that's off the beat, because none of them falls on one. Its line still fits, with `✓!`. The top row counts such lines, with a `?` if any of them has a guess.
+- A word isn't off the beat if it begins with a stress, and opens the line or follows a pause. A pause is any of `, ; : . ! ?` or a dash, which may be typed as `--` or as a hyphen between spaces. Nor is a word of one syllable that stands next to a stress.
+- `\` is an unstressed syllable that carries a beat, with no stress next to it.
+- Of the readings that fit, you're shown one with the fewest words off the beat. After that come the rhyme, the shortest weak ending and the usual pronunciations.
 
 ## What's proved
 These hold for any poem, form and corrections.
-- **Lines.** Each line of verse is measured with its own words, against the length that the form gives its place. Dividing a line into words, telling a note from verse, and reading a form's definition are only tested.
-- **Fits.** A line is called a fit, and its verdict is `✓`, exactly when some combination of its words' pronunciations gives that length. The reading that's kept for it is such a combination. Which one is kept, when there are several, is only tested.
+- **Lines.** Each line of verse is measured with its own words, against the length and the meter that the form gives its place. Dividing a line into words, telling a note from verse, reading a form's definition and turning its beats into a length are only tested.
+- **Fits.** A line is called a fit, and its verdict is `✓` or `✓!`, exactly when some combination of its words' pronunciations gives that length. Under a meter, it may give any length that the meter allows, and have a weak ending after a stress on the last beat. The reading that's kept for it is such a combination.
+- **The beat.** No reading that fits has fewer words off the beat than the one that's kept, whichever rhyme is chosen. The verdict is `✓!` exactly when the kept one has such a word, so only when every reading that fits does. It never is under a form with no meter. Finding the pauses, where each meter's beats fall, the marks, and which reading is kept when several are as good are only tested.
 - **Letters.** Two lines get the same letter exactly when the readings that are kept for them end in the same rhyme sound. Working out a sound, choosing between a word's two sounds, and a repeating form's later letters are only tested.
 - **Misses.** A line is missed exactly when it clashes, as it's read, with an earlier line of its own stanza that isn't missed. Two lines clash if they rhyme where the form parts them, or don't where it pairs them, and a line under X clashes with none. That the choice between a word's two sounds ignores other stanzas and lines under X, and which letter an arrow names, are only tested.
 - **Corrections.** Wherever a word that you've corrected stands in the poem, it's read in one of your ways. Any other word gets the list's entry, or else is labeled a guess. The poem is always measured by the corrections in the window's notebook, and correcting or forgetting a word leaves the others alone. Which spellings count as the same word is only tested.
@@ -54,7 +83,8 @@ These hold for any poem, form and corrections.
 The proofs stop short of the screen and the files, and say nothing about a call that panics.
 
 ## What's only tested
-- The screen. Generated poems, with notes, corrections, patterns and repeating forms, are read back from it and compared with a plain model that tries every combination. That covers the counts, verdicts, letters, marks and underlines, on lines that wrap and pages that scroll. The doubts in the top row and the sentence are compared with the margin's, from 40 columns up.
+- The screen. Generated poems, with notes, corrections, meters, patterns and repeating forms, are read back from it and compared with a plain model that tries every combination. That covers the counts, verdicts, letters, marks and underlines, on lines that wrap and pages that scroll. The doubts in the top row and the sentence are compared with the margin's, from 40 columns up.
+- The order of preference among a meter's readings. That's compared with trying every combination, on lines of up to five words with random stresses and pauses.
 - That words with two sounds meet the pattern whenever some choice of sounds would. That's compared with trying every combination, on poems of up to seven lines.
 - That each stanza of a repeating form is read and judged just as it is alone, and that lines under X make no difference to the rest, on generated poems.
 - That a letter with no `?` keeps its meaning when a guess turns out to rhyme with nothing, or with a line that the form pairs it with. That's tried on all three-line poems of two rhymes and two letters, and on generated longer ones.
