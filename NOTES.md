@@ -1,7 +1,7 @@
 # Notes
 
 ## Open questions about the spec
-- Is a dash that's typed with hyphens a pause? Few keyboards have a dash, so `--` and a hyphen with a space on each side are taken for one. Likewise `…` is taken for `...`.
+None.
 
 ## Rules that must always hold
 1. My line is called a fit whenever some way of saying its words gives the count, and never otherwise. Under a meter, that's the count up to the last beat, and if that beat has a stress, a weak ending may follow.
@@ -13,6 +13,8 @@
 7. In a form that repeats, changing a word in one stanza never adds or removes a miss in another.
 8. My line is called off the beat only when no way of saying its words both fits and keeps the beat.
 9. Under a form with no meter, only my syllables are counted, and my stresses are never judged.
+10. Each line that I print has the verdict, the count, the letter and the marks that the editor gives it.
+11. Printing never creates or changes a file.
 
 ## Other rules
 - A line with no words, or one that starts with `#`, takes no place in the form.
@@ -26,6 +28,7 @@
 - If several readings fit, those with the fewest words off the beat are kept. Among them the last word's sound is chosen for the rhyme, then the shortest weak ending, and then the usual pronunciations of the earlier words.
 - A line that can't fit is read in its usual way, apart from a last word that changes for the rhyme. It's shown against the nearest length, and its stresses aren't judged. An unwritten line shows the shortest length.
 - An anapestic line is tried with one syllable before its first beat and with two, so nine syllables may be `9/9` or `8+1/8`. The same order of preference decides.
+- `--` and a hyphen with a space on each side are dashes, and `…` is `...`, so all three are pauses.
 - A stressed syllable is next to another even if there's a pause between them.
 - Under a meter, the sentence also says how a word was read if it could have had other stresses, as "present" could.
 - Only full rhymes count, and a word rhymes with itself when it's read the same way. A word that's stressed on its next to last syllable rhymes from there, and any other on its last, so "eternity" rhymes with "me".
@@ -50,3 +53,7 @@
 - Ctrl-Z does nothing in a dialog, and never suspends the editor.
 - A correction reaches her other open windows in about two seconds.
 - The editor won't start on a poem that isn't UTF-8 or with a damaged notebook, and changes neither.
+- `--print` refuses those too, and a poem that's missing or unreadable, with exit code 1 and no output. With no folder to look for the notebook in, it stops with 2, as the editor does.
+- A printed margin is as wide as the editor's, which leaves room for the line that's to be written next.
+- Only verse has a row of marks in print, so a note on the last line has no empty row above it. A line with nothing but spaces is blank, and an ornament isn't.
+- A printed line has the characters that the editor draws, so a tab is four spaces and a control character is `?`.
