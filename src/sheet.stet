@@ -125,7 +125,8 @@ fn margin_runs(gutter: Margin, poem: Draft, line: Size) -> List<Run> {
   gutter.beside_blank(slot, poem.scanned.cue_for(slot))
 }
 
-fn draw_row(poem: Draft, line: Size, row: Row, left: Int, y: Int, edit frame: Frame) {
+// Draws the row at `y`, and its marks in the row above.
+pub fn draw_row(poem: Draft, line: Size, row: Row, left: Int, y: Int, edit frame: Frame) {
   var x = left
   for cell in row {
     style = if cell.word is some(word) and poem.scanned.verse_on(line) is some(verse) {

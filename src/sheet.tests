@@ -4,6 +4,7 @@ import extra/tui { Frame, Run }
 import ./desk { Desk, clear, down, escape, up }
 import ./meter_model { Foot }
 import ./model { Correction, Item, Poem, Sample, Shape }
+import ./printout
 
 // Has room for any of these poems.
 const tall = 150
@@ -365,4 +366,42 @@ test "a busy poem in a meter agrees with the model, before and after a correctio
 test "the top row and the sentence have the margin's doubts about the beat" {
   seed = each(0..24)
   check_doubts_are_repeated(metered_poem(seed), 40 + seed)
+}
+
+// The editor has to be wide enough that nothing wraps, with its cursor on a blank line at the end.
+fn check_printout(edit editor: Desk) -> Text {
+  frame = editor.frame()
+  screen = frame.text()
+  printed = printout.text(editor.state.poem)
+  expect printed.lines() == screen.lines()[..=page_rows(frame).size]
+  printed
+}
+
+test "a printed poem has the editor's rows, and the model's margin" (
+  items: Items,
+  shape: Shape,
+  steps: Steps,
+) {
+  var poem = Poem { items, shape, corrections: [] }
+  var editor = desk_with(poem, 100)
+  for step in steps { take_step(edit editor, edit poem, step) }
+  check_margins(check_printout(edit editor), poem)
+}
+
+test "a busy poem prints as the editor shows it" {
+  seed = each(0..24)
+  poem = if each(true, false) { metered_poem(seed) } else { busy_poem(u64(seed)) }
+  var editor = desk_with(poem, 100)
+  check_margins(check_printout(edit editor), poem)
+}
+
+test "odd characters print as the editor draws them" {
+  odd = each("\t", "\x1b[1m", "\u{ad}", "\u{301}", "\u{200b}", "\u{202e}", "\u{2028}", "👩‍🌾", "77")
+  var editor = Desk("{odd}a{odd}wake {odd} fire\n# {odd}!\n", "x; iambic 2")
+  _ = check_printout(edit editor)
+}
+
+test "a printed margin is as wide as the editor's, which has room for the next line" {
+  var editor = Desk("day\n", "x; 1 100")
+  expect check_printout(edit editor).ends_with("\n✓   1/1    A    │ day\n")
 }
