@@ -179,3 +179,80 @@ test "a form with a meter is there for another poem the next time" {
   Stdin.after(5s, "day\x06{"\x1b[B".repeat(11)}\r\x11")
   expect main() == 0 and Fs.files["other.txt"] == "# form: hymn; iambic 4 3; ABAB\nday\n"
 }
+
+// Runs `verse --print poem.txt` with no terminal, and checks that it tried no change to the disk.
+fn run_print() -> u8 {
+  Env.arguments = ["--print", "poem.txt"]
+  Terminal.attached = false
+  Stdout.out = []
+  (files, folders, changes) = (Fs.files, Fs.folders, Fs.changes_tried)
+  code = main()
+  expect Fs.files == files and Fs.folders == folders and Fs.changes_tried == changes
+  code
+}
+
+fn printed(contents: Str) -> Text {
+  run_as_written()
+  Fs.files["poem.txt"] = copy contents.bytes
+  expect run_print() == 0 and Log.lines.is_empty()
+  Stdout.out.utf8_lossy()
+}
+
+test "a poem is printed by its saved form, whatever its line ends, and with no notebook" {
+  poem = "# form: blank verse\n{hamlet}Only the moon is awake in the night\n"
+  expect printed(poem.replace("\n", each("\n", "\r\n"))) == """
+    blank verse · 2 lines · 2 fit · 1 off the beat
+                    │  ˘  \\  ˘   /   ˘  \\    ˘  \\    ˘   /  ˘
+    ✓ 10+1/10  A    │ To be, or not to be, that is the question
+                    │ /  ˘   ˘  /   ˘  ˘ !   ˘    ˘  /
+    ✓!  10/10  B    │ Only the moon is awake in the night
+
+    """
+  expect not io.exists("/data")
+}
+
+test "a poem is printed with the corrections that she made in the editor" {
+  run_as_written()
+  Stdin.after(1s, "Nantucket\t\x15nan-TUK-it\r\x11")
+  expect main() == 0
+  expect printed("# form: limerick\nThere once was a man from Nantucket\n") == """
+    limerick · 1 of 5 lines · 1 fit
+                   │   /   /     ˘  ˘  /    ˘   ˘  /  ˘
+    ✓ 8+1/8   A    │ There once was a man from Nantucket
+
+    """
+}
+
+test "a file with no poem in it prints its top row" {
+  expect printed("") == "free verse · 0 lines\n"
+  expect printed("# form: haiku" + each("", "\n")) == "haiku · 0 of 3 lines · 0 fit\n"
+}
+
+test "a poem that can't be read isn't printed, and nor is one with a damaged notebook" {
+  run_as_written()
+  reason = each("no such file", "denied", "folder", "UTF-8", "is damaged")
+  match reason {
+    "no such file" => {}
+    "denied" => {
+      Fs.files["poem.txt"] = copy "day".bytes
+      Fs.denied = ["poem.txt"]
+    }
+    "folder" => io.make_folders("poem.txt")
+    "UTF-8" => Fs.files["poem.txt"] = [0xff]
+    else => {
+      Fs.files["poem.txt"] = copy "day".bytes
+      io.make_folders("/data/verse")
+      Fs.files["/data/verse/notebook.json"] = copy "shopping".bytes
+    }
+  }
+
+  expect run_print() == 1 and Stdout.out.is_empty()
+  expect Log.lines.any(line => line.contains(reason))
+}
+
+test "printing isn't a success if its output is lost" {
+  run_as_written()
+  Fs.files["poem.txt"] = copy "day".bytes
+  Stdout.lost = true
+  expect run_print() == 1 and Log.lines.any(line => line.contains("wasn't all printed"))
+}

@@ -50,8 +50,14 @@ pub Conflict is Shown {
 // A missing file is an empty poem, and isn't created until there's something to save.
 pub fn open(path: Path) -> PoemFile {
   seen = io.read(path) catch io.Error { reason: :missing, .. } { return PoemFile {} }
-  contents = seen.utf8() else fail io.error(path, :not_utf8)
-  PoemFile { saved: parse(contents), seen }
+  PoemFile { saved: decode(path, seen), seen }
+}
+
+// Unlike `open`, this fails if the file is missing.
+pub fn load(path: Path) -> Poem { decode(path, io.read(path)) }
+
+fn decode(path: Path, bytes: [u8]) -> Poem {
+  parse(bytes.utf8() else fail io.error(path, :not_utf8))
 }
 
 pub fn PoemFile.is_saved(self, path: Path, text: Str, shape: Form) -> Bool {

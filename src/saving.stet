@@ -4,7 +4,8 @@ import io
 import json
 import extra/term_ui as ui
 import ./app { App }
-import ./notebook
+import ./draft { Draft }
+import ./notebook { Notebook }
 import ./poem_file { Conflict, Poem, PoemFile }
 
 const save_interval = 1s
@@ -16,11 +17,20 @@ pub type Workspace { pub state: App, file: PoemFile, has_conflict: Bool = false 
 
 pub fn open(paths: Paths) -> Workspace {
   file = poem_file.open(paths.poem)
-  book = notebook.load(paths.notebook_folder) catch json.Error(e) {
-    fail error.other("{notebook.file_in(paths.notebook_folder).display()} is damaged: {e}")
-  }
-
+  book = load_notebook(paths.notebook_folder)
   Workspace { state: App(file.saved.text, file.saved.shape, book), file }
+}
+
+// Measures a poem that's already there, by its saved form and her corrections.
+pub fn load_draft(paths: Paths) -> Draft {
+  poem = poem_file.load(paths.poem)
+  Draft(poem.text, poem.shape, load_notebook(paths.notebook_folder).corrections)
+}
+
+fn load_notebook(folder: Path) -> Notebook {
+  notebook.load(folder) catch json.Error(e) {
+    fail error.other("{notebook.file_in(folder).display()} is damaged: {e}")
+  }
 }
 
 // This is part of the view. After a failure the poet goes on writing, and the save is tried again.
