@@ -69,6 +69,15 @@ The sonnets, the villanelle, heroic couplets and blank verse are iambic 5, the b
 - `\` is an unstressed syllable that carries a beat, with no stress next to it.
 - Of the readings that fit, you're shown one with the fewest words off the beat. After that come the rhyme, the shortest weak ending and the usual pronunciations.
 
+## Printing
+    tmp/main --print poem.txt
+
+This writes the top row and the poem, with its margin and its marks, to standard output. It goes by the poem's saved form and your corrections, and needs no terminal. Nothing wraps, and blank lines at the end are left out.
+
+It's plain text, so a guessed word isn't underlined, but its line's count still has a `?`. The marks line up in a fixed-width font.
+
+A poem that's missing, unreadable or not UTF-8, or a damaged notebook, is refused with a reason on standard error and exit code 1.
+
 ## What's proved
 These hold for any poem, form and corrections.
 - **Lines.** Each line of verse is measured with its own words, against the length and the meter that the form gives its place. Dividing a line into words, telling a note from verse, reading a form's definition and turning its beats into a length are only tested.
@@ -79,11 +88,13 @@ These hold for any poem, form and corrections.
 - **Corrections.** Wherever a word that you've corrected stands in the poem, it's read in one of your ways. Any other word gets the list's entry, or else is labeled a guess. The poem is always measured by the corrections in the window's notebook, and correcting or forgetting a word leaves the others alone. Which spellings count as the same word is only tested.
 - **Guesses.** A line that ends in a guess has a doubtful letter, and a poem with no guess has none. If the first line to want a letter ends in a guess, every line that wants it has a doubtful letter, unless it rhymes with a known word in its stanza that the form doesn't pair it with. The other ways that doubt spreads are only tested. The style for a guess is underlined, and those for listed and corrected words aren't.
 - **Edits.** The measurements are always those of the text that's in the editor and the form that you've chosen. What each key does is only tested.
+- **Printing.** `--print` never creates or changes a file, and reads no keys. What it prints is only tested.
 
-The proofs stop short of the screen and the files, and say nothing about a call that panics.
+Otherwise the proofs stop short of the screen and the files, and say nothing about a call that panics.
 
 ## What's only tested
 - The screen. Generated poems, with notes, corrections, meters, patterns and repeating forms, are read back from it and compared with a plain model that tries every combination. That covers the counts, verdicts, letters, marks and underlines, on lines that wrap and pages that scroll. The doubts in the top row and the sentence are compared with the margin's, from 40 columns up.
+- The printed poem. Generated poems are compared row for row with the editor's screen, and their margins with the model's.
 - The order of preference among a meter's readings. That's compared with trying every combination, on lines of up to five words with random stresses and pauses.
 - That words with two sounds meet the pattern whenever some choice of sounds would. That's compared with trying every combination, on poems of up to seven lines.
 - That each stanza of a repeating form is read and judged just as it is alone, and that lines under X make no difference to the rest, on generated poems.
