@@ -79,18 +79,26 @@ It's plain text, so a guessed word isn't underlined, but its line's count still 
 A poem that's missing, unreadable or not UTF-8, or a damaged notebook, is refused with a reason on standard error and exit code 1.
 
 ## What's proved
-These hold for any poem, form and corrections.
-- **Lines.** Each line of verse is measured with its own words, against the length and the meter that the form gives its place. Dividing a line into words, telling a note from verse, reading a form's definition and turning its beats into a length are only tested.
-- **Fits.** A line is called a fit, and its verdict is `✓` or `✓!`, exactly when some combination of its words' pronunciations gives that length. Under a meter, it may give any length that the meter allows, and have a weak ending after a stress on the last beat. The reading that's kept for it is such a combination.
-- **The beat.** No reading that fits has fewer words off the beat than the one that's kept, whichever rhyme is chosen. The verdict is `✓!` exactly when the kept one has such a word, so only when every reading that fits does. It never is under a form with no meter. Finding the pauses, where each meter's beats fall, the marks, and which reading is kept when several are as good are only tested.
-- **Letters.** Two lines get the same letter exactly when the readings that are kept for them end in the same rhyme sound. Working out a sound, choosing between a word's two sounds, and a repeating form's later letters are only tested.
-- **Misses.** A line is missed exactly when it clashes, as it's read, with an earlier line of its own stanza that isn't missed. Two lines clash if they rhyme where the form parts them, or don't where it pairs them, and a line under X clashes with none. That the choice between a word's two sounds ignores other stanzas and lines under X, and which letter an arrow names, are only tested.
-- **Corrections.** Wherever a word that you've corrected stands in the poem, it's read in one of your ways. Any other word gets the list's entry, or else is labeled a guess. The poem is always measured by the corrections in the window's notebook, and correcting or forgetting a word leaves the others alone. Which spellings count as the same word is only tested.
-- **Guesses.** A line that ends in a guess has a doubtful letter, and a poem with no guess has none. If the first line to want a letter ends in a guess, every line that wants it has a doubtful letter, unless it rhymes with a known word in its stanza that the form doesn't pair it with. The other ways that doubt spreads are only tested. The style for a guess is underlined, and those for listed and corrected words aren't.
-- **Edits.** The measurements are always those of the text that's in the editor and the form that you've chosen. What each key does is only tested.
-- **Printing.** `--print` never creates or changes a file, and reads no keys. What it prints is only tested.
+These hold for any poem, form and corrections. A *reading* is one way to say a line, with one pronunciation for each word. The editor chooses a reading for each line.
+- **Lines.** Each line of verse is measured with its own words, against the length and the meter that the form gives its place.
+- **Fits.** A line gets `✓` or `✓!` exactly when some reading has that length, and the chosen reading is then one that does. Under a meter, any length that the meter allows will do, and a weak ending may follow a stress on the last beat.
+- **The beat.** No reading that fits has fewer words off the beat than the chosen one. A line gets `✓!` exactly when it fits a meter and every reading that fits has a word off the beat.
+- **Letters.** Two lines get the same letter exactly when their chosen readings end in the same rhyme sound.
+- **Misses.** A line is missed exactly when it clashes with an earlier line of its stanza that isn't missed. Two lines clash if they rhyme where the form says that they shouldn't, or don't where it says that they should. A line under X clashes with none.
+- **Corrections.** A word that you've corrected is read in one of your ways, everywhere in the poem. Any other word gets the list's entry, or else is labeled a guess. Correcting or forgetting one word leaves your other corrections alone. That a correction is remembered next time, and reaches your other windows, is only tested.
+- **Guesses.** A line that ends in a guess gets a `?` on its letter, and in a poem with no guess, no letter does. If the first of the lines that should rhyme together ends in a guess, the others get a `?` too. The exception is a line that rhymes with a known word in its stanza that the form doesn't pair it with. Every other `?`, including the one on a count, is only tested.
+- **Edits.** The measurements are never out of date. They always go by the text, the form and the corrections that the editor has now.
+- **Printing.** `--print` never creates or changes a file, and reads no keys.
 
-Otherwise the proofs stop short of the screen and the files, and say nothing about a call that panics.
+These rules rely on steps that are only tested:
+- Dividing a line into words, finding its pauses, telling a note from verse, and deciding which spellings are the same word.
+- Reading a form's definition, and working out which lines it pairs for rhyme, in the first stanza and in later ones.
+- Each meter's lengths, where its beats fall and how long its weak ending may be.
+- Deciding which pronunciations have the same rhyme sound, and choosing between readings that fit equally well.
+- What each key does, and loading and saving.
+- Showing the results, on the screen or in print. That includes the counts, the marks, the underlines, the names of the letters and the letter after an arrow.
+
+The proofs don't rule out a crash.
 
 ## What's only tested
 - The screen. Generated poems, with notes, corrections, meters, patterns and repeating forms, are read back from it and compared with a plain model that tries every combination. That covers the counts, verdicts, letters, marks and underlines, on lines that wrap and pages that scroll. The doubts in the top row and the sentence are compared with the margin's, from 40 columns up.
@@ -98,7 +106,7 @@ Otherwise the proofs stop short of the screen and the files, and say nothing abo
 - The order of preference among a meter's readings. That's compared with trying every combination, on lines of up to five words with random stresses and pauses.
 - That words with two sounds meet the pattern whenever some choice of sounds would. That's compared with trying every combination, on poems of up to seven lines.
 - That each stanza of a repeating form is read and judged just as it is alone, and that lines under X make no difference to the rest, on generated poems.
-- That a letter with no `?` keeps its meaning when a guess turns out to rhyme with nothing, or with a line that the form pairs it with. That's tried on all three-line poems of two rhymes and two letters, and on generated longer ones.
+- That a letter with no `?` keeps its meaning when a guess turns out to rhyme with nothing, or only with lines that the form pairs it with. That's tried on all three-line poems of two rhymes and two letters, and on generated longer ones.
 - The built-in list. Every word's rhymes, counts and stresses are compared with tables in ordinary spelling. The tables were drawn from the list and then checked by reading, with no dictionary, so they catch a later slip better than a shared mistake.
 - Which signs are counted, and that a word keeps its sound however it's typed or respelled.
 - The spelling rules, which get the count right for over 92% of the built-in list, and the rhyme for over 70%.
