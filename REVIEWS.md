@@ -44,3 +44,52 @@ Each quoted phrase in a list is one line of the poem.
 - **"Prayer" misses "air" when a fit makes it two syllables,** as in "the cold air", "her prayer" under `x; 3; AA`. A test takes PRAY-er for another sound, like "blessed".
 - **A form line that's typed in the editor does nothing.** Type `# form: haiku` at the top of a new poem. It stays a note, and is saved below `# form: free verse`.
 - **A notebook.json that's a link out of its folder stops the editor and `--print`.** People who keep their settings in a repository often have one. The message tells the poet to edit package.stet.
+
+## 2027-01-06, a second look, at 3f029e3
+The code is as it was, so the bugs above still stand. I read it and ran the built program, looking where the first review didn't, and found seven more. The first two can lose a form or a line. None gives a wrong fit without a `?`.
+
+I tried:
+- Changing, removing and getting back forms, 30 forms in the list, and odd form lines.
+- Each editing key, cutting and putting back, typing ahead through dialogs, and saving during a dialog or steady typing.
+- Words built on corrected stems, respellings that aren't in the key, elisions, ordinals, and other dashes and spaces.
+- 2,500 random patterns and poems, to see that rhyming as an arrow says mends the miss. It always did.
+- `NO_COLOR`, plain terminals, a 255-byte file name, a hard link, and odd values of `XDG_DATA_HOME`.
+- Printing a line of 100,000 words (0.3 s), and typing with 20,000 corrections (18 ms a key) or in a line of 10,000 words (170 ms a key).
+
+### Bugs, worst first
+Each quoted phrase in a list is one line of the poem.
+
+1. **A form that only the poem has is lost for good when she picks another.**
+   - Input: open a poem that begins `# form: rondelet; 4 8 4 8 8 8 4; ABAABBA`, with no such form in the notebook, as when a friend sent it. Press Ctrl-F and Enter.
+   - Right: she can get the poem's form back, or is told that it will go. For a form that's in the list, those two keys change nothing.
+   - Seen: the list has no rondelet, and opens on free verse. Enter takes the form line out of the file, which had the only copy, and Ctrl-Z doesn't bring it back. The same happens to her own `mine; 4 4; AA`, once she has redefined "mine" in another poem.
+2. **Moving a line with Ctrl-K and Ctrl-Y can drop it.**
+   - Input: write "the day is long", "the night is cold", "beside the fire". At the start of the second line, press Ctrl-K, Ctrl-K again to close the gap, Up and Ctrl-Y.
+   - Right: "the night is cold" comes back. The help says that Ctrl-K cuts to the line's end and Ctrl-Y puts the cut back, and the second Ctrl-K had no more words to cut.
+   - Seen: only a blank line comes back. Ctrl-Z can still rescue the words, until she quits.
+3. **A respelling with KH rhymes with CH, with no `?`.**
+   - Input: under `# form: x; ; AA`, write "the loch", "the watch". Correct "loch" to `LOKH`.
+   - Right: a miss, or else the respelling is refused. NOTES.md says that only full rhymes count, and KH is the usual way to respell that sound.
+   - Seen: both lines are a plain `A`, and the dialog says "rhymes with watch".
+4. **Many words besides "agreed" don't follow a correction of their stem.**
+   - Input: correct "adieu" to `uh-DOO`, "haiku" to `hy-KOO`, "singe" to `SINJ`, "breathe" to `BRAYDH` and "waltz" to `VAHLTS`. Write "adieus", "haikus", "singed", "breathes" and "waltzed".
+   - Right: uh-DOOZ, hy-KOOZ, SINJD, BRAYDHZ and VAHLTST. NOTES.md says that such a word follows a correction of its stem.
+   - Seen: AY-dee-us, HAY-kus, SINGD, BRETHS and WAWLTZD. So "our adieus" counts 4, and misses "the muse".
+5. **Some dashes aren't pauses, so a good line is called off the beat.**
+   - Input: under `# form: blank verse`, write "The day is long - over the hill we go", with a no-break space (U+00A0) before the hyphen, as pasted text may have.
+   - Right: `✓`, as with an ordinary space, which looks just the same. README.md says that a dash or a hyphen between spaces is a pause.
+   - Seen: `✓!`, with a `!` on "over". A two-em dash (`⸺`) gives that too.
+6. **Digits aren't counted if their word has a letter.**
+   - Input: "21st", "the 1990s", "B52".
+   - Right: at least a syllable for each digit, as "21" and "the 1990" get. NOTES.md says that digits are guessed one at a time.
+   - Seen: counts of 1, 2 and 1, each with a `?`.
+7. **Down can't get past a very long number.**
+   - Input: at 80 columns, write "one", a 1 with a hundred zeros, and "last". From the first line, press Down ten times.
+   - Right: the cursor reaches "last".
+   - Seen: it stays at the end of the number.
+
+### For the owner to decide
+- **A weak ending that's a word of its own is rhymed alone.** Under `x; iambic 2; AA; repeats`, "and now I know it" plainly misses "I am a poet", though both are `4+1/4`. And "I had to break it" rhymes with "I had to sit". Limericks often rhyme in the first way.
+- **An elided word can't be corrected to no syllables.** "Th' expense of spirit in a waste of shame" is `✗ 11/10?`, and the dialog refuses `dh` for "th". She has to respell the line.
+- **Delete removes a form at once, with no question and no undo.** The highlight then moves to her next form, so four presses removed four.
+- **A correction of "'cause" is also one of "cause",** since an apostrophe at a word's edge isn't part of it. Once it's `KUZ`, "the cause" is read that way in every poem.
