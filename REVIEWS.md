@@ -46,7 +46,7 @@ Each quoted phrase in a list is one line of the poem.
 - **A notebook.json that's a link out of its folder stops the editor and `--print`.** People who keep their settings in a repository often have one. The message tells the poet to edit package.stet.
 
 ## 2027-01-06, a second look, at 3f029e3
-The code is as it was, so the bugs above still stand. I read it and ran the built program, looking where the first review didn't, and found seven more. The first two can lose a form or a line. None gives a wrong fit without a `?`.
+The code is as it was, so the bugs above still stand. I read it and ran the built program, looking where the first review didn't, and found nine more. The first three can lose a form, a line or a stanza. None gives a wrong fit without a `?`.
 
 I tried:
 - Changing, removing and getting back forms, 30 forms in the list, and odd form lines.
@@ -55,6 +55,10 @@ I tried:
 - 2,500 random patterns and poems, to see that rhyming as an arrow says mends the miss. It always did.
 - `NO_COLOR`, plain terminals, a 255-byte file name, a hard link, and odd values of `XDG_DATA_HOME`.
 - Printing a line of 100,000 words (0.3 s), and typing with 20,000 corrections (18 ms a key) or in a line of 10,000 words (170 ms a key).
+- 20,000 random lines under the four meters, against a model of my own that tries every reading. Each verdict agreed.
+- Pasting other line breaks, terminal codes and bytes that aren't UTF-8, moving the poem's folder while it's open, and a pattern of 4,000 lines.
+
+Neither review has tried file permissions as an ordinary user.
 
 ### Bugs, worst first
 Each quoted phrase in a list is one line of the poem.
@@ -67,23 +71,31 @@ Each quoted phrase in a list is one line of the poem.
    - Input: write "the day is long", "the night is cold", "beside the fire". At the start of the second line, press Ctrl-K, Ctrl-K again to close the gap, Up and Ctrl-Y.
    - Right: "the night is cold" comes back. The help says that Ctrl-K cuts to the line's end and Ctrl-Y puts the cut back, and the second Ctrl-K had no more words to cut.
    - Seen: only a blank line comes back. Ctrl-Z can still rescue the words, until she quits.
-3. **A respelling with KH rhymes with CH, with no `?`.**
+3. **Ctrl-S twice can overwrite another program's changes before she sees a warning.**
+   - Input: open a poem that says "day", and don't edit it. Add a stanza to its file from outside. Any time later, send two Ctrl-S keys together, as a slow connection may.
+   - Right: the warning is on the screen before any key can overwrite the stanza. Rule 6 says that she never loses a poem without being told.
+   - Seen: the stanza is gone, no warning is ever drawn, and the exit code is 0. With the keys 30 ms apart, as when one is held, the warning shows for just that long. In a poem of 10,000 lines, two letters and two Ctrl-S, 0.1 s apart, also lost the stanza with no warning drawn.
+4. **A respelling with KH rhymes with CH, with no `?`.**
    - Input: under `# form: x; ; AA`, write "the loch", "the watch". Correct "loch" to `LOKH`.
    - Right: a miss, or else the respelling is refused. NOTES.md says that only full rhymes count, and KH is the usual way to respell that sound.
    - Seen: both lines are a plain `A`, and the dialog says "rhymes with watch".
-4. **Many words besides "agreed" don't follow a correction of their stem.**
+5. **Many words besides "agreed" don't follow a correction of their stem.**
    - Input: correct "adieu" to `uh-DOO`, "haiku" to `hy-KOO`, "singe" to `SINJ`, "breathe" to `BRAYDH` and "waltz" to `VAHLTS`. Write "adieus", "haikus", "singed", "breathes" and "waltzed".
    - Right: uh-DOOZ, hy-KOOZ, SINJD, BRAYDHZ and VAHLTST. NOTES.md says that such a word follows a correction of its stem.
    - Seen: AY-dee-us, HAY-kus, SINGD, BRETHS and WAWLTZD. So "our adieus" counts 4, and misses "the muse".
-5. **Some dashes aren't pauses, so a good line is called off the beat.**
+6. **A poem that's pasted with Unicode's line breaks becomes one line.**
+   - Input: under `# form: haiku`, paste "an old silent pond", "a frog jumps into the pond", "splash silence again", with a line separator (U+2028) between them, as some word processors give for Shift-Enter.
+   - Right: three lines that fit, as with CRLF.
+   - Seen: one line, `✗ 17/5`, with a `?` in place of each break. U+2029, U+0085 and a vertical tab do the same.
+7. **Some dashes aren't pauses, so a good line is called off the beat.**
    - Input: under `# form: blank verse`, write "The day is long - over the hill we go", with a no-break space (U+00A0) before the hyphen, as pasted text may have.
    - Right: `✓`, as with an ordinary space, which looks just the same. README.md says that a dash or a hyphen between spaces is a pause.
    - Seen: `✓!`, with a `!` on "over". A two-em dash (`⸺`) gives that too.
-6. **Digits aren't counted if their word has a letter.**
+8. **Digits aren't counted if their word has a letter.**
    - Input: "21st", "the 1990s", "B52".
    - Right: at least a syllable for each digit, as "21" and "the 1990" get. NOTES.md says that digits are guessed one at a time.
    - Seen: counts of 1, 2 and 1, each with a `?`.
-7. **Down can't get past a very long number.**
+9. **Down can't get past a very long number.**
    - Input: at 80 columns, write "one", a 1 with a hundred zeros, and "last". From the first line, press Down ten times.
    - Right: the cursor reaches "last".
    - Seen: it stays at the end of the number.
@@ -93,3 +105,5 @@ Each quoted phrase in a list is one line of the poem.
 - **An elided word can't be corrected to no syllables.** "Th' expense of spirit in a waste of shame" is `✗ 11/10?`, and the dialog refuses `dh` for "th". She has to respell the line.
 - **Delete removes a form at once, with no question and no undo.** The highlight then moves to her next form, so four presses removed four.
 - **A correction of "'cause" is also one of "cause",** since an apostrophe at a word's edge isn't part of it. Once it's `KUZ`, "the cause" is read that way in every poem.
+- **A respelling with spaces for hyphens is taken as several ways to say the word.** `per SEF uh nee` makes "Persephone" one syllable with no `?`, and `FY-er or FYR` lets "fire" be said as "or". The dialog's preview does list each way, but its example divides ways only by a comma.
+- **The key's `ah` and `o` don't rhyme,** though most speakers of the list's general American say them alike. With `BODH-er` and `BOM`, "bother" plainly misses "father", and "bomb" misses "calm".
