@@ -110,6 +110,47 @@ test "a poem and a notebook that are removed while they're open are put back" wi
   })
 }
 
+const warning = "Ctrl-S overwrites it."
+const both_lines = "day\nthe night is cold\n"
+
+// Opens a poem of one line, and then adds another to its file.
+fn editor_of_changed_poem() -> HostProcess {
+  scenarios.write_file("poem", "day\n")
+  editor = start_editor("poem")
+  press(editor, "", "day")
+  scenarios.write_file("poem", both_lines)
+  editor
+}
+
+test "holding Ctrl-S overwrites nothing, and one press after a pause does" with scenarios {
+  scenarios.run(program.main, autostart: false, settings: ["HOME=home"], () => {
+    editor = editor_of_changed_poem()
+    editor.type_text("\x13\x13")
+    for _ in 0..100 {
+      wait(30ms)
+      editor.type_text("\x13")
+    }
+
+    expect read_file("poem") == both_lines and screen(editor).contains(warning)
+    wait(2s)
+    editor.type_text("\x13")
+    wait(100ms)
+    expect read_file("poem") == "day\n" and not screen(editor).contains(warning)
+  })
+}
+
+test "an ordinary Ctrl-S saves at once, however soon after the last" with scenarios {
+  scenarios.run(program.main, autostart: false, settings: ["HOME=home"], () => {
+    editor = start_editor("poem")
+    press(editor, "", "free verse")
+    for count in 1..=3 {
+      editor.type_text("la\x13")
+      wait(50ms)
+      expect read_file("poem") == "{"la".repeat(count)}\n"
+    }
+  })
+}
+
 type Step = write | correct | ask_to_save | pause | replace_poem | remove_poem | remove_notebook
 type Steps = List<Step> where it.size <= 6
 

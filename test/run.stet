@@ -20,14 +20,16 @@ fn main() {
   write_epic("10", "Fits, reading fire as FYR (1).")
   io.remove_tree("data")
   write_epic("iambic 5", "Off the beat: “adamantine”.")
+  type_ahead_of_warning(["a", "b", "\x13", "\x13"])
+
+  // The editor comes to the second Ctrl-S seconds after it has drawn the warning.
+  type_ahead_of_warning(["\x13", "abcdefghijkl", "\x13"])
 }
 
-// Adds a line to the poem, waits for this sentence about it, and corrects its last word.
-fn write_epic(lengths: Str, sentence: Str) {
+const verses = "Of man's first disobedience, and the fruit\n".repeat(10_564)
+
+fn start_editor() -> exec.Child {
   program = settings.program("PROGRAM") else panic("PROGRAM isn't set")
-  epic = "# form: blank verse; {lengths}; ; repeats\n"
-    + "Of man's first disobedience, and the fruit\n".repeat(10_564)
-  io.save("poem.txt", epic)
   options = exec.Start {
     input: :terminal,
     output: :terminal,
@@ -38,6 +40,21 @@ fn write_epic(lengths: Str, sentence: Str) {
   }
 
   :started(child) = exec.start("{program} poem.txt", options) else panic("it didn't start")
+  child
+}
+
+fn quit(terminal: net.Conn) {
+  terminal.add("\x11".bytes)
+
+  // Read to the end, since it can't end while the terminal's buffer is full.
+  while tasks.limit_waits(10s, () => terminal.next()) is not none {}
+}
+
+// Adds a line to the poem, waits for this sentence about it, and corrects its last word.
+fn write_epic(lengths: Str, sentence: Str) {
+  epic = "# form: blank verse; {lengths}; ; repeats\n{verses}"
+  io.save("poem.txt", epic)
+  child = start_editor()
   terminal = Exec.stream(child, :input) else panic("it has no terminal")
   var screen = tui.Pane.new(80, 24, 0)
   wait_for(terminal, edit screen, "10,564 lines · 10,564 fit")
@@ -46,13 +63,33 @@ fn write_epic(lengths: Str, sentence: Str) {
   wait_for(terminal, edit screen, sentence)
   terminal.add("\t\x15FYR\r".bytes)
   wait_for(terminal, edit screen, "fire (yours): FYR")
-  terminal.add("\x11".bytes)
-
-  // Read to the end, since it can't end while the terminal's buffer is full.
-  while tasks.limit_waits(10s, () => terminal.next()) is not none {}
+  quit(terminal)
   if not exec.wait_for_end(child) is :exited(0) { panic("it didn't end cleanly") }
   if io.read_text("poem.txt") != "{epic}{last_line}\n" { panic("the poem wasn't saved") }
   if not io.read_text("data/verse/notebook.json").contains("FYR") {
     panic("the correction wasn't saved")
   }
+}
+
+// Changes the file from outside, and then types faster than the editor can measure the poem.
+fn type_ahead_of_warning(bursts: [Str]) {
+  io.save("poem.txt", verses)
+  child = start_editor()
+  terminal = Exec.stream(child, :input) else panic("it has no terminal")
+  var screen = tui.Pane.new(80, 24, 0)
+  wait_for(terminal, edit screen, "10,564 lines")
+  theirs = "{verses}the night is cold\n"
+  io.save("poem.txt", theirs)
+  for keys in bursts {
+    terminal.add(keys.bytes)
+    _ = tasks.sleep(100ms)
+  }
+
+  // Once this word is shown, it has caught up.
+  terminal.add("\x1b[200~ sea\x1b[201~".bytes)
+  wait_for(terminal, edit screen, "sea (listed)")
+  if io.read_text("poem.txt") != theirs { panic("the added line was overwritten") }
+  wait_for(terminal, edit screen, "Ctrl-S overwrites it.")
+  quit(terminal)
+  if not exec.wait_for_end(child) is :exited(1) { panic("it didn't say that the poem is unsaved") }
 }
