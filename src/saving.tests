@@ -1,4 +1,5 @@
 // These tests run several copies of the real main on one simulated machine.
+import random
 import extra/tui
 import server/scenarios { HostProcess, becomes_true, power_loss, read_file, start_command, wait }
 import ./main as program
@@ -148,6 +149,77 @@ test "an ordinary Ctrl-S saves at once, however soon after the last" with scenar
       wait(50ms)
       expect read_file("poem") == "{"la".repeat(count)}\n"
     }
+  })
+}
+
+const tick = 100ms
+
+// The poet, who knows only what she has typed and seen. `calm` is how long she has had the warning
+// in view since her last Ctrl-S, to within a tick. `is_sure` says that the editor hasn't hung.
+data Witness {
+  editor: HostProcess,
+  calm: Duration = 0s,
+  is_sure: Bool = true,
+  may_overwrite: Bool = false,
+  must_overwrite: Bool = false,
+}
+
+fn Witness.watch(edit self, ticks: Int) {
+  for _ in 0..ticks {
+    wait(tick)
+    @calm = if screen(@editor).contains(warning) { @calm + tick } else { 0s }
+  }
+}
+
+fn Witness.ask_to_save(edit self) {
+  if @calm >= 1s { @may_overwrite = true }
+  if @calm > 1s + tick and @is_sure { @must_overwrite = true }
+  @calm = 0s
+  @editor.type_text("\x13")
+}
+
+// While the disk is stalled, the editor hangs at its next save, and her keys pile up.
+fn stall(path: Text?) {
+  expect scenarios.main_host().edit_disk(disk => disk.stall(path))
+}
+
+test "Ctrl-S overwrites exactly when she has had the warning in view for a second" with scenarios {
+  var rng = random.new(u64(each(0..60)))
+  scenarios.run(program.main, autostart: false, settings: ["HOME=home"], () => {
+    var poet = Witness { editor: editor_of_changed_poem() }
+    poet.editor.type_text("\x13")
+    for _ in 0..4 {
+      match rng.below(5) {
+        0 => {
+          poet.editor.type_text("\x1bOP")
+          poet.watch(1 + rng.below(20))
+          poet.editor.type_text("\x1bOP")
+        }
+        1 => {
+          poet.watch(1)
+          stall("poem")
+          poet.is_sure = false
+          poet.ask_to_save()
+          poet.watch(rng.below(15))
+          poet.ask_to_save()
+          poet.watch(rng.below(25))
+          stall(none)
+        }
+        2 => for _ in 0..rng.below(15) {
+          poet.editor.type_text("a")
+          poet.watch(1)
+        }
+        else => poet.watch(rng.below(15))
+      }
+
+      poet.ask_to_save()
+    }
+
+    wait(2s)
+    is_kept = read_file("poem") == both_lines
+    expect is_kept == screen(poet.editor).contains(warning)
+    expect is_kept or poet.may_overwrite
+    expect not (is_kept and poet.must_overwrite)
   })
 }
 
