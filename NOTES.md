@@ -9,7 +9,7 @@ None.
 3. A guess never looks like something that's known, anywhere on the screen, even without color.
 4. Once I correct a word, it's said my way everywhere, today and the next time.
 5. Two lines share a letter exactly when they rhyme as they're read, anywhere in the poem.
-6. I never lose a poem or a correction without being told.
+6. I never lose a poem's words, its form or a correction without being told.
 7. In a form that repeats, changing a word in one stanza never adds or removes a miss in another.
 8. My line is called off the beat only when no way of saying its words both fits and keeps the beat.
 9. Under a form with no meter, only my syllables are counted, and my stresses are never judged.
@@ -49,6 +49,7 @@ None.
 - A file's first line can name a built-in form alone, as in `# form: haiku`. Any other form needs its definition, after a semicolon, or else the line is just a note. With no form, the poem is free verse.
 - A poem that isn't edited isn't rewritten. One that is gets LF line ends.
 - If something else changes the poem's file, saving stops with a warning until Ctrl-S overwrites it. Whatever is unsaved at the end is printed, and the exit code is 1.
+- The second that Ctrl-S has to wait starts when the terminal has taken the warning, and starts again at each Ctrl-S and when a dialog closes, since that may have covered it. It doesn't end until the editor has caught up with her keys, so a press that's typed ahead never overwrites.
 - If the poem's file or the notebook is removed while it's open, it's put back. But a poem that she has only read, with no edit or Ctrl-S, can be changed or removed without a warning.
 - Ctrl-Z does nothing in a dialog, and never suspends the editor.
 - A correction reaches her other open windows in about two seconds.

@@ -37,6 +37,8 @@ Press Ctrl-F, pick haiku, and write:
 
 The poem is saved every second and when you leave, as plain text with its form on the first line. Your corrections and forms hold for all your poems. They're in `verse/notebook.json` under `$XDG_DATA_HOME`, or else under `~/.local/share`.
 
+If something else changes the poem's file, saving stops with a warning. Ctrl-S overwrites the file only once that warning has been on the screen for a full second with no Ctrl-S pressed, so holding the key overwrites nothing.
+
 The window has to be at least 40 columns by 12 rows. A smaller one may leave no room for the poem.
 
 Each edit measures the whole poem again, which takes about 20 ms for every thousand lines.
@@ -111,5 +113,6 @@ The proofs don't rule out a crash.
 - Which signs are counted, and that a word keeps its sound however it's typed or respelled.
 - The spelling rules, which get the count right for over 92% of the built-in list, and the rhyme for over 70%.
 - Forms, and saving: through a restart, a power cut, a full or failing disk, a damaged notebook, a file that's replaced or removed, and two windows at once.
+- When Ctrl-S overwrites. That's compared with what the poet has seen, on generated runs of pauses, typing, help and a hanging disk. It's also tried on a slow terminal, and by typing ahead in a poem of 10,000 lines.
 
 Indexes and arithmetic are checked at run time. If one of those checks fails while you type, that key is undone and the editor carries on.

@@ -7,6 +7,7 @@ import screen_io { ScreenIo }
 import system
 import terminal
 import extra/term_ui as ui
+import ./consent { Consent, Warning, WatchedScreen }
 import ./notebook
 import ./printout
 import ./saving { Paths, Workspace }
@@ -23,15 +24,22 @@ Options is cli.Cli { poem as "POEM" }
 // How long the program has to finish after a signal such as SIGTERM.
 const time_to_stop = 5s
 
-// Takes over the terminal, runs the view until it ends, and then puts the terminal back.
-fn run_on_screen(edit work: Workspace, paths: Paths) -> ui.Ending {
+// Runs the view until it ends, and saves as it goes.
+pub fn run_view(edit work: Workspace, paths: Paths) -> ui.Ending {
   // With the mouse off, the terminal can still select text to copy.
   options = ui.Options { uses_mouse: false }
-  (ending, received) = terminal.full_screen(time_to_stop, screen => with ScreenIo = screen.io() {
+  with Consent = Warning(), ScreenIo = WatchedScreen {} {
     ui.run(edit work, options, (edit current, edit provider) => with ui.View = edit provider {
       view.show(edit current.state)
       current.autosave(paths)
     })
+  }
+}
+
+// Takes over the terminal, runs the view, and then puts the terminal back.
+fn run_on_screen(edit work: Workspace, paths: Paths) -> ui.Ending {
+  (ending, received) = terminal.full_screen(time_to_stop, screen => with ScreenIo = screen.io() {
+    run_view(edit work, paths)
   })
 
   // If a signal stopped the program, it exits by that signal once main has returned.

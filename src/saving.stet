@@ -4,6 +4,7 @@ import io
 import json
 import extra/term_ui as ui
 import ./app { App }
+import ./consent { Consent }
 import ./draft { Draft }
 import ./notebook { Notebook }
 import ./poem_file { Conflict, Poem, PoemFile }
@@ -35,12 +36,14 @@ fn load_notebook(folder: Path) -> Notebook {
 
 // This is part of the view. After a failure the poet goes on writing, and the save is tried again.
 pub fn Workspace.autosave(edit self, paths: Paths) {
+  // A dialog may cover the warning.
+  Consent.set_in_frame(@has_conflict and @state.dialog is none)
   is_asked = ui.is_pressed(:char('s'), mods: :ctrl)
   if not ui.every("save", save_interval) and not is_asked { return }
   if is_asked { @file.is_hers = true }
 
-  // She has to have been warned before Ctrl-S overwrites anything.
-  @state.warnings = @save(paths, may_overwrite: is_asked and @has_conflict)
+  may_overwrite = is_asked and Consent.press(Clock.monotonic()) and @has_conflict
+  @state.warnings = @save(paths, may_overwrite)
   if @has_conflict { @state.warnings.push("Ctrl-S overwrites it.") }
 }
 
