@@ -1,4 +1,4 @@
-import ./desk { Desk, clear, down, escape }
+import ./desk { Desk, clear, down, escape, up }
 
 const forms_key = "\x06"
 const delete = "\x1b[3~"
@@ -50,11 +50,51 @@ test "a form with several lengths still ends" {
   expect editor.press("{forms_key}nmine\t5 7 5\r").contains("past the end of the form")
 }
 
-test "the list opens on the sonnet for a poem that has it with no meter" {
-  var editor = Desk("day", "sonnet; 10; ABAB CDCD EFEF GG")
+const poem_only = "only in this poem"
+const old_sonnet = "sonnet; 10; ABAB CDCD EFEF GG"
+
+fn form_of(definition: Str) -> Form { Form.read(definition) else panic("not a form") }
+
+test "a sonnet with no meter is kept, until the built-in one is picked" {
+  var editor = Desk("day", old_sonnet)
   expect editor.press(forms_key).contains("anapestic 3 3 2 2 3")
   _ = editor.press("\r")
+  expect "{editor.state.poem.shape}" == old_sonnet
+  _ = editor.press("{forms_key}{up.repeat(10)}\r")
   expect "{editor.state.poem.shape}" == "sonnet; iambic 5; ABAB CDCD EFEF GG"
+}
+
+test "the poem's own definition is listed beside the notebook's, and can't be removed" {
+  var editor = Desk("day", "mine; 4 4; AA")
+  editor.state.change_notebook(:define_form(form_of("mine; 6 6; AA")))
+  screen = editor.press(forms_key)
+  expect screen.contains("6 6") and screen.count(poem_only) == 1
+  expect ui.highlighted_text(editor.frame()).contains("4 4")
+  expect editor.press(delete) == screen
+  _ = editor.press("\r")
+  expect "{editor.state.poem.shape}" == "mine; 4 4; AA" and own_forms(editor) == ["mine; 6 6; AA"]
+}
+
+test "a form that only the poem has is labeled, even in the smallest window" {
+  name = each("rondelet", "a rondelet with a very long name")
+  var editor = Desk("day", "{name}; 4 8; AB", size: each([(80, 24), (40, 12)]))
+  expect editor.press(forms_key).contains(poem_only)
+}
+
+test "adapting the poem's form puts it in her notebook, under a name that's free" {
+  var editor = Desk("day", "rondelet; 4 8; AB")
+  expect not editor.press("{forms_key}e\r{forms_key}").contains(poem_only)
+  expect own_forms(editor) == ["rondelet; 4 8; AB"]
+
+  editor = Desk("day", old_sonnet)
+  expect editor.press("{forms_key}e\r{forms_key}").contains(poem_only)
+  expect own_forms(editor) == ["my {old_sonnet}"]
+}
+
+test "a form that she replaces on purpose leaves the list" {
+  var editor = Desk()
+  screen = editor.press("{forms_key}nstep\t2 1\r{forms_key}e\t{clear}3 1\r{forms_key}")
+  expect screen.contains("3 1") and not screen.contains("2 1")
 }
 
 test "a form may have one of the four meters, even in the smallest window" {

@@ -156,7 +156,7 @@ test "a poem that was saved with a count of syllables keeps it" {
 test "a poem has the sonnet's meter once that's picked again" {
   run_as_written()
   Fs.files["poem.txt"] = copy "# form: sonnet; 10; ABAB CDCD EFEF GG\n{hamlet}".bytes
-  Stdin.after(1s, "\x06\r")
+  Stdin.after(1s, "\x06{"\x1b[A".repeat(10)}\r")
   Stdin.after(3s, "\x11")
   expect main() == 0 and Stdout.out.contains("10+1/10")
   expect Fs.files["poem.txt"] == "# form: sonnet; iambic 5; ABAB CDCD EFEF GG\n{hamlet}"

@@ -2,6 +2,7 @@
 import random
 import extra/tui
 import server/scenarios { HostProcess, becomes_true, power_loss, read_file, start_command, wait }
+import ./desk
 import ./main as program
 
 const notebook_file = "home/.local/share/verse/notebook.json"
@@ -83,6 +84,25 @@ test "a poem keeps its form, and her own forms are there for the next poem" with
     expect read_file("one") == "# form: step; 2 1; AA\nthe day\n"
     press(start_editor("one"), "", "step · 1 of 2 lines · 1 fit")
     press(start_editor("two"), "\x06", "step")
+  })
+}
+
+test "a form that only the poem has outlasts the list, and can be picked again" with scenarios {
+  scenarios.run(program.main, autostart: false, settings: ["HOME=home"], () => {
+    saved = "# form: rondelet; 4 8 4 8 8 8 4; ABAABBA\nthe day is long\n"
+    scenarios.write_file("poem", saved)
+    editor = start_editor("poem")
+    press(editor, "\x06", "Choose a form")
+    editor.type_text("\r")
+    wait(2s)
+    expect read_file("poem") == saved
+
+    press(editor, "\x06{desk.up.repeat(8)}\r", "haiku · 1 of 3 lines")
+    wait(2s)
+    expect read_file("poem") == "# form: haiku; 5 7 5\nthe day is long\n"
+    press(editor, "\x06{desk.down.repeat(8)}\r", "rondelet · 1 of 7 lines · 1 fit")
+    wait(2s)
+    expect read_file("poem") == saved and read_file(notebook_file) is none
   })
 }
 
