@@ -1,4 +1,5 @@
 import ./desk { Desk, clear, down, escape, up }
+import ./notebook { Notebook }
 
 const forms_key = "\x06"
 const delete = "\x1b[3~"
@@ -115,4 +116,64 @@ test "a form that she adapts keeps its meter" {
   var editor = Desk(shape: "blank verse")
   _ = editor.press("{forms_key}e\r")
   expect own_forms(editor) == ["my blank verse; iambic 5; ; repeats"]
+}
+
+table Sample  | definition: Str {
+  haiku       | "haiku; 5 7 5"
+  short_haiku | "haiku; 3 5 3"
+  mine        | "mine; 4 4; AA"
+  longer_mine | "mine; 6 6; AA"
+  rondelet    | "rondelet; 4 8 4 8 8 8 4; ABAABBA"
+}
+
+// The last two are done in another window.
+type Step = pick(Row) | adapt(Row) | remove(Row) | define_elsewhere(Sample) | remove_elsewhere
+type Row = Int where 0 <= it <= 3
+type Steps = List<Step> where it.size <= 6
+
+// Opens the list, and goes to a row that's counted from its end.
+fn go_to(row: Int) -> Text { "{forms_key}\x1b[F{up.repeat(row)}" }
+
+fn take_step(edit editor: Desk, step: Step) {
+  var book: Notebook = editor.state.book
+  match step {
+    :pick(row) => _ = editor.press("{go_to(row)}\r")
+    :adapt(row) => _ = editor.press("{go_to(row)}e\r")
+    :remove(row) => _ = editor.press("{go_to(row)}{delete}{escape}")
+    :define_elsewhere(sample) => book.apply(:define_form(form_of(sample.definition)))
+    :remove_elsewhere => book.forms.clear()
+  }
+
+  if book != editor.state.book and step is :define_elsewhere(_) | :remove_elsewhere {
+    editor.state.adopt_saved(book)
+  }
+}
+
+// What each row gives, down to the end of the list from the last built-in form.
+fn added_rows(editor: Desk) -> List<Form> {
+  var trial = Desk(), found = List<Form>()
+  loop {
+    trial.state = editor.state
+    _ = trial.press("{go_to(found.size)}\r")
+    if form.built_in.has(trial.state.poem.shape) { return found }
+    found.push(trial.state.poem.shape)
+  }
+}
+
+test "whatever she does, the list opens on the poem's form, and loses none that only the poem had" (
+  start: Sample,
+  steps: Steps,
+) {
+  var editor = Desk("day", start.definition), only_copies = List<Form>()
+  for step in steps + [Step.pick(0)] {
+    (shape, book) = (editor.state.poem.shape, editor.state.book)
+    if not (form.built_in + book.forms).has(shape) { only_copies.push_unique(shape) }
+    _ = editor.press("{forms_key}\r")
+    expect editor.state.poem.shape == shape and editor.state.book == book
+
+    take_step(edit editor, step)
+    rows = added_rows(editor)
+    expect only_copies.filter(kept => not rows.has(kept)) == []
+    expect rows.all(row => rows.count(other => other == row) == 1)
+  }
 }
