@@ -45,7 +45,8 @@ None.
 - The sentence about a guess comes first, and then the words that are off the beat. It's there for a guessed count in free verse too, but not past the end of a form, where no count is reported.
 - If a top row with a `?` or with lines off the beat is too wide, it leaves out the number of lines, then shortens the form's name, and then the totals' words, as in `2 off?` and `1 missed?`.
 - A form's lengths go round until its pattern ends, and have to go into it evenly. A form that repeats has new letters for each stanza. One length with no rhymes holds for every line, whether or not it's set to repeat, but with `XXXX` it's four lines. Otherwise a line past its end is marked `✗` and `/-`.
-- A poet's form can't take a built-in name, and replaces her own of the same name. A poem keeps its copy of a form that's later changed or removed. So a sonnet that was saved as `10` still counts syllables, until the sonnet is picked again. The list opens on it.
+- A poet's form can't take a built-in name, and replaces her own of the same name. A poem keeps its copy of a form that's later changed or removed. So a sonnet that was saved as `10` still counts syllables, until the built-in sonnet is picked.
+- Forms that only the poem has come last in the list. One that's removed from the notebook while the poem has it joins them, but not one that she replaces here, since the dialog tells her so. Adapting any form with a built-in name offers "my" before the name.
 - A file's first line can name a built-in form alone, as in `# form: haiku`. Any other form needs its definition, after a semicolon, or else the line is just a note. With no form, the poem is free verse.
 - A poem that isn't edited isn't rewritten. One that is gets LF line ends.
 - If something else changes the poem's file, saving stops with a warning until Ctrl-S overwrites it. Whatever is unsaved at the end is printed, and the exit code is 1.

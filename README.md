@@ -37,6 +37,8 @@ Press Ctrl-F, pick haiku, and write:
 
 The poem is saved every second and when you leave, as plain text with its form on the first line. Your corrections and forms hold for all your poems. They're in `verse/notebook.json` under `$XDG_DATA_HOME`, or else under `~/.local/share`.
 
+If the poem's exact form is neither built in nor in your notebook, Ctrl-F lists it as "only in this poem" until you quit, even after you pick another. It can't be removed. To keep it in your notebook, adapt it with `e`.
+
 If something else changes the poem's file, saving stops with a warning. Ctrl-S overwrites the file only once that warning has been on the screen for a full second with no Ctrl-S pressed, so holding the key overwrites nothing.
 
 The window has to be at least 40 columns by 12 rows. A smaller one may leave no room for the poem.
@@ -53,7 +55,7 @@ If a form's lengths begin with a meter, they count beats: `# form: hymn; iambic 
 | anapestic | 1 or 2 | 2 | 2 |
 | dactylic | 0 | 2 | 2 |
 
-The sonnets, the villanelle, heroic couplets and blank verse are iambic 5, the ballad is iambic 4 3, and the limerick anapestic 3 3 2 2 3. A poem that was saved with a count of syllables keeps it until you pick its form again.
+The sonnets, the villanelle, heroic couplets and blank verse are iambic 5, the ballad is iambic 4 3, and the limerick anapestic 3 3 2 2 3. A poem that was saved with a count of syllables keeps it until you pick the built-in form.
 
     blank verse · 2 lines · 2 fit · 1 off the beat
                     │  ˘  \  ˘   /   ˘  \    ˘  \    ˘   /  ˘
@@ -90,6 +92,7 @@ These hold for any poem, form and corrections. A *reading* is one way to say a l
 - **Corrections.** A word that you've corrected is read in one of your ways, everywhere in the poem. Any other word gets the list's entry, or else is labeled a guess. Correcting or forgetting one word leaves your other corrections alone. That a correction is remembered next time, and reaches your other windows, is only tested.
 - **Guesses.** A line that ends in a guess gets a `?` on its letter, and in a poem with no guess, no letter does. If the first of the lines that should rhyme together ends in a guess, the others get a `?` too. The exception is a line that rhymes with a known word in its stanza that the form doesn't pair it with. Every other `?`, including the one on a count, is only tested.
 - **Edits.** The measurements are never out of date. They always go by the text, the form and the corrections that the editor has now.
+- **Forms.** The forms that you can pick from include the poem's own, and just after you pick another they still include the one that it had. That the list opens on it, and keeps it until you quit, is only tested.
 - **Printing.** `--print` never creates or changes a file, and reads no keys.
 
 These rules rely on steps that are only tested:

@@ -7,7 +7,7 @@ import ./notebook { Change, Notebook }
 import ./sheet { Sheet }
 
 // `warnings` say what couldn't be saved, and `unsaved` has the changes that aren't yet in the
-// notebook's file.
+// notebook's file. `kept_forms` are those that the poem has had while nothing else had them.
 pub type App {
   pub readonly poem: Draft,
   pub page: Sheet = Sheet(),
@@ -15,6 +15,7 @@ pub type App {
   pub warnings: List<Text> = [],
   pub readonly book: Notebook,
   pub readonly unsaved: List<Change> = [],
+  kept_forms: List<Form> = [],
 }
   // The poem is always measured by the corrections that are in her notebook.
   claim @poem.corrections == @book.corrections
@@ -40,7 +41,34 @@ pub fn App.handle_event(edit self, event: tui.Event) -> Bool {
   @page.handle_event(edit @poem, event)
 }
 
-pub fn App.set_form(edit self, take shape: Form) { @poem.set_form(shape) }
+// Whether only this poem has the form, which is neither built in nor in her notebook.
+pub fn App.is_poem_only(self, shape: Form) -> Bool {
+  not form.built_in.has(shape) and not @book.forms.has(shape)
+}
+
+// The forms that she can pick from.
+pub fn App.forms(self) -> List<Form> {
+  claim result.has(@poem.shape)
+  claim every shape: Form {
+    if not @is_poem_only(shape) or @kept_forms.has(shape) { result.has(shape) }
+  }
+
+  var kept = @kept_forms
+  kept.push_unique(@poem.shape)
+  form.built_in + @book.forms + kept.filter(shape => @is_poem_only(shape))
+}
+
+fn App.keep_form(edit self) {
+  if @is_poem_only(@poem.shape) { @kept_forms.push_unique(@poem.shape) }
+}
+
+pub fn App.set_form(edit self, take shape: Form) {
+  // She can go back to the form that the poem had.
+  claim @forms().has(old @poem.shape)
+
+  @keep_form()
+  @poem.set_form(shape)
+}
 
 pub fn App.change_notebook(edit self, take change: Change) {
   claim if old change is :correct(word, hers) { @poem.corrections.get(lexicon.key(word)) == hers }
@@ -58,6 +86,7 @@ pub fn App.mark_notebook_unsaved(edit self) { @unsaved = @book.as_changes() }
 
 // Takes the notebook from its file, which has to have all of our changes in it by now.
 pub fn App.adopt_saved(edit self, take saved: Notebook) {
+  @keep_form()
   if saved.corrections != @book.corrections { @poem.set_corrections(saved.corrections) }
   @book = saved
   @unsaved.clear()

@@ -12,31 +12,26 @@ const form_columns = [
   ui.TableColumn { title: "Lines", width: :fixed(7) },
 ]
 
-fn all_forms(state: App) -> List<Form> { form.built_in + state.book.forms }
-
-// A poem may have a built-in form as it was defined before it had a meter.
 pub fn open(edit state: App) {
-  shape = form.built_in_named(state.poem.shape.name) else state.poem.shape
-  state.dialog = :forms(all_forms(state).find(shape) else 0)
+  at = state.forms().find(state.poem.shape) else panic("the poem's form isn't listed")
+  state.dialog = :forms(at)
 }
 
 pub fn show_list(edit state: App, was_selected: Size) {
-  forms = all_forms(state)
+  forms = state.forms()
   ui.dialog("forms", "Choose a form", width: :fixed(80), height: :fixed(18), () => {
-    selected = ui.table_list(
-      "list",
-      form_columns,
-      forms.size,
-      was_selected,
-      (row, column) => ui.label(cells(forms[row])[column]),
-    )
+    selected = ui.table_list("list", form_columns, forms.size, was_selected, (row, column) => {
+      ui.label(cells(forms[row])[column])
+      if column == 0 and state.is_poem_only(forms[row]) { ui.label("  only in this poem") }
+    })
+
     state.dialog = :forms(selected)
 
     chosen = forms[selected]
     if ui.is_pressed(:enter, help: "choose") { use_form(edit state, chosen) }
     if ui.is_pressed(:char('n'), help: "new") { state.dialog = :definition(FormFields {}) }
     if ui.is_pressed(:char('e'), help: "adapt") { state.dialog = :definition(fields_of(chosen)) }
-    if selected >= form.built_in.size and ui.is_pressed(:delete, help: "remove") {
+    if state.book.forms.has(chosen) and ui.is_pressed(:delete, help: "remove") {
       state.change_notebook(:remove_form(chosen.name))
     }
 
@@ -55,7 +50,7 @@ fn line_count(shape: Form) -> Text {
 }
 
 fn fields_of(shape: Form) -> FormFields {
-  name = if form.built_in.has(shape) { "my {shape.name}" } else { shape.name }
+  name = if form.built_in_named(shape.name) is not none { "my {shape.name}" } else { shape.name }
   FormFields { name, lengths: shape.lengths_text(), pattern: shape.pattern, repeats: shape.repeats }
 }
 
@@ -78,8 +73,9 @@ pub fn show_definition(edit state: App, take fields: FormFields) {
     state.dialog = :definition(fields)
     if check_and_preview(fields, state.book.forms) is some(shape)
         and (entered.has(true) or ui.is_pressed(:enter)) {
-      state.change_notebook(:define_form(shape))
+      // In this order, a form that she replaces isn't taken for one that only the poem has.
       use_form(edit state, shape)
+      state.change_notebook(:define_form(shape))
     }
 
     if ui.is_pressed(:escape) { state.dialog = none }

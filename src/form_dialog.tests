@@ -113,7 +113,7 @@ test "a form may have one of the four meters, even in the smallest window" {
 }
 
 test "a form that she adapts keeps its meter" {
-  var editor = Desk(shape: "blank verse")
+  var editor = Desk(shape: "blank verse; iambic 5; ; repeats")
   _ = editor.press("{forms_key}e\r")
   expect own_forms(editor) == ["my blank verse; iambic 5; ; repeats"]
 }
