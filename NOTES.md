@@ -52,6 +52,7 @@ None.
 - If something else changes the poem's file, saving stops with a warning until Ctrl-S overwrites it. Whatever is unsaved at the end is printed, and the exit code is 1.
 - The second that Ctrl-S has to wait starts when the terminal has taken the warning, and starts again at each Ctrl-S and when a dialog closes, since that may have covered it. It doesn't end until the editor has caught up with her keys, so a press that's typed ahead never overwrites.
 - If the poem's file or the notebook is removed while it's open, it's put back. But a poem that she has only read, with no edit or Ctrl-S, can be changed or removed without a warning.
+- Alt-D, Alt-Backspace and Ctrl-Backspace cut a word, and add to a run of cuts too. A press that cuts nothing doesn't end the run, but any other key or a paste does. Each cut is still undone by itself. A dialog's field has its own cut, which is only the latest.
 - Ctrl-Z does nothing in a dialog, and never suspends the editor.
 - A correction reaches her other open windows in about two seconds.
 - The editor won't start on a poem that isn't UTF-8 or with a damaged notebook, and changes neither.

@@ -31,6 +31,8 @@ Press Ctrl-F, pick haiku, and write:
 |-|-|
 | Tab | Corrects the word at the cursor. Spell it as it sounds, with stresses in capitals: `per-SEF-uh-nee`, or `FY-er, FYR` for two ways |
 | Ctrl-F | Picks a form. There, `n` defines one by its line lengths (`8 6`, or `iambic 4 3`) and rhyme pattern (`ABCB`). X leaves a line free of rhyme, as in `XAXA`: it's lettered by its sound, is never missed and causes no miss |
+| Ctrl-K, Ctrl-U, Ctrl-W | Cut to the line's end, to its start, and back to a space. Cuts made one straight after another add up to one, with their line breaks |
+| Ctrl-Y | Puts the last cut back |
 | Ctrl-Z, Ctrl-R | Undo and redo |
 | F1 | Help |
 | Ctrl-Q | Quits |
@@ -112,6 +114,7 @@ The proofs don't rule out a crash.
 - That words with two sounds meet the pattern whenever some choice of sounds would. That's compared with trying every combination, on poems of up to seven lines.
 - That each stanza of a repeating form is read and judged just as it is alone, and that lines under X make no difference to the rest, on generated poems.
 - That a letter with no `?` keeps its meaning when a guess turns out to rhyme with nothing, or only with lines that the form pairs it with. That's tried on all three-line poems of two rhymes and two letters, and on generated longer ones.
+- That Ctrl-Y puts back all that a run of cuts took, on generated texts and runs.
 - The built-in list. Every word's rhymes, counts and stresses are compared with tables in ordinary spelling. The tables were drawn from the list and then checked by reading, with no dictionary, so they catch a later slip better than a shared mistake.
 - Which signs are counted, and that a word keeps its sound however it's typed or respelled.
 - The spelling rules, which get the count right for over 92% of the built-in list, and the rhyme for over 70%.

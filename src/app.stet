@@ -36,6 +36,8 @@ pub fn App.new(text: Str, take shape: Form, take book: Notebook) -> App {
   App { poem: Draft(text, shape, book.corrections), book }
 }
 
+pub fn App.note_key(edit self, event: tui.Event) { @poem.note_key(event) }
+
 // Applies a key or a paste, and returns false if it isn't one for moving or editing.
 pub fn App.handle_event(edit self, event: tui.Event) -> Bool {
   @page.handle_event(edit @poem, event)

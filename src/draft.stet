@@ -1,5 +1,6 @@
 // The poem as it's being written, with its measurements.
 import extra/tui { Editor }
+import ./cut { Cut }
 import ./form { Form }
 import ./lexicon { Corrections, Entry }
 import ./scansion { Scansion }
@@ -8,6 +9,7 @@ import ./sound { Pronunciation }
 // The scansion is frozen because the whole state is copied for each key.
 pub type Draft {
   editor: Editor,
+  last_cut: Cut = Cut(),
   pub readonly text: Text,
   pub readonly shape: Form,
   pub readonly corrections: Corrections,
@@ -43,12 +45,17 @@ pub fn Draft.set_corrections(edit self, take corrections: Corrections) {
   @scanned = scan(@text, @shape, @corrections)
 }
 
+// This has to hear of every key, even one that goes elsewhere.
+pub fn Draft.note_key(edit self, event: tui.Event) { @last_cut.note_key(event) }
+
 // Applies a key or a paste, and returns false if it isn't one for editing.
 pub fn Draft.handle_event(edit self, event: tui.Event) -> Bool {
   match event {
     :key(:enter, :plain) => _ = @editor.handle_event(:key(:enter, :shift))
     :key(:char('z'), :ctrl) => _ = @editor.undo()
     :key(:char('r'), :ctrl) => _ = @editor.redo()
+    :key(:char('y'), :ctrl) => @last_cut.put_back(edit @editor)
+    _ if cut.side_of(event) is some(side) => @last_cut.add(edit @editor, event, side)
     else => if not @editor.handle_event(event) { return false }
   }
 

@@ -28,8 +28,9 @@ pub fn show(edit state: App) {
   if ui.is_pressed(:char('q'), mods: :ctrl, help: "quit") { ui.quit() }
   ui.on_event(event => state.handle_event(event))
 
-  // A dialog takes every key, so this has to get ahead of it.
+  // This sees every key, and gets ahead of a dialog, which would take them all.
   ui.intercept_keys(event => {
+    state.note_key(event)
     if state.dialog is none { return false }
     match event {
       :key(:char('q'), :ctrl) => ui.quit()
