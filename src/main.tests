@@ -2,6 +2,7 @@
 import sockets { FakeSignals }
 import system { FakeDisk, FakeEnv, FakeLog, FakeStdin, FakeStdout }
 import unix { FakeTerminal }
+import ./sound
 
 with Env = FakeEnv { vars: Map.of_pairs([("XDG_DATA_HOME", "/data")]), arguments: ["poem.txt"] },
   Fs, Disk, FileInfo, FileControl = FakeDisk.new(),
@@ -219,6 +220,36 @@ test "a poem is printed with the corrections that she made in the editor" {
     limerick · 1 of 5 lines · 1 fit
                    │   /   /     ˘  ˘  /    ˘   ˘  /  ˘
     ✓ 8+1/8   A    │ There once was a man from Nantucket
+
+    """
+}
+
+test "a printed guess has tildes below it" {
+  expect printed("# form: blank verse\nThe slings and arrows of outrageous fortune,\n") == """
+    blank verse · 1 line · 1 fit? · 1 off the beat?
+                     │   ˘   /    ˘   /  ˘   ˘  !   ˘ ˘     /  ˘
+    ✓! 10+1/10? A    │ The slings and arrows of outrageous fortune,
+                     │     ~~~~~~     ~~~~~~    ~~~~~~~~~~
+
+    """
+}
+
+test "a word loses its tildes once it's corrected, and the last takes their row with it" {
+  run_as_written()
+  notebook.save("/data/verse", [:correct("toves", sound.parse_all("TOHVZ"))])
+  expect printed("slithy toves") == """
+    free verse · 1 line
+                  │   /  ˘  /
+       3   ? A    │ slithy toves
+                  │ ~~~~~~
+
+    """
+
+  notebook.save("/data/verse", [:correct("slithy", sound.parse_all("SLITH-ee"))])
+  expect printed("slithy toves") == """
+    free verse · 1 line
+                  │   /  ˘  /
+       3     A    │ slithy toves
 
     """
 }
