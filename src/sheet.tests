@@ -368,16 +368,31 @@ test "the top row and the sentence have the margin's doubts about the beat" {
   check_doubts_are_repeated(metered_poem(seed), 40 + seed)
 }
 
+// The row's margin made empty, and then a tilde in each column that's underlined.
+fn underlines_of(row: [Run]) -> Text {
+  whole = row.map(run => run.text).join("")
+  rule = tui.display_width(whole.cut_text("│").0)
+  columns =
+    row.map(run => (if run.style.underline { "~" } else { " " }).repeat(tui.row_width([run])))
+  "{" ".repeat(rule)}│{columns.join("")[rule + 1..].trim_end()}"
+}
+
 // The editor has to be wide enough that nothing wraps, with its cursor on a blank line at the end.
 fn check_printout(edit editor: Desk) -> Text {
   frame = editor.frame()
   screen = frame.text()
+  var expected: List<Text> = [screen.lines()[0]]
+  for at, row in page_rows(frame) {
+    expected.push(screen.lines()[at + 1])
+    if row.any(run => run.style.underline) { expected.push(underlines_of(row)) }
+  }
+
   printed = printout.text(editor.state.poem)
-  expect printed.lines() == screen.lines()[..=page_rows(frame).size]
+  expect printed.lines().map(row => "{row}") == expected
   printed
 }
 
-test "a printed poem has the editor's rows, and the model's margin" (
+test "a printed poem has the editor's rows and underlines, and the model's margin" (
   items: Items,
   shape: Shape,
   steps: Steps,
@@ -399,6 +414,13 @@ test "odd characters print as the editor draws them" {
   odd = each("\t", "\x1b[1m", "\u{ad}", "\u{301}", "\u{200b}", "\u{202e}", "\u{2028}", "👩‍🌾", "77")
   var editor = Desk("{odd}a{odd}wake {odd} fire\n# {odd}!\n", "x; iambic 2")
   _ = check_printout(edit editor)
+}
+
+test "a guess is marked in print in just the columns that the editor underlines" {
+  word = each("7", "77", "月", "%", "to\u{ad}ves", "to\u{2060}ves", "to\u{301}ves", "tove’s", "का")
+  before = each("", "\t", "👩‍🌾 ", "\u{200b}", "day-")
+  var editor = Desk("{before}{word}, the {word}\n# {word}\n")
+  expect check_printout(edit editor).lines().count(row => row.contains("~")) == 1
 }
 
 test "a printed margin is as wide as the editor's, which has room for the next line" {
