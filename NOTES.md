@@ -6,7 +6,7 @@ None.
 ## Rules that must always hold
 1. My line is called a fit whenever some way of saying its words gives the count, and never otherwise. Under a meter, that's the count up to the last beat, and if that beat has a stress, a weak ending may follow.
 2. The count, the marks and the rhyme that I'm shown all come from one reading, with one mark for each syllable.
-3. A guess never looks like something that's known, anywhere on the screen, even without color.
+3. A guess never looks like something that's known, anywhere on the screen or in print, even without color.
 4. Once I correct a word, it's said my way everywhere, today and the next time.
 5. Two lines share a letter exactly when they rhyme as they're read, anywhere in the poem.
 6. I never lose a poem's words, its form or a correction without being told.

@@ -80,7 +80,12 @@ The sonnets, the villanelle, heroic couplets and blank verse are iambic 5, the b
 
 This writes the top row and the poem, with its margin and its marks, to standard output. It goes by the poem's saved form and your corrections, and needs no terminal. Nothing wraps, and blank lines at the end are left out.
 
-It's plain text, so a guessed word isn't underlined, but its line's count still has a `?`. The marks line up in a fixed-width font.
+It's plain text, so a line with a guess has a row below it, with `~` where the editor underlines. The marks line up in a fixed-width font.
+
+    free verse · 1 line
+                  │   /  ˘  /
+       3   ? A?   │ slithy toves
+                  │ ~~~~~~ ~~~~~
 
 A poem that's missing, unreadable or not UTF-8, or a damaged notebook, is refused with a reason on standard error and exit code 1.
 
@@ -109,7 +114,7 @@ The proofs don't rule out a crash.
 
 ## What's only tested
 - The screen. Generated poems, with notes, corrections, meters, patterns and repeating forms, are read back from it and compared with a plain model that tries every combination. That covers the counts, verdicts, letters, marks and underlines, on lines that wrap and pages that scroll. The doubts in the top row and the sentence are compared with the margin's, from 40 columns up.
-- The printed poem. Generated poems are compared row for row with the editor's screen, and their margins with the model's.
+- The printed poem. Generated poems are compared row for row with the editor's screen and its underlines, and their margins with the model's.
 - The order of preference among a meter's readings. That's compared with trying every combination, on lines of up to five words with random stresses and pauses.
 - That words with two sounds meet the pattern whenever some choice of sounds would. That's compared with trying every combination, on poems of up to seven lines.
 - That each stanza of a repeating form is read and judged just as it is alone, and that lines under X make no difference to the rest, on generated poems.

@@ -4,7 +4,8 @@ import unicode
 import extra/tui { Frame }
 import ./draft { Draft }
 import ./form { Slot }
-import ./layout
+import ./layout { Row }
+import ./looks
 import ./margin { Margin }
 import ./sheet
 import ./status
@@ -26,17 +27,42 @@ pub fn text(poem: Draft) -> Text {
   printed
 }
 
-// Returns a frame that's just large enough for the line, with its marks above it if it's verse.
+// Returns a frame that's just large enough for the line, with its marks above it if it's verse, and
+// its underlines below it if it has a guess.
 fn draw_line(gutter: Margin, poem: Draft, line: Size) -> Frame {
   verse = poem.scanned.verse_on(line)
   [row] =
     layout.rows(poem.scanned.lines[line].text, verse, any_width) else panic("the line wrapped")
   y = if verse is none { 0 } else { 1 }
-  var frame = Frame.new((gutter.width() + row.sum(cell => cell.width), y + 1))
+  has_guess = verse is some(measured) and measured.line.has_guess()
+  var frame =
+    Frame.new((gutter.width() + row.sum(cell => cell.width), y + if has_guess { 2 } else { 1 }))
   frame.put_row(0, 0, gutter.beside_blank(Slot {}))
   if verse is some(measured) { frame.put_row(0, y, gutter.beside_verse(measured)) }
   sheet.draw_row(poem, line, row, gutter.width(), y, edit frame)
+  if has_guess {
+    frame.put_row(0, y + 1, gutter.beside_blank(Slot {}))
+    frame.put(gutter.width(), y + 1, underlines(poem, line, row), looks.plain)
+  }
+
   frame
+}
+
+// Plain text can't be underlined, so this has a tilde for each column that would be.
+fn underlines(poem: Draft, line: Size, row: Row) -> Text {
+  var tildes = ""
+  for cell in row {
+    // A character with no width has a cell, but nothing is drawn in it.
+    count = if sheet.style_of(poem, line, cell).underline {
+      tui.display_width(cell.text)
+    } else {
+      0
+    }
+
+    tildes.add("~".repeat(count).pad_end(cell.width))
+  }
+
+  tildes
 }
 
 // A no-break space counts too.

@@ -2,7 +2,7 @@
 import extra/tui { Frame, Run, Style }
 import ./draft { Cursor, Draft }
 import ./form { Slot }
-import ./layout { Row }
+import ./layout { Cell, Row }
 import ./looks
 import ./margin { Margin }
 import ./scansion
@@ -125,18 +125,19 @@ fn margin_runs(gutter: Margin, poem: Draft, line: Size) -> List<Run> {
   gutter.beside_blank(slot, poem.scanned.cue_for(slot))
 }
 
+pub fn style_of(poem: Draft, line: Size, cell: Cell) -> Style {
+  if cell.word is some(word) and poem.scanned.verse_on(line) is some(verse) {
+    return looks.of_source(verse.line.words[word].entry.source)
+  }
+
+  if scansion.is_note(poem.scanned.lines[line].text) { looks.quiet } else { looks.plain }
+}
+
 // Draws the row at `y`, and its marks in the row above.
 pub fn draw_row(poem: Draft, line: Size, row: Row, left: Int, y: Int, edit frame: Frame) {
   var x = left
   for cell in row {
-    style = if cell.word is some(word) and poem.scanned.verse_on(line) is some(verse) {
-      looks.of_source(verse.line.words[word].entry.source)
-    } else if scansion.is_note(poem.scanned.lines[line].text) {
-      looks.quiet
-    } else {
-      looks.plain
-    }
-
+    style = style_of(poem, line, cell)
     frame.put(x, y, cell.text, style)
     if cell.mark is some(mark) {
       frame.put(x, y - 1, mark.symbol, Style {

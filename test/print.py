@@ -44,7 +44,8 @@ epic = "# form: blank verse\n" + "Of man's first disobedience, and the fruit\n" 
 pathlib.Path("epic.txt").write_text(epic)
 rows = into_pipe("--print", "epic.txt").decode().splitlines()
 assert rows[0].startswith("blank verse · 10,564 lines · 10,564 fit"), rows[0]
-assert rows[1:] == rows[1:3] * 10_564
+assert rows[1:] == rows[1:4] * 10_564
+assert rows[3].index("~" * len("disobedience")) == rows[2].index("disobedience"), rows[3]
 
 refused = subprocess.run([program, "--print", "missing.txt"], capture_output=True, timeout=60)
 assert refused.returncode == 1 and refused.stderr and not refused.stdout, refused
