@@ -263,3 +263,33 @@ test "stresses aren't judged in a line that can't fit, or under a form with no m
   expect marks_alone("The summer sun is on the water", "iambic 5") == "˘ / ˘ / ˘ ˘ ˘ / ˘"
   expect marks_alone("Only the moon is awake in the night", "10") == "/ ˘ ˘ / ˘ ˘ / ˘ ˘ /"
 }
+
+// Returns both margins under a form that wants three syllables and a rhyme.
+fn as_couplet(first: Str, second: Str) -> (Text, Text) {
+  var editor = Desk("{first}\n{second}\n", "x; 3; AA")
+  for (word, ways) in [
+    ("pale", "PAYL, PAY-ul"),
+    ("girl", "GERL, GER-ul"),
+    ("gold", "GOHLD, GOH-uld"),
+  ] {
+    _ = editor.press("{word}\t{clear}{ways}\r{clear}")
+  }
+
+  screen = editor.press("")
+  (beside(screen, first), beside(screen, second))
+}
+
+test "a word that she lets count two keeps its rhyme" {
+  (first, second) = each(
+    ("the white sail", "so pale"),
+    ("the moon pale", "so pale"),
+    ("the white pearl", "the girl"),
+    ("the night cold", "the gold"),
+  )
+  expect as_couplet(first, second) == ("✓ 3/3 A", "✓ 3/3 A")
+}
+
+test "a word that changes its sound to count two loses its rhyme" {
+  (first, second) = each(("the long rest", "so blessed"), ("the cold air", "her prayer"))
+  expect as_couplet(first, second) == ("✓ 3/3 A", "✓ 3/3 B →A")
+}
