@@ -42,6 +42,28 @@ test "a syllable that can't be run in still counts in a rhyme" {
   expect not rhymes("myoo-ZEE-um", "SEEM") and not rhymes("LAY-er", "LAY")
 }
 
+test "after any stressed vowel, a last ul rhymes as if it were run in, and with nothing else" {
+  (start, end) = (each("", "bi-"), each("", "d", "z", "dz", "t"))
+  weak = each("ul", "uhl", "el", "il", "ull")
+  for vowel in vowels {
+    two = "{start}M{vowel.spelling.upper_ascii()}-{weak}{end}"
+    for other in vowels {
+      one = "S{other.spelling.upper_ascii()}l{end}"
+      is_same = (vowel.same_as else vowel.spelling) == (other.same_as else other.spelling)
+      expect (two, one, rhymes(two, one)) == (two, one, is_same)
+    }
+  }
+}
+
+test "ul runs in after a vowel's r, wherever the hyphen is" {
+  expect rhymes("GERL", each("GER-ul", "GUH-rul", "GUR-rul")) and rhymes("SNARL", "SNAH-rul")
+}
+
+test "ul doesn't run in after a consonant, or with a stress of its own" {
+  expect not rhymes("PET-ul", "PETL") and not rhymes("PAY-lul", "PAYL")
+  expect not rhymes("PAY-UL", "PAYL") and not rhymes("PAY-ul-ee", "PAY-lee")
+}
+
 test "a rhyme doesn't depend on how a sound was respelled" {
   expect rhymes("BACK", "LAK") and rhymes("FOX", "ROKS") and rhymes("WITCH", "RICH")
   expect rhymes("HEV-un", "SEH-vin") and rhymes("BURD", "WERD") and rhymes("EYE", "SKY")
