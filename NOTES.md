@@ -15,6 +15,7 @@ None.
 9. Under a form with no meter, only my syllables are counted, and my stresses are never judged.
 10. Each line that I print has the verdict, the count, the letter and the marks that the editor gives it.
 11. Printing never creates or changes a file.
+12. A word that counts one or two, such as "fire", "smile" or "heaven", has the same rhyme either way, unless it changes its sound as "blessed" and "prayer" do.
 
 ## Other rules
 - A line with no words, or one that starts with `#`, takes no place in the form.
@@ -34,7 +35,7 @@ None.
 - Only full rhymes count, and a word rhymes with itself when it's read the same way. A word that's stressed on its next to last syllable rhymes from there, and any other on its last, so "eternity" rhymes with "me".
 - TH and DH are one sound between two of the key's vowels, as in "mother" and "farther". At the end of a word or beside a consonant they differ, so "breathe" misses "beneath".
 - Lines rhyme as they're read, so "history" in two syllables misses "mystery" in three.
-- A word that counts one or two, such as "fire", "smile" or "heaven", has the same rhyme either way, unless it changes its sound as "blessed" does.
+- A last, unstressed `ul` runs into any stressed vowel of the key just before it, even with consonants after it. So `GOH-uld` rhymes with "cold", `GER-ul` with "pearl" and `bi-TRAY-ul` with "sail". That changes no count or mark.
 - A last word with two sounds, such as "wind", takes the one that suits the pattern, but never at the cost of a fit or of the beat. If any choice of sounds meets the whole pattern, it's found. Otherwise the word takes the sound that the most lines wanting its letter could share, then one that no other letter needs, and then the one that the fewest others could share. Each stanza of a repeating pattern chooses by itself.
 - A form's letter goes to the first new rhyme on a line that wants it. Within a stanza, lines that want different letters shouldn't rhyme.
 - A line under X has no say in another line's sound or miss. If it rhymes with no line that the form has lettered, it gets a spare letter, after the form's own. In the margin of a long poem, X is just the letter after W.

@@ -121,6 +121,7 @@ The proofs don't rule out a crash.
 - That a letter with no `?` keeps its meaning when a guess turns out to rhyme with nothing, or only with lines that the form pairs it with. That's tried on all three-line poems of two rhymes and two letters, and on generated longer ones.
 - That Ctrl-Y puts back all that a run of cuts took, on generated texts and runs.
 - The built-in list. Every word's rhymes, counts and stresses are compared with tables in ordinary spelling. The tables were drawn from the list and then checked by reading, with no dictionary, so they catch a later slip better than a shared mistake.
+- That a last `ul` rhymes as if it were run in, after every vowel of the key.
 - Which signs are counted, and that a word keeps its sound however it's typed or respelled.
 - The spelling rules, which get the count right for over 92% of the built-in list, and the rhyme for over 70%.
 - Forms, and saving: through a restart, a power cut, a full or failing disk, a damaged notebook, a file that's replaced or removed, and two windows at once.

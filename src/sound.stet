@@ -132,9 +132,7 @@ pub fn Pronunciation.rhyme(self) -> Text {
   var strong = plain_sound(stressed.usual_vowel(), stressed.coda + last.onset)
 
   // TH and DH are one sound between two vowels, but "GOD-hed" has no DH.
-  if strong.strip_suffix("dh") is some(before)
-      and vowels.any(vowel => vowel.spelling == before)
-      and last.onset != "h" {
+  if strong.strip_suffix("dh") is some(before) and is_vowel(before) and last.onset != "h" {
     strong = "{before}th"
   }
 
@@ -142,15 +140,19 @@ pub fn Pronunciation.rhyme(self) -> Text {
 
   // Short vowels sound alike when they have no stress.
   if weak == "a" or weak == "e" or weak == "i" or weak == "o" { weak = "u" }
-  both = "{strong}-{plain_sound(weak, last.coda)}"
-  if not run_together.words().any(start => both.starts_with(start)) { return both }
-  both.replace("-er", "r").replace("-u", "")
+  ending = plain_sound(weak, last.coda)
+  both = "{strong}-{ending}"
+  is_run_together = (ending.starts_with("ul") and is_vowel(strong))
+    or run_together.words().any(start => both.starts_with(start))
+  if is_run_together { both.replace("-er", "r").replace("-u", "") } else { both }
 }
 
-// These can be said as one syllable, and rhyme as if they were. So "higher" rhymes with "fire",
-// "smile" with "while" and "heaven" with "seven", however they're counted.
-const run_together =
-  "y-er ow-er y-ul ow-ul oy-ul oo-ul ee-ul oh-um ee-ung ar-unt ev-un iv-un eev-un"
+// These can be said as one syllable, as can any vowel and "ul", and rhyme as if they were. So
+// "higher" rhymes with "fire", "smile" with "while" and "heaven" with "seven", however they're
+// counted.
+const run_together = "y-er ow-er oh-um ee-ung ar-unt ev-un iv-un eev-un"
+
+fn is_vowel(spelling: Str) -> Bool { vowels.any(vowel => vowel.spelling == spelling) }
 
 // The vowel that this one makes with an r after it, if the key has one for that.
 table joined_to_r(vowel: Str) -> Str? {
