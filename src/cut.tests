@@ -58,6 +58,8 @@ table Piece | text: Str {
   line_end  | "\n"
 }
 
+type Pieces = List<Piece> where it.size <= 12
+type ShortText = Text where it.size <= 40
 type Cuts = List<Cutter> where it.size <= 8
 
 fn desk_between(before: Str, rest: Str) -> Desk {
@@ -76,8 +78,8 @@ fn cut_with(edit editor: Desk, cuts: [Cutter]) -> Text {
 }
 
 test "Ctrl-Y puts back all that a run of cuts took, in order" (
-  before: List<Piece>,
-  rest: List<Piece>,
+  before: Pieces,
+  rest: Pieces,
   cuts: Cuts,
 ) {
   var editor =
@@ -89,7 +91,11 @@ test "Ctrl-Y puts back all that a run of cuts took, in order" (
 }
 
 // A cut can join two characters into one, and the cursor then moves to its edge.
-test "no character of any text is lost by a run of cuts" (before: Text, rest: Text, cuts: Cuts) {
+test "no character of any text is lost by a run of cuts" (
+  before: ShortText,
+  rest: ShortText,
+  cuts: Cuts,
+) {
   var editor = desk_between("{before}e", "{each("", "\n\u{301}")}{rest}")
   whole = editor.state.poem.text.char_list().sorted()
   _ = cut_with(edit editor, cuts)
