@@ -149,13 +149,14 @@ fn take_step(edit editor: Desk, step: Step) {
   }
 }
 
-// What each row gives, down to the end of the list from the last built-in form.
+// What each row below the built-in ones gives when it's picked.
 fn added_rows(editor: Desk) -> List<Form> {
   var trial = Desk(), found = List<Form>()
   loop {
     trial.state = editor.state
-    _ = trial.press("{go_to(found.size)}\r")
-    if form.built_in.has(trial.state.poem.shape) { return found }
+    _ = trial.press(go_to(found.size))
+    if trial.state.dialog is some(:forms(row)) and row < form.built_in.size { return found }
+    _ = trial.press("\r")
     found.push(trial.state.poem.shape)
   }
 }
