@@ -1,5 +1,6 @@
 // These tests run the editor on a terminal that's slow to take what's drawn.
 import system { FakeDisk, FakeStdin }
+import ./keyboard { ctrl_q, ctrl_s }
 import ./main as program
 import ./saving { Paths }
 
@@ -45,9 +46,9 @@ fn file_after_second_press(at: Duration) -> Text {
   Fs.files["poem"] = copy "day\n".bytes
   var work = saving.open(paths)
   Fs.files["poem"] = copy "theirs\n".bytes
-  Stdin.after(4s, "\x13")
-  Stdin.after(at, "\x13")
-  Stdin.after(15s, "\x11")
+  Stdin.after(4s, ctrl_s)
+  Stdin.after(at, ctrl_s)
+  Stdin.after(15s, ctrl_q)
   with ScreenIo = SlowScreen {} { _ = program.run_view(edit work, paths) }
   Fs.files["poem"].utf8_lossy()
 }

@@ -1,11 +1,9 @@
 // These tests cut text and put it back, with keys that go through the whole view.
-import ./desk { Desk, down, up }
-
-const cut_to_end = "\x0b"
-const cut_to_start = "\x15"
-const cut_word = "\x17"
-const put_back = "\x19"
-const home = "\x01"
+import ./desk { Desk }
+import ./keyboard {
+  ctrl_a, ctrl_e, ctrl_f, ctrl_k, ctrl_l, ctrl_r, ctrl_s, ctrl_u, ctrl_w, ctrl_y, ctrl_z, down,
+  escape, f1, insert, page_down, up,
+}
 
 const three_lines = "the day is long\nthe night is cold\nbeside the fire"
 
@@ -17,27 +15,26 @@ fn after(keys: [Str]) -> Text {
 }
 
 test "a line that's cut with its line break can be moved" {
-  expect after([up, home, cut_to_end, cut_to_end, up, put_back])
+  expect after([up, ctrl_a, ctrl_k, ctrl_k, up, ctrl_y])
     == "the night is cold\nthe day is long\nbeside the fire"
 }
 
 test "cuts in either direction come back in the poem's order" {
-  expect after([cut_word, cut_word, put_back]) == three_lines
-  expect after([up, "\x05", cut_to_start, cut_to_end, put_back]) == three_lines
+  expect after([ctrl_w, ctrl_w, ctrl_y]) == three_lines
+  expect after([up, ctrl_e, ctrl_u, ctrl_k, ctrl_y]) == three_lines
 }
 
 test "after a move, a cut starts afresh" {
-  expect after([up, home, cut_to_end, down, cut_to_end, put_back])
-    == "the day is long\n\nbeside the fire"
+  expect after([up, ctrl_a, ctrl_k, down, ctrl_k, ctrl_y]) == "the day is long\n\nbeside the fire"
 }
 
 test "a press that cuts nothing leaves the last cut alone" {
-  expect after([cut_word, "\x05", cut_to_end, put_back]) == three_lines
-  expect after([cut_word, cut_to_end, cut_word, put_back]) == three_lines
+  expect after([ctrl_w, ctrl_e, ctrl_k, ctrl_y]) == three_lines
+  expect after([ctrl_w, ctrl_k, ctrl_w, ctrl_y]) == three_lines
 }
 
 test "putting a cut back is undone by itself" {
-  expect after([cut_word, "ice", put_back, "s\x1a\x1a"]).ends_with("beside the ice")
+  expect after([ctrl_w, "ice", ctrl_y, "s{ctrl_z}{ctrl_z}"]).ends_with("beside the ice")
 }
 
 table Cutter    | key: tui.Key | mods: tui.Mods {
@@ -64,7 +61,7 @@ type Cuts = List<Cutter> where it.size <= 8
 
 fn desk_between(before: Str, rest: Str) -> Desk {
   var editor = Desk(rest)
-  editor.session.send_keys("{up.repeat(rest.size)}{home}")
+  editor.session.send_keys("{up.repeat(rest.size)}{ctrl_a}")
   editor.session.send_event(:paste(before))
   _ = editor.frame()
   editor
@@ -86,7 +83,7 @@ test "Ctrl-Y puts back all that a run of cuts took, in order" (
     desk_between(before.map(piece => piece.text).join(""), rest.map(piece => piece.text).join(""))
   whole = copy editor.state.poem.text
   _ = cut_with(edit editor, cuts)
-  _ = editor.press(put_back)
+  _ = editor.press(ctrl_y)
   expect editor.state.poem.text == whole
 }
 
@@ -99,19 +96,19 @@ test "no character of any text is lost by a run of cuts" (
   var editor = desk_between("{before}e", "{each("", "\n\u{301}")}{rest}")
   whole = editor.state.poem.text.char_list().sorted()
   _ = cut_with(edit editor, cuts)
-  _ = editor.press(put_back)
+  _ = editor.press(ctrl_y)
   expect editor.state.poem.text.char_list().sorted() == whole
 }
 
 test "after any other key, even one that does nothing, the next cut starts afresh" {
-  other = each(up, down, "\x1b[6~", "\x05", "\x0c", "\x13", "\x12", "\x1b[2~", "x", put_back)
-  dialog = each("", "\t{cut_to_start}\x1b", "\x06\x1b", "\x1bOP\x1b")
+  other = each(up, down, page_down, ctrl_e, ctrl_l, ctrl_s, ctrl_r, insert, "x", ctrl_y)
+  dialog = each("", "\t{ctrl_u}{escape}", "{ctrl_f}{escape}", "{f1}{escape}")
   var editor = Desk("the cold night\nthe long day")
-  _ = editor.press(cut_word)
+  _ = editor.press(ctrl_w)
   _ = editor.press(if dialog == "" { other } else { dialog })
   whole = copy editor.state.poem.text
   expect cut_with(edit editor, [:to_space]) != whole
-  _ = editor.press(put_back)
+  _ = editor.press(ctrl_y)
   expect editor.state.poem.text == whole
 }
 

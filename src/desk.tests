@@ -6,14 +6,6 @@ import ./form { Form }
 import ./notebook { Notebook }
 import ./view
 
-pub const up = "\x1b[A"
-pub const down = "\x1b[B"
-pub const left = "\x1b[D"
-pub const escape = "\x1b"
-pub const clear = "\x15"
-pub const page_up = "\x1b[5~"
-pub const page_down = "\x1b[6~"
-
 pub data Desk { state: App, session: ui.Session }
 
 pub fn Desk.new(text: Str = "", shape: Str = "free verse", size: (Int, Int) = (80, 24)) -> Desk {

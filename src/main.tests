@@ -2,6 +2,7 @@
 import sockets { FakeSignals }
 import system { FakeDisk, FakeEnv, FakeLog, FakeStdin, FakeStdout }
 import unix { FakeTerminal }
+import ./keyboard { correct_to, ctrl_c, ctrl_f, ctrl_q, ctrl_z, down, to_each_screen, up }
 import ./sound
 
 with Env = FakeEnv { vars: Map.of_pairs([("XDG_DATA_HOME", "/data")]), arguments: ["poem.txt"] },
@@ -19,14 +20,14 @@ test "Ctrl-Q quits, and the terminal is put back" {
   // If the key were lost, the program would rightly keep running.
   run_as_written()
   Stdin.after(1s, "fire")
-  Stdin.after(2s, "\x11")
+  Stdin.after(2s, ctrl_q)
   expect main() == 0 and Terminal.mode is :normal
   expect Stdout.out.contains("fire")
 }
 
 test "Ctrl-C isn't a success" {
   run_as_written()
-  Stdin.after(1s, "\x03")
+  Stdin.after(1s, ctrl_c)
   expect main() == 130
 }
 
@@ -46,8 +47,8 @@ test "the poem is saved however the program ends" {
   run_as_written()
   Stdin.after(1200ms, "night")
   match each(0..3) {
-    0 => Stdin.after(1300ms, "\x11")
-    1 => Stdin.after(1300ms, "\x03")
+    0 => Stdin.after(1300ms, ctrl_q)
+    1 => Stdin.after(1300ms, ctrl_c)
     else => Signals.after(1300ms, :hup)
   }
 
@@ -58,7 +59,7 @@ test "the poem is saved however the program ends" {
 test "a poem that's only read isn't rewritten" {
   run_as_written()
   Fs.files["poem.txt"] = copy "old\r\npond".bytes
-  Stdin.after(3s, "\x11")
+  Stdin.after(3s, ctrl_q)
   expect main() == 0 and Fs.files["poem.txt"] == "old\r\npond"
 }
 
@@ -66,7 +67,7 @@ test "a poem that can't be saved is printed at the end" {
   run_as_written()
   Fs.free_bytes = 0
   Stdin.after(1s, "my only copy")
-  Stdin.after(3s, "\x11")
+  Stdin.after(3s, ctrl_q)
   expect main() == 1
   expect Stdout.out.contains("isn't saved") and Stdout.out.ends_with("my only copy\n")
 }
@@ -81,8 +82,8 @@ test "a correction that can't be saved is printed at the end" {
   run_as_written()
   Fs.files["poem.txt"] = copy "toves".bytes
   Fs.free_bytes = 0
-  Stdin.after(1s, "\t\x15TUVZ\r")
-  Stdin.after(3s, "\x11")
+  Stdin.after(1s, "{correct_to("TUVZ")}")
+  Stdin.after(3s, ctrl_q)
   expect main() == 1 and Stdout.out.ends_with("toves: TUVZ\n")
 }
 
@@ -98,9 +99,9 @@ test "wherever the disk starts to fail, each piece of work is either saved or pr
   run_as_written()
   first = each(0..40)
   Fs.failing_changes = List.filled_by(each(1, 200), count => first + count)
-  Stdin.after(500ms, "toves\t\x15TUVZ\r")
-  Stdin.after(1500ms, " and\x06nstep\t2 1\r")
-  Stdin.after(2500ms, " wabe\x11")
+  Stdin.after(500ms, "toves{correct_to("TUVZ")}")
+  Stdin.after(1500ms, " and{ctrl_f}nstep\t2 1\r")
+  Stdin.after(2500ms, " wabe{ctrl_q}")
   code = main()
 
   // The last choice is past all of the changes, so each of them has had its turn.
@@ -120,15 +121,15 @@ test "wherever the disk starts to fail, each piece of work is either saved or pr
 test "Ctrl-Z in a correction doesn't drop her into the shell" {
   run_as_written()
   Stdin.after(1s, "toves\tx")
-  Stdin.after(2s, "\x1a")
-  Stdin.after(3s, "\x11")
+  Stdin.after(2s, ctrl_z)
+  Stdin.after(3s, ctrl_q)
   expect main() == 0 and Stdout.out.utf8_lossy().count(leave_screen) == 1
 }
 
 test "no control key but Ctrl-C and Ctrl-Q leaves the editor, from any screen" {
   run_as_written()
-  Stdin.after(1s, "toves" + each("", "\t", "\x06", "\x06n", "\x1bOP"))
-  Stdin.after(2s, "{Char(u8(each(0..32)))}".replace("\x03", "").replace("\x11", ""))
+  Stdin.after(1s, "toves" + each(to_each_screen))
+  Stdin.after(2s, "{Char(u8(each(0..32)))}".replace(ctrl_c, "").replace(ctrl_q, ""))
   Signals.after(3s, :term)
   _ = main()
   expect Signals.exit_signal == :term and Stdout.out.utf8_lossy().count(leave_screen) == 1
@@ -138,7 +139,7 @@ test "a saved form with one length holds for every line, and isn't rewritten" {
   run_as_written()
   saved = "# form: tens; 10\nday\nway\nnight\n"
   Fs.files["poem.txt"] = copy saved.bytes
-  Stdin.after(3s, "\x11")
+  Stdin.after(3s, ctrl_q)
   expect main() == 0 and Fs.files["poem.txt"] == saved
   expect Stdout.out.utf8_lossy().count("1/10") == 3
 }
@@ -149,7 +150,7 @@ test "a poem that was saved with a count of syllables keeps it" {
   run_as_written()
   saved = "# form: sonnet; 10; ABAB CDCD EFEF GG\n{hamlet}"
   Fs.files["poem.txt"] = copy saved.bytes
-  Stdin.after(3s, "\x11")
+  Stdin.after(3s, ctrl_q)
   expect main() == 0 and Fs.files["poem.txt"] == saved
   expect Stdout.out.contains("11/10") and not Stdout.out.contains("\\")
 }
@@ -157,8 +158,8 @@ test "a poem that was saved with a count of syllables keeps it" {
 test "a poem has the sonnet's meter once that's picked again" {
   run_as_written()
   Fs.files["poem.txt"] = copy "# form: sonnet; 10; ABAB CDCD EFEF GG\n{hamlet}".bytes
-  Stdin.after(1s, "\x06{"\x1b[A".repeat(10)}\r")
-  Stdin.after(3s, "\x11")
+  Stdin.after(1s, "{ctrl_f}{up.repeat(10)}\r")
+  Stdin.after(3s, ctrl_q)
   expect main() == 0 and Stdout.out.contains("10+1/10")
   expect Fs.files["poem.txt"] == "# form: sonnet; iambic 5; ABAB CDCD EFEF GG\n{hamlet}"
 }
@@ -167,17 +168,17 @@ test "a poem opens with its meter, whether its form is defined or only named" {
   run_as_written()
   shape = each("sonnet; iambic 5; ABAB CDCD EFEF GG", "blank verse")
   Fs.files["poem.txt"] = copy "# form: {shape}\n{hamlet}".bytes
-  Stdin.after(3s, "\x11")
+  Stdin.after(3s, ctrl_q)
   expect main() == 0 and Stdout.out.contains("10+1/10")
 }
 
 test "a form with a meter is there for another poem the next time" {
   run_as_written()
-  Stdin.after(1s, "\x06nhymn\tIambic 4 3\tABAB\r\x11")
+  Stdin.after(1s, "{ctrl_f}nhymn\tIambic 4 3\tABAB\r{ctrl_q}")
   expect main() == 0
 
   Env.arguments = ["other.txt"]
-  Stdin.after(5s, "day\x06{"\x1b[B".repeat(11)}\r\x11")
+  Stdin.after(5s, "day{ctrl_f}{down.repeat(11)}\r{ctrl_q}")
   expect main() == 0 and Fs.files["other.txt"] == "# form: hymn; iambic 4 3; ABAB\nday\n"
 }
 
@@ -214,7 +215,7 @@ test "a poem is printed by its saved form, whatever its line ends, and with no n
 
 test "a poem is printed with the corrections that she made in the editor" {
   run_as_written()
-  Stdin.after(1s, "Nantucket\t\x15nan-TUK-it\r\x11")
+  Stdin.after(1s, "Nantucket{correct_to("nan-TUK-it")}{ctrl_q}")
   expect main() == 0
   expect printed("# form: limerick\nThere once was a man from Nantucket\n") == """
     limerick · 1 of 5 lines · 1 fit

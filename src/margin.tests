@@ -1,4 +1,5 @@
-import ./desk { Desk, clear, up }
+import ./desk { Desk }
+import ./keyboard { correct_to, ctrl_u, up }
 
 // The margin of the row that has this text, with single spaces.
 fn beside(screen: Str, text: Str) -> Text {
@@ -28,11 +29,11 @@ test "a count or a letter that rests on a guess has a question mark" {
 test "a letter that rests on another line's guess has a question mark until that's corrected" {
   var editor = Desk("beard\nheard", "pair; ; AA")
   expect beside(editor.press(""), "heard") == "1 A?"
-  expect beside(editor.press("{up}\t{clear}BEERD\r"), "heard") == "1 B →A"
+  expect beside(editor.press("{up}{correct_to("BEERD")}"), "heard") == "1 B →A"
 
   editor = Desk("Persephone\nme", "pair; ; AA")
   expect beside(editor.press(""), "me") == "1 B?→A"
-  expect beside(editor.press("{up}\t{clear}per-SEF-uh-nee\r"), "me") == "1 A"
+  expect beside(editor.press("{up}{correct_to("per-SEF-uh-nee")}"), "me") == "1 A"
 }
 
 test "a missed rhyme shows the letter that was wanted, and an extra line has no length" {
@@ -190,7 +191,7 @@ test "an anapestic line has two lengths, and shows the shorter until it's writte
   var editor = Desk(shape: "x; anapestic 3")
   expect editor.press("").contains(" /8 ")
   line = "There once was a man from Nantucket"
-  expect beside(editor.press("{line}\t{clear}nan-TUK-it\r"), line) == "✓ 8+1/8 A"
+  expect beside(editor.press("{line}{correct_to("nan-TUK-it")}"), line) == "✓ 8+1/8 A"
 }
 
 test "a weak ending widens the whole margin" {
@@ -203,12 +204,12 @@ test "a weak ending widens the whole margin" {
 
 test "a word keeps the beat even if it then misses its rhyme" {
   var editor = Desk("the day is pleasant", "x; iambic 2; AA")
-  var screen = editor.press("\t{clear}PLEZ-unt\r\rI will present")
+  var screen = editor.press("{correct_to("PLEZ-unt")}\rI will present")
   expect beside(screen, "the day is pleasant") == "✓ 4+1/4 A"
   expect beside(screen, "I will present") == "✓ 4/4 B →A" and screen.contains("[pri-ZENT]")
 
   editor = Desk("the day is pleasant", "x; 4; AA")
-  screen = editor.press("\t{clear}PLEZ-unt\r\rI will present")
+  screen = editor.press("{correct_to("PLEZ-unt")}\rI will present")
   expect beside(screen, "the day is pleasant") == "✗ 5/4 A"
   expect beside(screen, "I will present") == "✓ 4/4 A"
 }
@@ -216,7 +217,7 @@ test "a word keeps the beat even if it then misses its rhyme" {
 test "a word takes a longer weak ending for the sake of its rhyme" {
   var editor = Desk("my beloved\nin the sea", "x; anapestic 1; AA")
   expect beside(editor.press(""), "my beloved") == "✓ 3/3 A"
-  screen = editor.press("{clear}the covid\t{clear}KUV-id\r")
+  screen = editor.press("{ctrl_u}the covid{correct_to("KUV-id")}")
   expect beside(screen, "my beloved") == "✓ 3+1/3 A" and beside(screen, "the covid") == "✓ 2+1/2 A"
 }
 
@@ -272,7 +273,7 @@ fn as_couplet(first: Str, second: Str) -> (Text, Text) {
     ("girl", "GERL, GER-ul"),
     ("gold", "GOHLD, GOH-uld"),
   ] {
-    _ = editor.press("{word}\t{clear}{ways}\r{clear}")
+    _ = editor.press("{word}{correct_to(ways)}{ctrl_u}")
   }
 
   screen = editor.press("")

@@ -2,7 +2,7 @@
 import random
 import extra/tui
 import server/scenarios { HostProcess, becomes_true, power_loss, read_file, start_command, wait }
-import ./desk
+import ./keyboard { correct_to, ctrl_a, ctrl_e, ctrl_f, ctrl_q, ctrl_s, down, f1, up }
 import ./main as program
 
 const notebook_file = "home/.local/share/verse/notebook.json"
@@ -35,10 +35,10 @@ test "two editors don't silently overwrite each other's poem" with scenarios {
     (first, second) = (start_editor("poem"), start_editor("poem"))
     press(first, "night", "night")
     wait(2s)
-    press(second, "day\x13", "Ctrl-S overwrites it")
+    press(second, "day{ctrl_s}", "Ctrl-S overwrites it")
     wait(2s)
     expect read_file("poem") == "night\n"
-    second.type_text("\x13\x11")
+    second.type_text("{ctrl_s}{ctrl_q}")
     expect second.wait_for_exit(2s) == 0 and read_file("poem") == "day\n"
   })
 }
@@ -46,7 +46,7 @@ test "two editors don't silently overwrite each other's poem" with scenarios {
 test "a correction is remembered in the next poem" with scenarios {
   scenarios.run(program.main, autostart: false, settings: ["HOME=home"], () => {
     first = start_editor("one")
-    first.type_text("toves\t\x15TUV-iz\r\x11")
+    first.type_text("toves{correct_to("TUV-iz")}{ctrl_q}")
     expect first.wait_for_exit(2s) == 0
     power_loss()
     press(start_editor("two"), "Toves", "Toves (yours): TUV-iz")
@@ -56,8 +56,8 @@ test "a correction is remembered in the next poem" with scenarios {
 test "two windows that correct words at once keep and share both" with scenarios {
   scenarios.run(program.main, autostart: false, settings: ["HOME=home"], () => {
     (first, second) = (start_editor("one"), start_editor("two"))
-    first.type_text("toves\t\x15TUVZ\r")
-    second.type_text("wabe\t\x15WAH-bay\r")
+    first.type_text("toves{correct_to("TUVZ")}")
+    second.type_text("wabe{correct_to("WAH-bay")}")
     press(first, " wabe", "wabe (yours): WAH-bay")
     press(second, " toves", "toves (yours): TUVZ")
   })
@@ -67,7 +67,7 @@ test "work that met a full disk is saved once there's room" with scenarios {
   scenarios.run(program.main, autostart: false, settings: ["HOME=home"], () => {
     first = start_editor("poem")
     scenarios.set_disk_fault(:full)
-    press(first, "toves\t\x15TUVZ\r", "isn't saved")
+    press(first, "toves{correct_to("TUVZ")}", "isn't saved")
     scenarios.set_disk_fault(:ok)
     wait(2s)
     expect not screen(first).contains("isn't saved")
@@ -79,11 +79,11 @@ test "work that met a full disk is saved once there's room" with scenarios {
 test "a poem keeps its form, and her own forms are there for the next poem" with scenarios {
   scenarios.run(program.main, autostart: false, settings: ["HOME=home"], () => {
     first = start_editor("one")
-    first.type_text("the day\x06nstep\t2 1\tAA\r\x11")
+    first.type_text("the day{ctrl_f}nstep\t2 1\tAA\r{ctrl_q}")
     expect first.wait_for_exit(2s) == 0
     expect read_file("one") == "# form: step; 2 1; AA\nthe day\n"
     press(start_editor("one"), "", "step · 1 of 2 lines · 1 fit")
-    press(start_editor("two"), "\x06", "step")
+    press(start_editor("two"), ctrl_f, "step")
   })
 }
 
@@ -92,15 +92,15 @@ test "a form that only the poem has outlasts the list, and can be picked again" 
     saved = "# form: rondelet; 4 8 4 8 8 8 4; ABAABBA\nthe day is long\n"
     scenarios.write_file("poem", saved)
     editor = start_editor("poem")
-    press(editor, "\x06", "Choose a form")
+    press(editor, ctrl_f, "Choose a form")
     editor.type_text("\r")
     wait(2s)
     expect read_file("poem") == saved
 
-    press(editor, "\x06{desk.up.repeat(8)}\r", "haiku · 1 of 3 lines")
+    press(editor, "{ctrl_f}{up.repeat(8)}\r", "haiku · 1 of 3 lines")
     wait(2s)
     expect read_file("poem") == "# form: haiku; 5 7 5\nthe day is long\n"
-    press(editor, "\x06{desk.down.repeat(8)}\r", "rondelet · 1 of 7 lines · 1 fit")
+    press(editor, "{ctrl_f}{down.repeat(8)}\r", "rondelet · 1 of 7 lines · 1 fit")
     wait(2s)
     expect read_file("poem") == saved and read_file(notebook_file) is none
   })
@@ -109,11 +109,11 @@ test "a form that only the poem has outlasts the list, and can be picked again" 
 test "a poem that's replaced after her last edit isn't lost" with scenarios {
   scenarios.run(program.main, autostart: false, settings: ["HOME=home"], () => {
     editor = start_editor("poem")
-    press(editor, "night\x13", "night")
+    press(editor, "night{ctrl_s}", "night")
     wait(2s)
     scenarios.write_file("poem", "theirs\n")
     press(editor, "", "Ctrl-S overwrites it")
-    editor.type_text("\x11")
+    editor.type_text(ctrl_q)
     expect editor.wait_for_exit(2s) == 1 and editor.terminal_output().contains("printed above")
     expect read_file("poem") == "theirs\n"
   })
@@ -122,7 +122,7 @@ test "a poem that's replaced after her last edit isn't lost" with scenarios {
 test "a poem and a notebook that are removed while they're open are put back" with scenarios {
   scenarios.run(program.main, autostart: false, settings: ["HOME=home"], () => {
     editor = start_editor("poem")
-    press(editor, "toves\t\x15TUVZ\r", "(yours)")
+    press(editor, "toves{correct_to("TUVZ")}", "(yours)")
     wait(2s)
     scenarios.remove_file(each("poem", notebook_file))
     wait(2s)
@@ -146,15 +146,15 @@ fn editor_of_changed_poem() -> HostProcess {
 test "holding Ctrl-S overwrites nothing, and one press after a pause does" with scenarios {
   scenarios.run(program.main, autostart: false, settings: ["HOME=home"], () => {
     editor = editor_of_changed_poem()
-    editor.type_text("\x13\x13")
+    editor.type_text("{ctrl_s}{ctrl_s}")
     for _ in 0..100 {
       wait(30ms)
-      editor.type_text("\x13")
+      editor.type_text(ctrl_s)
     }
 
     expect read_file("poem") == both_lines and screen(editor).contains(warning)
     wait(2s)
-    editor.type_text("\x13")
+    editor.type_text(ctrl_s)
     wait(100ms)
     expect read_file("poem") == "day\n" and not screen(editor).contains(warning)
   })
@@ -165,7 +165,7 @@ test "an ordinary Ctrl-S saves at once, however soon after the last" with scenar
     editor = start_editor("poem")
     press(editor, "", "free verse")
     for count in 1..=3 {
-      editor.type_text("la\x13")
+      editor.type_text("la{ctrl_s}")
       wait(50ms)
       expect read_file("poem") == "{"la".repeat(count)}\n"
     }
@@ -195,7 +195,7 @@ fn Witness.ask_to_save(edit self) {
   if @calm >= 1s { @may_overwrite = true }
   if @calm > 1s + tick and @is_sure { @must_overwrite = true }
   @calm = 0s
-  @editor.type_text("\x13")
+  @editor.type_text(ctrl_s)
 }
 
 // While the disk is stalled, the editor hangs at its next save, and her keys pile up.
@@ -207,13 +207,13 @@ test "Ctrl-S overwrites exactly when she has had the warning in view for a secon
   var rng = random.new(u64(each(0..60)))
   scenarios.run(program.main, autostart: false, settings: ["HOME=home"], () => {
     var poet = Witness { editor: editor_of_changed_poem() }
-    poet.editor.type_text("\x13")
+    poet.editor.type_text(ctrl_s)
     for _ in 0..4 {
       match rng.below(5) {
         0 => {
-          poet.editor.type_text("\x1bOP")
+          poet.editor.type_text(f1)
           poet.watch(1 + rng.below(20))
-          poet.editor.type_text("\x1bOP")
+          poet.editor.type_text(f1)
         }
         1 => {
           poet.watch(1)
@@ -260,10 +260,10 @@ test "whatever happens to her files, her work is saved or printed" (steps: Steps
           (text, is_hers) = ("{text} day", true)
           press(editor, " day", text)
         }
-        :correct => press(editor, "\x01\t\x15TUVZ\r\x05", "")
+        :correct => press(editor, "{ctrl_a}{correct_to("TUVZ")}{ctrl_e}", "")
         :ask_to_save => {
           (is_hers, may_overwrite) = (true, is_replaced)
-          editor.type_text("\x13")
+          editor.type_text(ctrl_s)
         }
         :pause => wait(2s)
         :replace_poem => {
@@ -282,7 +282,7 @@ test "whatever happens to her files, her work is saved or printed" (steps: Steps
       wait(100ms)
     }
 
-    editor.type_text("\x11")
+    editor.type_text(ctrl_q)
     code = editor.wait_for_exit(2s)
     found = read_file("poem") else ""
     is_lost = is_hers and found.trim() != text

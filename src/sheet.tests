@@ -1,7 +1,8 @@
 // These tests type whole poems, read the screen back, and compare it with the model.
 import random
 import extra/tui { Frame, Run }
-import ./desk { Desk, clear, down, escape, up }
+import ./desk { Desk }
+import ./keyboard { correct_to, ctrl_u, ctrl_x, down, escape, up }
 import ./meter_model { Foot }
 import ./model { Correction, Item, Poem, Sample, Shape }
 import ./printout
@@ -23,13 +24,13 @@ fn desk_with(poem: Poem, columns: Int) -> Desk {
 fn take_step(edit editor: Desk, edit poem: Poem, step: Step) {
   match step {
     :correct(correction) => {
-      _ = editor.press("{correction.word}\t{clear}{correction.respellings}\r{clear}")
+      _ = editor.press("{correction.word}{correct_to(correction.respellings)}{ctrl_u}")
       poem.corrections.push_unique(correction)
     }
     :forget(correction) => {
-      key = if poem.corrections.has(correction) { "\x18" } else { escape }
+      key = if poem.corrections.has(correction) { ctrl_x } else { escape }
       _ = editor.press("{correction.word}\t{key}")
-      _ = editor.press(clear)
+      _ = editor.press(ctrl_u)
       poem.corrections.retain(kept => kept != correction)
     }
     :add(item) => {
@@ -137,7 +138,7 @@ type Syllables = Int where 1 <= it <= 3
 fn check_plain_letters_stand(poem: Poem, guess: Str, syllables: Size) {
   var editor = desk_with(poem, 80)
   before = margins(editor.press(""))
-  after = margins(editor.press("{guess}\t{clear}{"la-".repeat(syllables - 1)}ZOYB\r{clear}"))
+  after = margins(editor.press("{guess}{correct_to("{"la-".repeat(syllables - 1)}ZOYB")}{ctrl_u}"))
   for at, margin in before {
     if not without_doubt(margin).1 {
       expect (at, after[at].contains("→")) == (at, margin.contains("→"))
@@ -158,7 +159,7 @@ test "correcting a guess doesn't make or mend a miss that had no question mark" 
 test "a guessed count can keep two known words from rhyming" {
   var editor = Desk("7 beloved\nloved\n", "pair; 5 1; AB")
   expect margins(editor.press("")) == ["✓5/5?A?", "✓1/1B?"]
-  expect margins(editor.press("7\t{clear}la-la-LA\r{clear}")) == ["✓5/5A", "✓1/1A→B"]
+  expect margins(editor.press("7{correct_to("la-la-LA")}{ctrl_u}")) == ["✓5/5A", "✓1/1A→B"]
 }
 
 // A character of the poem as it's drawn, with the stress marks over it or over blanks after it.

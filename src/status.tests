@@ -1,4 +1,5 @@
-import ./desk { Desk, clear, left, up }
+import ./desk { Desk }
+import ./keyboard { correct_to, ctrl_u, left, up }
 
 test "the screen says which reading makes the line fit" {
   var editor = Desk(shape: "haiku; 5 7 5")
@@ -30,7 +31,7 @@ test "the top row and the sentence own up to a guess until it's corrected" {
   expect editor.press("").contains("2 fit? · 1 rhyme missed?\n")
   expect editor.press("").contains("All of this rests on a guess. Fits, reading squire")
 
-  screen = editor.press("\t{clear}SKWYR\r")
+  screen = editor.press(correct_to("SKWYR"))
   expect screen.contains("2 fit · 1 rhyme missed\n")
   expect not screen.contains("?") and not screen.contains("guess")
 }
@@ -61,7 +62,7 @@ test "under a meter, a line is short of or over the nearest length" {
   var editor = Desk("And the moon and the stars and the", "x; anapestic 3")
   expect editor.press(" river").contains("\nFits.\n")
   expect editor.press(" bank").contains("2 syllables over.")
-  expect editor.press("{clear}The moon and the stars").contains("3 syllables short.")
+  expect editor.press("{ctrl_u}The moon and the stars").contains("3 syllables short.")
 }
 
 const heroic_lines = """
@@ -88,7 +89,7 @@ test "a line that's off the beat owns up to a guess until it's corrected" {
   expect screen.contains("✓! 6/6 ?") and screen.contains("1 fit? · 1 off the beat?\n")
   expect screen.contains("The count rests on a guess, as does the beat. Off the beat: “colossal”.")
 
-  screen = editor.press("{left.repeat(6)}\t{clear}kuh-LOS-ul\r")
+  screen = editor.press("{left.repeat(6)}{correct_to("kuh-LOS-ul")}")
   expect screen.contains("✓  6/6   A") and screen.starts_with("x · 1 line · 1 fit\n")
   expect screen.lines()[1].replace(" ", "") == `│˘\˘/˘/`
 }

@@ -1,5 +1,6 @@
 import extra/tui
-import ./desk { Desk, down, left, page_down, page_up, up }
+import ./desk { Desk }
+import ./keyboard { ctrl_q, down, escape, f1, left, page_down, page_up, to_each_screen, up }
 
 test "stresses appear above the words as they're typed" {
   var editor = Desk()
@@ -34,19 +35,19 @@ test "the page scrolls to the cursor" {
 
 test "F1 explains the margin, and keys don't reach the poem behind it" {
   var editor = Desk("fire")
-  expect editor.press("\x1bOPx").contains("rests on a guess")
-  expect not editor.press("\x1b").contains("rests on a guess") and editor.state.poem.text == "fire"
+  expect editor.press("{f1}x").contains("rests on a guess")
+  expect not editor.press(escape).contains("rests on a guess") and editor.state.poem.text == "fire"
 }
 
 test "F1 explains a meter's marks, on pages that fit the smallest window" {
   var editor = Desk("fire", size: (40, 12))
-  pages = editor.press("\x1bOP") + editor.press(page_down) + editor.press(page_down)
+  pages = editor.press(f1) + editor.press(page_down) + editor.press(page_down)
   for sample in ["\\", "!", "✓ 10+1/10", "✓!"] { expect pages.contains("│ {sample}  ") }
 }
 
 test "Ctrl-Q quits from any dialog" {
   var editor = Desk("fire")
-  _ = editor.press(each("", "\t", "\x06", "\x06n", "\x1bOP") + "\x11")
+  _ = editor.press(each(to_each_screen) + ctrl_q)
   expect editor.session.has_quit()
 }
 

@@ -1,16 +1,17 @@
-import ./desk { Desk, clear, escape }
+import ./desk { Desk }
+import ./keyboard { correct_to, ctrl_x, escape }
 
 test "a correction changes every use of the word" {
   var editor = Desk("PERSEPHONE, come back to me\nthe sea\no Persephone", "x; 8 2 5; AAA")
   expect editor.press("").contains("1 fit? · 1 rhyme missed?")
-  screen = editor.press("\t{clear}per-SEF-uh-nee\r")
+  screen = editor.press(correct_to("per-SEF-uh-nee"))
   expect screen.contains("3 fit\n") and screen.contains("Persephone (yours): per-SEF-uh-nee")
   expect editor.underlined() == [] and not screen.contains("?")
 }
 
 test "a correction that has its hyphen before an r rhymes as it sounds" {
   var editor = Desk("hurry\nmerry\nKerry", "x; ; ABB")
-  expect not editor.press("\t{clear}KEH-ree\r").contains("missed")
+  expect not editor.press(correct_to("KEH-ree")).contains("missed")
 }
 
 test "the dialog starts from the guess, which Enter confirms" {
@@ -22,15 +23,15 @@ test "the dialog starts from the guess, which Enter confirms" {
 
 test "a bad respelling is explained, and Escape changes nothing" {
   var editor = Desk("toves")
-  expect editor.press("\t{clear}TOVES\r").contains("with one vowel from the key")
+  expect editor.press(correct_to("TOVES")).contains("with one vowel from the key")
   expect editor.press(escape).contains("toves (a guess)")
   expect editor.state.book.corrections.is_empty() and editor.state.poem.text == "toves"
 }
 
 test "a correction can be forgotten" {
   var editor = Desk("fire")
-  expect editor.press("\t{clear}FYR\r").contains("fire (yours): FYR")
-  expect editor.press("\t\x18").contains("fire (listed): [FY-er] FYR")
+  expect editor.press(correct_to("FYR")).contains("fire (yours): FYR")
+  expect editor.press("\t{ctrl_x}").contains("fire (listed): [FY-er] FYR")
 }
 
 test "there's nothing to correct on a blank line" {
@@ -40,7 +41,7 @@ test "there's nothing to correct on a blank line" {
 
 test "a correction rhymes with mother, whether it has TH or DH" {
   var editor = Desk("mother\nsmother", "pair; ; AA")
-  screen = editor.press("\t{clear}{each("SMUDH-er", "SMUTH-er")}\r")
+  screen = editor.press(correct_to(each("SMUDH-er", "SMUTH-er")))
   expect screen.count(" 2     A    │") == 2 and not screen.contains("?")
 }
 
