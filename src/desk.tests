@@ -2,14 +2,14 @@
 import extra/term_ui as ui
 import extra/tui { Frame }
 import ./app { App }
-import ./form { Form }
+import ./form_helpers { form_of }
 import ./notebook { Notebook }
 import ./view
 
 pub data Desk { state: App, session: ui.Session }
 
 pub fn Desk.new(text: Str = "", shape: Str = "free verse", size: (Int, Int) = (80, 24)) -> Desk {
-  state = App(text, Form.read(shape) else panic("not a form"), Notebook {})
+  state = App(text, form_of(shape), Notebook {})
   var desk = Desk { state, session: ui.Session.new(size) }
   _ = desk.frame()
   desk

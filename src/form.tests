@@ -1,27 +1,25 @@
-fn named(name: Str) -> Form {
-  built_in.first_where(form => form.name == name) else panic("no such form")
-}
+import ./form_helpers { built_in_form }
 
 test "a haiku has three lines, and asks for no rhyme" {
-  expect [0, 1, 2, 3].map(index => named("haiku").slot(index))
+  expect [0, 1, 2, 3].map(index => built_in_form("haiku").slot(index))
     == [Slot { length: 5 }, Slot { length: 7 }, Slot { length: 5 }, Slot { is_extra: true }]
 }
 
 test "a sonnet's one length serves for all fourteen lines" {
-  expect named("sonnet").slot(13) == Slot { length: 10, meter: :iambic, letter: 6 }
-  expect named("sonnet").slot(14) == Slot { is_extra: true }
+  expect built_in_form("sonnet").slot(13) == Slot { length: 10, meter: :iambic, letter: 6 }
+  expect built_in_form("sonnet").slot(14) == Slot { is_extra: true }
 }
 
 test "a ballad starts each stanza with new rhymes" {
-  slots = List.filled_by(8, index => named("ballad").slot(index))
+  slots = List.filled_by(8, index => built_in_form("ballad").slot(index))
   expect slots.filter_map(slot => slot.letter).map(letter_name).join("") == "ABCBDEFE"
   expect slots.filter_map(slot => slot.length) == [8, 6, 8, 6, 8, 6, 8, 6]
 }
 
 test "the built-in forms have their meters" {
   heroic = each("sonnet", "Petrarchan sonnet", "villanelle", "heroic couplets", "blank verse")
-  expect named(heroic).lengths_text() == "iambic 5"
-  expect ["ballad", "limerick", "haiku"].map(name => named(name).lengths_text())
+  expect built_in_form(heroic).lengths_text() == "iambic 5"
+  expect ["ballad", "limerick", "haiku"].map(name => built_in_form(name).lengths_text())
     == ["iambic 4 3", "anapestic 3 3 2 2 3", "5 7 5"]
 }
 

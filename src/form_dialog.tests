@@ -1,4 +1,5 @@
 import ./desk { Desk }
+import ./form_helpers { form_of, pick_form }
 import ./keyboard { ctrl_f, ctrl_u, delete, down, end_key, escape, up }
 import ./notebook { Notebook }
 
@@ -6,9 +7,17 @@ fn own_forms(editor: Desk) -> List<Text> { editor.state.book.forms.map(shape => 
 
 test "picking a form measures the poem against it" {
   var editor = Desk("an old silent pond")
-  expect editor.press("{ctrl_f}{down.repeat(3)}\r").contains("haiku · 1 of 3 lines · 1 fit")
+  expect editor.press(pick_form("haiku")).contains("haiku · 1 of 3 lines · 1 fit")
   expect editor.press("{ctrl_f}{down}{escape}").contains("haiku · 1 of 3")
   expect editor.state.poem.text == "an old silent pond"
+}
+
+test "the list has the built-in forms, then her own, and then the poem's" {
+  var editor = Desk("day", "rondelet; 4 8; AB")
+  editor.state.change_notebook(:define_form(form_of("hymn; 8 6")))
+  expect editor.state.forms().map(shape => shape.name).join(", ")
+    == "free verse, sonnet, Petrarchan sonnet, haiku, tanka, cinquain, limerick, villanelle, "
+      + "ballad, heroic couplets, blank verse, hymn, rondelet"
 }
 
 test "a form that she defines is used, and joins the list" {
@@ -52,14 +61,12 @@ test "a form with several lengths still ends" {
 const poem_only = "only in this poem"
 const old_sonnet = "sonnet; 10; ABAB CDCD EFEF GG"
 
-fn form_of(definition: Str) -> Form { Form.read(definition) else panic("not a form") }
-
 test "a sonnet with no meter is kept, until the built-in one is picked" {
   var editor = Desk("day", old_sonnet)
   expect editor.press(ctrl_f).contains("anapestic 3 3 2 2 3")
   _ = editor.press("\r")
   expect "{editor.state.poem.shape}" == old_sonnet
-  _ = editor.press("{ctrl_f}{up.repeat(10)}\r")
+  _ = editor.press(pick_form("sonnet"))
   expect "{editor.state.poem.shape}" == "sonnet; iambic 5; ABAB CDCD EFEF GG"
 }
 

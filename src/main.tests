@@ -2,7 +2,8 @@
 import sockets { FakeSignals }
 import system { FakeDisk, FakeEnv, FakeLog, FakeStdin, FakeStdout }
 import unix { FakeTerminal }
-import ./keyboard { correct_to, ctrl_c, ctrl_f, ctrl_q, ctrl_z, down, to_each_screen, up }
+import ./form_helpers { pick_form }
+import ./keyboard { correct_to, ctrl_c, ctrl_f, ctrl_q, ctrl_z, to_each_screen }
 import ./sound
 
 with Env = FakeEnv { vars: Map.of_pairs([("XDG_DATA_HOME", "/data")]), arguments: ["poem.txt"] },
@@ -82,7 +83,7 @@ test "a correction that can't be saved is printed at the end" {
   run_as_written()
   Fs.files["poem.txt"] = copy "toves".bytes
   Fs.free_bytes = 0
-  Stdin.after(1s, "{correct_to("TUVZ")}")
+  Stdin.after(1s, correct_to("TUVZ"))
   Stdin.after(3s, ctrl_q)
   expect main() == 1 and Stdout.out.ends_with("toves: TUVZ\n")
 }
@@ -158,7 +159,7 @@ test "a poem that was saved with a count of syllables keeps it" {
 test "a poem has the sonnet's meter once that's picked again" {
   run_as_written()
   Fs.files["poem.txt"] = copy "# form: sonnet; 10; ABAB CDCD EFEF GG\n{hamlet}".bytes
-  Stdin.after(1s, "{ctrl_f}{up.repeat(10)}\r")
+  Stdin.after(1s, pick_form("sonnet"))
   Stdin.after(3s, ctrl_q)
   expect main() == 0 and Stdout.out.contains("10+1/10")
   expect Fs.files["poem.txt"] == "# form: sonnet; iambic 5; ABAB CDCD EFEF GG\n{hamlet}"
@@ -178,7 +179,7 @@ test "a form with a meter is there for another poem the next time" {
   expect main() == 0
 
   Env.arguments = ["other.txt"]
-  Stdin.after(5s, "day{ctrl_f}{down.repeat(11)}\r{ctrl_q}")
+  Stdin.after(5s, "day{pick_form("hymn", others: ["hymn"])}{ctrl_q}")
   expect main() == 0 and Fs.files["other.txt"] == "# form: hymn; iambic 4 3; ABAB\nday\n"
 }
 

@@ -1,9 +1,10 @@
 import system { FakeDisk }
+import ./form_helpers { built_in_form }
 
 with Fs, Disk, FileInfo, FileControl = FakeDisk.new()
 
 test "the form goes on the first line, unless it's free verse" {
-  haiku = form.built_in_named("haiku") else panic("there's no haiku")
+  haiku = built_in_form("haiku")
   expect Poem { text: "pond", shape: haiku }.contents() == "# form: haiku; 5 7 5\npond\n"
   expect Poem { text: "pond" }.contents() == "pond\n"
   expect parse("\u{feff}# form: Haiku\r\nold\r\npond") == Poem { text: "old\npond", shape: haiku }
@@ -25,7 +26,7 @@ test "a space beside a built-in form's name doesn't hide its lengths" {
 type Remark = Text where not it.bytes.any(byte => byte is ';' | '\r' | '\n')
 
 test "a first line that defines nothing gives a built-in form, or else stays" (remark: Remark) {
-  known = form.built_in[each(0, 2, 3)]
+  known = built_in_form(each("free verse", "Petrarchan sonnet", "haiku"))
   text = "{header}{each("", " ")}{each("", known.name.upper_ascii())}{remark}\npond"
   if text.lines()[0][header.size..].trim().equals_no_case_ascii(known.name) {
     expect parse(text) == Poem { text: "pond", shape: known }
@@ -43,7 +44,8 @@ test "a poem keeps a form of her own, even one that asks nothing" (name: Text, r
 // The editor turns each CR into a line break, so a poem never has one.
 test "a poem reads back as it was saved" (text: Text) {
   start = each("", "# form: haiku\n", "\u{feff}")
-  poem = Poem { text: start + text.replace("\r", "\n"), shape: form.built_in[each(0, 1, 8)] }
+  shape = built_in_form(each("free verse", "sonnet", "ballad"))
+  poem = Poem { text: start + text.replace("\r", "\n"), shape }
   expect parse(poem.contents()) == poem
 }
 

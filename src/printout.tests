@@ -1,7 +1,7 @@
-import ./form { Form }
+import ./form_helpers { form_of }
 
 fn printed(poem: Str, shape: Str = "free verse") -> Text {
-  text(Draft(poem, Form.read(shape) else panic("not a form"), Map()))
+  text(Draft(poem, form_of(shape), Map()))
 }
 
 test "each line of verse has its margin beside it and its marks above it" {

@@ -2,7 +2,8 @@
 import random
 import extra/tui
 import server/scenarios { HostProcess, becomes_true, power_loss, read_file, start_command, wait }
-import ./keyboard { correct_to, ctrl_a, ctrl_e, ctrl_f, ctrl_q, ctrl_s, down, f1, up }
+import ./form_helpers { pick_form }
+import ./keyboard { correct_to, ctrl_a, ctrl_e, ctrl_f, ctrl_q, ctrl_s, f1 }
 import ./main as program
 
 const notebook_file = "home/.local/share/verse/notebook.json"
@@ -97,10 +98,10 @@ test "a form that only the poem has outlasts the list, and can be picked again" 
     wait(2s)
     expect read_file("poem") == saved
 
-    press(editor, "{ctrl_f}{up.repeat(8)}\r", "haiku · 1 of 3 lines")
+    press(editor, pick_form("haiku"), "haiku · 1 of 3 lines")
     wait(2s)
     expect read_file("poem") == "# form: haiku; 5 7 5\nthe day is long\n"
-    press(editor, "{ctrl_f}{down.repeat(8)}\r", "rondelet · 1 of 7 lines · 1 fit")
+    press(editor, pick_form("rondelet", others: ["rondelet"]), "rondelet · 1 of 7 lines · 1 fit")
     wait(2s)
     expect read_file("poem") == saved and read_file(notebook_file) is none
   })

@@ -1,3 +1,5 @@
+import ./form_helpers { form_of }
+
 const sonnet_18 = """
   # Sonnet 18
 
@@ -18,9 +20,7 @@ const sonnet_18 = """
     So long lives this, and this gives life to thee.
   """
 
-fn verses(poem: Str, shape: Str) -> List<Verse> {
-  scan(poem, Form.read(shape) else panic("not a form"), Map()).verses
-}
+fn verses(poem: Str, shape: Str) -> List<Verse> { scan(poem, form_of(shape), Map()).verses }
 
 // The letters of a poem that has one of these words on each line.
 fn lettered(words: Str, pattern: Str) -> Text {
