@@ -8,6 +8,11 @@ import ./main as program
 
 const notebook_file = "home/.local/share/verse/notebook.json"
 
+// The machine has the editor installed, an empty disk, and nothing running.
+fn on_new_machine(scene: fn()) {
+  scenarios.run(program.main, autostart: false, settings: ["HOME=home"], scene)
+}
+
 fn screen(editor: HostProcess) -> Text {
   var pane = tui.Pane.new(80, 24, 0)
   _ = pane.push(editor.terminal_output().bytes)
@@ -22,8 +27,13 @@ fn press(editor: HostProcess, keys: Str, expected: Str) {
 
 fn start_editor(poem: Str) -> HostProcess { start_command(poem, has_terminal: true) }
 
+fn editor_of(contents: Str) -> HostProcess {
+  scenarios.write_file("poem", contents)
+  start_editor("poem")
+}
+
 test "what was typed two seconds ago survives a power cut" with scenarios {
-  scenarios.run(program.main, autostart: false, settings: ["HOME=home"], () => {
+  on_new_machine(() => {
     press(start_editor("poem"), "night", "night")
     wait(2s)
     power_loss()
@@ -32,7 +42,7 @@ test "what was typed two seconds ago survives a power cut" with scenarios {
 }
 
 test "two editors don't silently overwrite each other's poem" with scenarios {
-  scenarios.run(program.main, autostart: false, settings: ["HOME=home"], () => {
+  on_new_machine(() => {
     (first, second) = (start_editor("poem"), start_editor("poem"))
     press(first, "night", "night")
     wait(2s)
@@ -45,7 +55,7 @@ test "two editors don't silently overwrite each other's poem" with scenarios {
 }
 
 test "a correction is remembered in the next poem" with scenarios {
-  scenarios.run(program.main, autostart: false, settings: ["HOME=home"], () => {
+  on_new_machine(() => {
     first = start_editor("one")
     first.type_text("toves{correct_to("TUV-iz")}{ctrl_q}")
     expect first.wait_for_exit(2s) == 0
@@ -55,7 +65,7 @@ test "a correction is remembered in the next poem" with scenarios {
 }
 
 test "two windows that correct words at once keep and share both" with scenarios {
-  scenarios.run(program.main, autostart: false, settings: ["HOME=home"], () => {
+  on_new_machine(() => {
     (first, second) = (start_editor("one"), start_editor("two"))
     first.type_text("toves{correct_to("TUVZ")}")
     second.type_text("wabe{correct_to("WAH-bay")}")
@@ -65,7 +75,7 @@ test "two windows that correct words at once keep and share both" with scenarios
 }
 
 test "work that met a full disk is saved once there's room" with scenarios {
-  scenarios.run(program.main, autostart: false, settings: ["HOME=home"], () => {
+  on_new_machine(() => {
     first = start_editor("poem")
     scenarios.set_disk_fault(:full)
     press(first, "toves{correct_to("TUVZ")}", "isn't saved")
@@ -78,7 +88,7 @@ test "work that met a full disk is saved once there's room" with scenarios {
 }
 
 test "a poem keeps its form, and her own forms are there for the next poem" with scenarios {
-  scenarios.run(program.main, autostart: false, settings: ["HOME=home"], () => {
+  on_new_machine(() => {
     first = start_editor("one")
     first.type_text("the day{ctrl_f}nstep\t2 1\tAA\r{ctrl_q}")
     expect first.wait_for_exit(2s) == 0
@@ -89,10 +99,9 @@ test "a poem keeps its form, and her own forms are there for the next poem" with
 }
 
 test "a form that only the poem has outlasts the list, and can be picked again" with scenarios {
-  scenarios.run(program.main, autostart: false, settings: ["HOME=home"], () => {
+  on_new_machine(() => {
     saved = "# form: rondelet; 4 8 4 8 8 8 4; ABAABBA\nthe day is long\n"
-    scenarios.write_file("poem", saved)
-    editor = start_editor("poem")
+    editor = editor_of(saved)
     press(editor, ctrl_f, "Choose a form")
     editor.type_text("\r")
     wait(2s)
@@ -108,7 +117,7 @@ test "a form that only the poem has outlasts the list, and can be picked again" 
 }
 
 test "a poem that's replaced after her last edit isn't lost" with scenarios {
-  scenarios.run(program.main, autostart: false, settings: ["HOME=home"], () => {
+  on_new_machine(() => {
     editor = start_editor("poem")
     press(editor, "night{ctrl_s}", "night")
     wait(2s)
@@ -121,7 +130,7 @@ test "a poem that's replaced after her last edit isn't lost" with scenarios {
 }
 
 test "a poem and a notebook that are removed while they're open are put back" with scenarios {
-  scenarios.run(program.main, autostart: false, settings: ["HOME=home"], () => {
+  on_new_machine(() => {
     editor = start_editor("poem")
     press(editor, "toves{correct_to("TUVZ")}", "(yours)")
     wait(2s)
@@ -137,15 +146,14 @@ const both_lines = "day\nthe night is cold\n"
 
 // Opens a poem of one line, and then adds another to its file.
 fn editor_of_changed_poem() -> HostProcess {
-  scenarios.write_file("poem", "day\n")
-  editor = start_editor("poem")
+  editor = editor_of("day\n")
   press(editor, "", "day")
   scenarios.write_file("poem", both_lines)
   editor
 }
 
 test "holding Ctrl-S overwrites nothing, and one press after a pause does" with scenarios {
-  scenarios.run(program.main, autostart: false, settings: ["HOME=home"], () => {
+  on_new_machine(() => {
     editor = editor_of_changed_poem()
     editor.type_text("{ctrl_s}{ctrl_s}")
     for _ in 0..100 {
@@ -162,7 +170,7 @@ test "holding Ctrl-S overwrites nothing, and one press after a pause does" with 
 }
 
 test "an ordinary Ctrl-S saves at once, however soon after the last" with scenarios {
-  scenarios.run(program.main, autostart: false, settings: ["HOME=home"], () => {
+  on_new_machine(() => {
     editor = start_editor("poem")
     press(editor, "", "free verse")
     for count in 1..=3 {
@@ -206,7 +214,7 @@ fn stall(path: Text?) {
 
 test "Ctrl-S overwrites exactly when she has had the warning in view for a second" with scenarios {
   var rng = random.new(u64(each(0..60)))
-  scenarios.run(program.main, autostart: false, settings: ["HOME=home"], () => {
+  on_new_machine(() => {
     var poet = Witness { editor: editor_of_changed_poem() }
     poet.editor.type_text(ctrl_s)
     for _ in 0..4 {
@@ -248,9 +256,8 @@ type Step = write | correct | ask_to_save | pause | replace_poem | remove_poem |
 type Steps = List<Step> where it.size <= 6
 
 test "whatever happens to her files, her work is saved or printed" (steps: Steps) with scenarios {
-  scenarios.run(program.main, autostart: false, settings: ["HOME=home"], () => {
-    scenarios.write_file("poem", "toves\r\n")
-    editor = start_editor("poem")
+  on_new_machine(() => {
+    editor = editor_of("toves\r\n")
     press(editor, "", "toves")
 
     // A poem that she has only read is for others to change.
