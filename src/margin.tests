@@ -1,12 +1,6 @@
 import ./desk { Desk }
 import ./keyboard { correct_to, ctrl_u, up }
-
-// The margin of the row that has this text, with single spaces.
-fn beside(screen: Str, text: Str) -> Text {
-  rows = screen.lines()
-  row = rows.first_where(each => each.ends_with("│ {text}")) else panic("it isn't shown")
-  row.cut_text("│").0.words().list().join(" ")
-}
+import ./read_back { above, beside, margins, page_of }
 
 test "the count follows the typing" {
   var editor = Desk(shape: "haiku; 5 7 5")
@@ -45,8 +39,7 @@ test "a missed rhyme shows the letter that was wanted, and an extra line has no 
 test "the margin widens for large numbers" {
   var editor = Desk("day\n", "epic; 1 12345; AB")
   screen = editor.press("")
-  rules =
-    screen.lines().filter(row => row.contains("│")).map(row => row.cut_text("│").0.char_count())
+  rules = page_of(screen).map(row => row.margin.char_count())
   expect screen.contains("/12345") and Set.of(rules).size == 1
 }
 
@@ -83,10 +76,7 @@ test "the screen agrees with trying every combination" (words: Samples, target: 
 // The letters and arrows beside a poem that has one of these words on each line.
 fn letters_beside(words: Str, shape: Str) -> Text {
   var editor = Desk(words.replace(" ", "\n"), shape, (80, 60))
-  screen = editor.press("")
-  screen.lines()
-    .filter(row => row.contains("│") and row.bytes.last() is some('a'..='z'))
-    .map(row => row.cut_text("│").0.replace(" ", ""))
+  margins(editor.press(""))
     .map(margin => "{margin[margin.bytes.find_where(byte => byte.is_letter()) else 0..]}")
     .join(" ")
 }
@@ -196,9 +186,7 @@ test "an anapestic line has two lengths, and shows the shorter until it's writte
 
 test "a weak ending widens the whole margin" {
   var editor = Desk("the day\nthe river\n", "x; iambic 1")
-  margins =
-    editor.press("").lines().filter(row => row.contains("│")).map(row => "{row.cut_text("│").0}")
-  expect margins.filter(row => not row.is_blank())
+  expect page_of(editor.press("")).map(row => row.margin).filter(margin => not margin.is_blank())
     == ["✓   2/2   A    ", "✓ 2+1/2   B    ", "     /2        "]
 }
 
@@ -219,14 +207,6 @@ test "a word takes a longer weak ending for the sake of its rhyme" {
   expect beside(editor.press(""), "my beloved") == "✓ 3/3 A"
   screen = editor.press("{ctrl_u}the covid{correct_to("KUV-id")}")
   expect beside(screen, "my beloved") == "✓ 3+1/3 A" and beside(screen, "the covid") == "✓ 2+1/2 A"
-}
-
-// The marks above the row that has this text, with single spaces.
-fn above(screen: Str, text: Str) -> Text {
-  rows = screen.lines()
-  at = rows.find_where(each => each.ends_with("│ {text}")) else panic("it isn't shown")
-  marks = rows[at - 1].cut_text("│").1 else panic("the row has no margin")
-  marks.replace(" ", "").chars.map(mark => "{mark}").join(" ")
 }
 
 fn marks_alone(text: Str, lengths: Str) -> Text {

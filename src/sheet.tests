@@ -6,6 +6,7 @@ import ./keyboard { correct_to, ctrl_u, ctrl_x, down, escape, up }
 import ./meter_model { Foot }
 import ./model { Correction, Item, Poem, Sample, Shape }
 import ./printout
+import ./read_back { margins, page_of, rule_column, styled_page_of, without_doubt }
 
 // Has room for any of these poems.
 const tall = 150
@@ -38,21 +39,6 @@ fn take_step(edit editor: Desk, edit poem: Poem, step: Step) {
       poem.items.push(item)
     }
   }
-}
-
-// The margins of the lines of verse, without their spaces. Only those begin with a verdict or a
-// count.
-fn margins(screen: Str) -> List<Text> {
-  screen.lines()
-    .filter(row => row.contains("│"))
-    .map(row => row.cut_text("│").0.replace(" ", ""))
-    .filter(margin => margin.char_list().first() is some('✓' | '✗' | '0'..='9'))
-}
-
-// Splits a margin such as "✓2/2?B?→A" into "✓2/2?B→A", and whether its letter has a question mark.
-fn without_doubt(margin: Str) -> (Text, Bool) {
-  plain = margin.replace("?→", "→").trim_suffix("?")
-  ("{plain}", plain != margin)
 }
 
 fn check_margins(screen: Str, poem: Poem) {
@@ -175,24 +161,13 @@ fn glyphs_in(row: [Run]) -> List<Glyph> {
     }
   }
 
-  rule = glyphs.find_where(glyph => glyph.char == '│') else panic("the row has no margin")
-  copy glyphs[rule + 1..]
-}
-
-// The rows of the poem, down to the last that has anything right of the margin.
-fn page_rows(frame: Frame) -> List<List<Run>> {
-  var rows = frame.runs().filter(row => row.any(run => run.text.contains("│")))
-  while rows.last() is some(row) and glyphs_in(row).all(glyph => glyph.char == ' ') {
-    _ = rows.pop()
-  }
-
-  rows
+  copy glyphs[rule_column(row) + 1..]
 }
 
 // Reads the page from top to bottom, and leaves out the blanks.
 fn read_page(frame: Frame) -> List<Glyph> {
   var page = List<Glyph>(), marks = List<Glyph>()
-  for row in page_rows(frame) + [[Run { text: "│" }]] {
+  for row in styled_page_of(frame) + [[Run { text: "│" }]] {
     glyphs = glyphs_in(row)
 
     // A "!" that's part of the poem isn't bold.
@@ -276,12 +251,12 @@ fn check_scrolling(poem: Poem, columns: Int, height: Int) {
     (all, part) = (whole.frame(), scrolled.frame())
 
     // A line of verse needs two rows. A window that leaves it fewer has nothing to compare.
-    if part.text().count("│") < 2 { continue }
+    if page_of(part.text()).size < 2 { continue }
 
     // The cursor is at the same place in the poem, so it says how far the page has scrolled.
     (some((_, y)), some((_, scrolled_y))) = (all.cursor, part.cursor) else panic("no cursor")
     rows = part.runs()
-    for at in 1..=page_rows(part).size { expect rows[at] == all.runs()[at + y - scrolled_y] }
+    for at in 1..=styled_page_of(part).size { expect rows[at] == all.runs()[at + y - scrolled_y] }
     expect rows[scrolled_y] == all.runs()[y]
   }
 }
@@ -371,8 +346,7 @@ test "the top row and the sentence have the margin's doubts about the beat" {
 
 // The row's margin made empty, and then a tilde in each column that's underlined.
 fn underlines_of(row: [Run]) -> Text {
-  whole = row.map(run => run.text).join("")
-  rule = tui.display_width(whole.cut_text("│").0)
+  rule = rule_column(row)
   columns =
     row.map(run => (if run.style.underline { "~" } else { " " }).repeat(tui.row_width([run])))
   "{" ".repeat(rule)}│{columns.join("")[rule + 1..].trim_end()}"
@@ -383,7 +357,7 @@ fn check_printout(edit editor: Desk) -> Text {
   frame = editor.frame()
   screen = frame.text()
   var expected: List<Text> = [screen.lines()[0]]
-  for at, row in page_rows(frame) {
+  for at, row in styled_page_of(frame) {
     expected.push(screen.lines()[at + 1])
     if row.any(run => run.style.underline) { expected.push(underlines_of(row)) }
   }
