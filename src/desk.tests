@@ -4,6 +4,7 @@ import extra/tui { Frame }
 import ./app { App }
 import ./form_helpers { form_of }
 import ./notebook { Notebook }
+import ./read_back { beside }
 import ./view
 
 pub data Desk { state: App, session: ui.Session }
@@ -27,4 +28,10 @@ pub fn Desk.press(edit self, keys: Str) -> Text {
 
 pub fn Desk.underlined(edit self) -> List<Text> {
   @frame().runs().flat_map(row => row.filter(run => run.style.underline).map(run => run.text))
+}
+
+// The margin of a poem's one line.
+pub fn margin_alone(text: Str, lengths: Str) -> Text {
+  var editor = Desk(text, "x; {lengths}")
+  beside(editor.press(""), text)
 }

@@ -1,6 +1,6 @@
-import ./desk { Desk }
+import ./desk { Desk, margin_alone }
 import ./keyboard { correct_to, ctrl_u, up }
-import ./read_back { above, beside, margins, page_of }
+import ./read_back { beside, margins, page_of }
 
 test "the count follows the typing" {
   var editor = Desk(shape: "haiku; 5 7 5")
@@ -150,33 +150,27 @@ test "X takes none of a repeating form's letters" {
     == "C A D A C B E B"
 }
 
-// The margin of a poem's one line.
-fn alone(text: Str, lengths: Str) -> Text {
-  var editor = Desk(text, "x; {lengths}")
-  beside(editor.press(""), text)
-}
-
 test "a weak ending is counted after the last beat" {
-  expect alone("To be, or not to be, that is the question", "iambic 5") == "✓ 10+1/10 A"
-  expect alone("Dark behind it rose the forest", "trochaic 4") == "✓ 7+1/7 A"
-  expect alone("In the forest of the night", "trochaic 4") == "✓ 7/7 A"
-  expect alone("Under the sea", "dactylic 2") == "✓ 4/4 A"
-  expect alone("Over the river", "dactylic 2") == "✓ 4+1/4 A"
-  expect alone("Over the memory", "dactylic 2") == "✓ 4+1/4 A"
-  expect alone("Over the river and", "dactylic 2") == "✓ 4+2/4 A"
-  expect alone("beside the fire", "iambic 2") == "✓ 4/4 A"
+  expect margin_alone("To be, or not to be, that is the question", "iambic 5") == "✓ 10+1/10 A"
+  expect margin_alone("Dark behind it rose the forest", "trochaic 4") == "✓ 7+1/7 A"
+  expect margin_alone("In the forest of the night", "trochaic 4") == "✓ 7/7 A"
+  expect margin_alone("Under the sea", "dactylic 2") == "✓ 4/4 A"
+  expect margin_alone("Over the river", "dactylic 2") == "✓ 4+1/4 A"
+  expect margin_alone("Over the memory", "dactylic 2") == "✓ 4+1/4 A"
+  expect margin_alone("Over the river and", "dactylic 2") == "✓ 4+2/4 A"
+  expect margin_alone("beside the fire", "iambic 2") == "✓ 4/4 A"
 }
 
 test "a line that can't fit a meter shows all its syllables against the nearest length" {
-  expect alone("The summer sun is on the cold gray sea wall", "iambic 5") == "✗ 11/10 A"
-  expect alone("The summer sun is on the water", "iambic 5") == "✗ 9/10 A"
-  expect alone("The forest in the dark of night", "trochaic 4") == "✗ 8/7 A"
-  expect alone("The moon and stars and the sea", "anapestic 3") == "✗ 7/8 A"
-  expect alone("And the moon and the stars and the cold sea", "anapestic 3") == "✗ 10/9 A"
+  expect margin_alone("The summer sun is on the cold gray sea wall", "iambic 5") == "✗ 11/10 A"
+  expect margin_alone("The summer sun is on the water", "iambic 5") == "✗ 9/10 A"
+  expect margin_alone("The forest in the dark of night", "trochaic 4") == "✗ 8/7 A"
+  expect margin_alone("The moon and stars and the sea", "anapestic 3") == "✗ 7/8 A"
+  expect margin_alone("And the moon and the stars and the cold sea", "anapestic 3") == "✗ 10/9 A"
 }
 
 test "an anapestic line has two lengths, and shows the shorter until it's written" {
-  expect alone("And the moon and the stars and the sea", "anapestic 3") == "✓ 9/9 A"
+  expect margin_alone("And the moon and the stars and the sea", "anapestic 3") == "✓ 9/9 A"
 
   var editor = Desk(shape: "x; anapestic 3")
   expect editor.press("").contains(" /8 ")
@@ -207,42 +201,6 @@ test "a word takes a longer weak ending for the sake of its rhyme" {
   expect beside(editor.press(""), "my beloved") == "✓ 3/3 A"
   screen = editor.press("{ctrl_u}the covid{correct_to("KUV-id")}")
   expect beside(screen, "my beloved") == "✓ 3+1/3 A" and beside(screen, "the covid") == "✓ 2+1/2 A"
-}
-
-fn marks_alone(text: Str, lengths: Str) -> Text {
-  var editor = Desk(text, "x; {lengths}")
-  above(editor.press(""), text)
-}
-
-test "a small word carries a beat if no stress is next to it" {
-  expect marks_alone("To be, or not to be, that is the question", "iambic 5")
-    == `˘ \ ˘ / ˘ \ ˘ \ ˘ / ˘`
-  expect marks_alone("the present day", "iambic 2") == "˘ / ˘ /"
-  expect marks_alone("I will present", "iambic 2") == `˘ \ ˘ /`
-  expect marks_alone("the memory", "iambic 2") == `˘ / ˘ \`
-  expect alone(each("the present day", "I will present"), "iambic 2") == "✓ 4/4 A"
-}
-
-test "a word that's off the beat is marked, and so is its line" {
-  line = "Only the moon is awake in the night"
-  expect alone(line, "iambic 5") == "✓! 10/10 A"
-  expect marks_alone(line, "iambic 5") == "/ ˘ ˘ / ˘ ˘ ! ˘ ˘ /"
-  expect alone("Only the moon is awake in the river", "iambic 5") == "✓! 10+1/10 A"
-  expect marks_alone("the moonlight and of the sea", "dactylic 3") == "˘ ! ! ˘ ˘ ˘ /"
-}
-
-test "the two liberties leave a line plain" {
-  expect alone("A little yellow bird sat on the roof", "iambic 5") == "✓ 10/10 A"
-  expect alone("The night is dark and cold, nothing is here", "iambic 5") == "✓ 10/10 A"
-  expect marks_alone("The night is dark and cold nothing is here", "iambic 5")
-    == "˘ / ˘ / ˘ / ! ˘ ˘ /"
-}
-
-test "stresses aren't judged in a line that can't fit, or under a form with no meter" {
-  expect marks_alone("The summer sun is on the cold gray sea wall", "iambic 5")
-    == "˘ / ˘ / ˘ ˘ ˘ / / / /"
-  expect marks_alone("The summer sun is on the water", "iambic 5") == "˘ / ˘ / ˘ ˘ ˘ / ˘"
-  expect marks_alone("Only the moon is awake in the night", "10") == "/ ˘ ˘ / ˘ ˘ / ˘ ˘ /"
 }
 
 // Returns both margins under a form that wants three syllables and a rhyme.

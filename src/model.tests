@@ -1,4 +1,4 @@
-// A slow, plain account of what the margin should say, for the tests in sheet.tests. It imports
+// A slow, plain account of what the margin should say, which model_desk.tests uses. It imports
 // none of the code and has its own small dictionary, so that it shares no mistake with it.
 import ./meter_model { Foot }
 

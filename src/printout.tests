@@ -1,4 +1,9 @@
+import extra/tui { Run }
+import ./desk { Desk }
 import ./form_helpers { form_of }
+import ./model { Poem, Shape }
+import ./model_desk { Items, Steps, busy_poem, check_margins, desk_with, metered_poem, take_step }
+import ./read_back { rule_column, styled_page_of }
 
 fn printed(poem: Str, shape: Str = "free verse") -> Text {
   text(Draft(poem, form_of(shape), Map()))
@@ -77,4 +82,63 @@ test "any text prints as plain rows, with no spaces at their ends" (poem: Text) 
     expect not row.chars.any(char => char.is_unsafe_to_print())
     expect row.chars.last() is some(char) and not char.is_space()
   }
+}
+
+// The row's margin made empty, and then a tilde in each column that's underlined.
+fn underlines_of(row: [Run]) -> Text {
+  rule = rule_column(row)
+  columns =
+    row.map(run => (if run.style.underline { "~" } else { " " }).repeat(tui.row_width([run])))
+  "{" ".repeat(rule)}│{columns.join("")[rule + 1..].trim_end()}"
+}
+
+// The editor has to be wide enough that nothing wraps, with its cursor on a blank line at the end.
+fn check_printout(edit editor: Desk) -> Text {
+  frame = editor.frame()
+  screen = frame.text()
+  var expected: List<Text> = [screen.lines()[0]]
+  for at, row in styled_page_of(frame) {
+    expected.push(screen.lines()[at + 1])
+    if row.any(run => run.style.underline) { expected.push(underlines_of(row)) }
+  }
+
+  output = text(editor.state.poem)
+  expect output.lines().map(row => "{row}") == expected
+  output
+}
+
+test "a printed poem has the editor's rows and underlines, and the model's margin" (
+  items: Items,
+  shape: Shape,
+  steps: Steps,
+) {
+  var poem = Poem { items, shape, corrections: [] }
+  var editor = desk_with(poem, 100)
+  for step in steps { take_step(edit editor, edit poem, step) }
+  check_margins(check_printout(edit editor), poem)
+}
+
+test "a busy poem prints as the editor shows it" {
+  seed = each(0..24)
+  poem = if each(true, false) { metered_poem(seed) } else { busy_poem(u64(seed)) }
+  var editor = desk_with(poem, 100)
+  check_margins(check_printout(edit editor), poem)
+}
+
+test "odd characters print as the editor draws them" {
+  odd = each("\t", "\x1b[1m", "\u{ad}", "\u{301}", "\u{200b}", "\u{202e}", "\u{2028}", "👩‍🌾", "77")
+  var editor = Desk("{odd}a{odd}wake {odd} fire\n# {odd}!\n", "x; iambic 2")
+  _ = check_printout(edit editor)
+}
+
+test "a guess is marked in print in just the columns that the editor underlines" {
+  word = each("7", "77", "月", "%", "to\u{ad}ves", "to\u{2060}ves", "to\u{301}ves", "tove’s", "का")
+  before = each("", "\t", "👩‍🌾 ", "\u{200b}", "day-")
+  var editor = Desk("{before}{word}, the {word}\n# {word}\n")
+  expect check_printout(edit editor).lines().count(row => row.contains("~")) == 1
+}
+
+test "a printed margin is as wide as the editor's, which has room for the next line" {
+  var editor = Desk("day\n", "x; 1 100")
+  expect check_printout(edit editor).ends_with("\n✓   1/1    A    │ day\n")
 }

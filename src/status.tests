@@ -1,5 +1,8 @@
 import ./desk { Desk }
 import ./keyboard { correct_to, ctrl_u, left, up }
+import ./model { Poem, Shape }
+import ./model_desk { Items, busy_poem, desk_with, metered_poem }
+import ./read_back { margins, without_doubt }
 
 test "the screen says which reading makes the line fit" {
   var editor = Desk(shape: "haiku; 5 7 5")
@@ -122,4 +125,55 @@ test "under a meter, the screen says which stresses were chosen" {
 
   editor = Desk("I will present", "x; 4")
   expect editor.press("").contains("\nFits.\n")
+}
+
+// A margin's count has a question mark if there's one left when its letter's is taken out.
+fn has_doubtful_count(margin: Str) -> Bool { without_doubt(margin).0.contains("?") }
+
+fn has_doubtful_miss(margin: Str) -> Bool { margin.contains("?→") }
+
+// Compares the top row with the margin, and then the sentence with each line's.
+fn check_doubts_are_repeated(poem: Poem, columns: Int) {
+  var editor = desk_with(poem, columns)
+  screen = editor.press("")
+  shown = margins(screen)
+  measured = shown.filter(margin => margin.contains("/") and not margin.contains("/-"))
+  expect screen.lines()[0].contains(" fit?") == measured.any(margin => has_doubtful_count(margin))
+  expect screen.lines()[0].contains(" missed?") == shown.any(margin => has_doubtful_miss(margin))
+
+  off = shown.filter(margin => margin.starts_with("✓!"))
+  expect screen.lines()[0].contains(if off.is_empty() { " off" } else { " {off.size} off" })
+    == not off.is_empty()
+  expect screen.lines()[0].replace(" the beat", "").contains(" off?")
+    == off.any(margin => has_doubtful_count(margin))
+
+  while editor.state.poem.cursor().line > 0 {
+    below = editor.press(up).cut_text("──\n").1 else panic("there's no rule below the poem")
+    line = editor.state.poem.scanned.lines[editor.state.poem.cursor().line]
+    margin = if line.is_verse { shown[line.verses_before] } else { "" }
+    is_doubtful =
+      (has_doubtful_count(margin) and not margin.contains("/-")) or has_doubtful_miss(margin)
+    expect (margin, below.contains("rests on a guess")) == (margin, is_doubtful)
+    expect (margin, below.contains("Off")) == (margin, margin.starts_with("✓!"))
+  }
+}
+
+type Width = Int where 40 <= it <= 80
+
+test "the top row and the sentence have the margin's doubts, at any width" (
+  items: Items,
+  shape: Shape,
+  columns: Width,
+) {
+  check_doubts_are_repeated(Poem { items, shape, corrections: [] }, columns)
+}
+
+test "a busy poem's top row and sentence have the margin's doubts" {
+  seed = each(0..20)
+  check_doubts_are_repeated(busy_poem(u64(seed)), 40 + seed)
+}
+
+test "the top row and the sentence have the margin's doubts about the beat" {
+  seed = each(0..24)
+  check_doubts_are_repeated(metered_poem(seed), 40 + seed)
 }

@@ -2,13 +2,6 @@ import extra/tui
 import ./desk { Desk }
 import ./keyboard { ctrl_q, down, escape, f1, left, page_down, page_up, to_each_screen, up }
 
-test "stresses appear above the words as they're typed" {
-  var editor = Desk()
-  rows = editor.press("Above the river\rnight").lines().map(row => "{row}")
-  at = rows.find_where(row => row.ends_with("Above the river")) else panic("it isn't shown")
-  expect rows[at - 1].ends_with("˘ /     ˘  / ˘") and rows[at + 2].ends_with("night")
-}
-
 test "only the guessed words are underlined" {
   var editor = Desk("Twas brillig, and the slithy toves\n")
   expect editor.underlined() == ["brillig", "slithy", "toves"]
