@@ -37,6 +37,25 @@ test "putting a cut back is undone by itself" {
   expect after([ctrl_w, "ice", ctrl_y, "s{ctrl_z}{ctrl_z}"]).ends_with("beside the ice")
 }
 
+test "each cut of a run is undone by itself" {
+  var editor = Desk("the day is long")
+  _ = editor.press("{ctrl_w}{ctrl_w}{ctrl_z}")
+  expect editor.state.poem.text == "the day is "
+  _ = editor.press(ctrl_z)
+  expect editor.state.poem.text == "the day is long"
+}
+
+test "a dialog's field has a cut of its own" {
+  var editor = Desk("the day is long")
+  _ = editor.press("{ctrl_w}\t{ctrl_u}")
+  expect editor.state.dialog is some(:correction(fields)) and fields.respellings == ""
+  _ = editor.press(ctrl_y)
+  expect editor.state.dialog is some(:correction(fields)) and fields.respellings == "iz"
+  _ = editor.press(escape)
+  _ = editor.press(ctrl_y)
+  expect editor.state.poem.text == "the day is long"
+}
+
 table Cutter    | key: tui.Key | mods: tui.Mods {
   to_end        | :char('k')   | :ctrl
   to_start      | :char('u')   | :ctrl

@@ -103,6 +103,16 @@ test "a form that she replaces on purpose leaves the list" {
   expect screen.contains("3 1") and not screen.contains("2 1")
 }
 
+test "a form that she removes stays in the list if it was ever only in this poem" {
+  remove_last = "{ctrl_f}{end_key}{delete}"
+  var editor = Desk("day", "rondelet; 4 8; AB")
+  expect editor.press("{ctrl_f}e\r{pick_form("haiku")}{remove_last}").contains("rondelet")
+  expect own_forms(editor) == []
+
+  editor = Desk("day")
+  expect not editor.press("{ctrl_f}nstep\t2 1\r{pick_form("haiku")}{remove_last}").contains("step")
+}
+
 test "a form may have one of the four meters, even in the smallest window" {
   var editor = Desk("day", size: each([(80, 24), (40, 12)]))
   _ = editor.press("{ctrl_f}nhymn\t")

@@ -17,6 +17,8 @@ pub const ctrl_e = "\x05"  // go to the line's end
 pub const ctrl_f = "\x06"  // list the forms
 pub const ctrl_k = "\x0b"  // cut to the line's end
 pub const ctrl_l = "\x0c"  // draw the screen again
+pub const ctrl_n = "\x0e"  // go down
+pub const ctrl_p = "\x10"  // go up
 pub const ctrl_q = "\x11"  // quit
 pub const ctrl_r = "\x12"  // redo
 pub const ctrl_s = "\x13"  // save

@@ -4,6 +4,7 @@ import system { FakeDisk, FakeEnv, FakeLog, FakeStdin, FakeStdout }
 import unix { FakeTerminal }
 import ./form_helpers { pick_form }
 import ./keyboard { correct_to, ctrl_c, ctrl_f, ctrl_q, ctrl_z, to_each_screen }
+import ./read_back { margins }
 import ./sound
 
 with Env = FakeEnv { vars: Map.of_pairs([("XDG_DATA_HOME", "/data")]), arguments: ["poem.txt"] },
@@ -42,6 +43,15 @@ test "the terminal is put back after SIGTERM" {
 test "it says so if there's no terminal" {
   Terminal.attached = false
   expect main() == 1 and Log.lines.any(line => line.contains("can't use the terminal"))
+}
+
+test "with nowhere to look for the notebook, neither the editor nor --print starts" {
+  run_as_written()
+  Env.vars = Map()
+  if each(false, true) { Env.arguments = ["--print", "poem.txt"] }
+  Fs.files["poem.txt"] = copy "day".bytes
+  expect main() == 2 and Stdout.out.is_empty()
+  expect Log.lines == ["verse: HOME: it isn't set"]
 }
 
 test "the poem is saved however the program ends" {
@@ -224,6 +234,30 @@ test "a poem is printed with the corrections that she made in the editor" {
     ✓ 8+1/8   A    │ There once was a man from Nantucket
 
     """
+}
+
+test "printed lines rhyme as they're read" {
+  expect printed("# form: x; 3 4; AA\nmy history\nthe mystery\n") == """
+    x · 2 of 2 lines · 2 fit · 1 rhyme missed
+                  │  ˘  /  ˘
+    ✓  3/3   A    │ my history
+                  │   ˘  /  ˘ ˘
+    ✓  4/4   B →A │ the mystery
+
+    """
+}
+
+test "a cinquain has five lines, each with a length of its own" {
+  output = printed("""
+    # form: cinquain
+    the night
+    the day is long
+    the moon is in the sky
+    the night is cold beside the fire
+    and gone
+    """)
+  expect output.lines()[0] == "cinquain · 5 of 5 lines · 5 fit"
+  expect margins(output) == ["✓2/2A", "✓4/4B", "✓6/6C", "✓8/8D", "✓2/2E"]
 }
 
 test "a printed guess has tildes below it" {

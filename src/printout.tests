@@ -75,6 +75,10 @@ test "a tab is spaces, a terminal code is harmless, and spaces at the end go" {
     == ["              │      /", "   1     A    │     day", "              │ # ?[31m??"]
 }
 
+test "a guess that takes up no columns still has its row below" {
+  expect printed("\u{1160}").lines()[3..] == ["              │"]
+}
+
 test "any text prints as plain rows, with no spaces at their ends" (poem: Text) {
   output = printed(poem, each("free verse", "x; iambic 2; AA"))
   expect output.ends_with("\n")

@@ -3,7 +3,7 @@ import random
 import extra/tui
 import server/scenarios { HostProcess, becomes_true, power_loss, read_file, start_command, wait }
 import ./form_helpers { pick_form }
-import ./keyboard { correct_to, ctrl_a, ctrl_e, ctrl_f, ctrl_q, ctrl_s, f1 }
+import ./keyboard { correct_to, ctrl_a, ctrl_e, ctrl_f, ctrl_q, ctrl_s, delete, f1, up }
 import ./main as program
 
 const notebook_file = "home/.local/share/verse/notebook.json"
@@ -116,6 +116,24 @@ test "a form that only the poem has outlasts the list, and can be picked again" 
   })
 }
 
+test "a form that she removes stays in the poem that has it" with scenarios {
+  on_new_machine(() => {
+    editor = editor_of("day\n")
+    press(editor, "{ctrl_f}nstep\t2 1\r{ctrl_f}", "remove")
+    wait(2s)
+    expect (read_file(notebook_file) else "").contains("step; 2 1")
+
+    press(editor, delete, "only in this poem")
+    rows = screen(editor).lines().map(row => "{row}")
+    expect rows.find_where(row => row.contains("│ step ")) is some(at)
+      and rows[at + 1].contains("only in this poem")
+    expect not screen(editor).contains("remove")
+    wait(2s)
+    expect read_file(notebook_file) is some(saved) and not saved.contains("step")
+    expect read_file("poem") == "# form: step; 2 1\nday\n"
+  })
+}
+
 test "a poem that's replaced after her last edit isn't lost" with scenarios {
   on_new_machine(() => {
     editor = start_editor("poem")
@@ -178,6 +196,24 @@ test "an ordinary Ctrl-S saves at once, however soon after the last" with scenar
       wait(50ms)
       expect read_file("poem") == "{"la".repeat(count)}\n"
     }
+  })
+}
+
+test "Ctrl-S does nothing in a dialog" with scenarios {
+  on_new_machine(() => {
+    editor = editor_of_changed_poem()
+    press(editor, f1, "a stressed syllable")
+    editor.type_text(ctrl_s)
+    press(editor, f1, "free verse")
+    wait(2s)
+    expect read_file("poem") == both_lines and not screen(editor).contains(warning)
+  })
+}
+
+test "like any other key, Ctrl-S ends a run of Up and Down" with scenarios {
+  on_new_machine(() => {
+    editor = editor_of("silver moon\nsea\ngolden sun\n")
+    press(editor, "{up}{ctrl_s}{up}X", "silXver moon")
   })
 }
 

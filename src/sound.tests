@@ -37,6 +37,13 @@ test "fire rhymes with higher however it's counted" {
   expect rhymes("FYR", "HY-er") and rhymes("OWRZ", "FLOW-erz")
 }
 
+test "the other endings that run in do so only after their own sounds" {
+  expect rhymes("POH-um", "HOHM") and rhymes("BEE-ing", "BEENG") and rhymes("AR-unt", "ARNT")
+  expect rhymes("HEV-un", "SEVN") and rhymes("GIV-un", "DRIVN") and rhymes("EE-vun", "EEVN")
+  expect rhymes("FLO-wer", "OWR") and rhymes("POH-umz", "HOHMZ")
+  expect not rhymes("UV-un", "UVN") and not rhymes("GOH-ing", "GOHNG")
+}
+
 test "a syllable that can't be run in still counts in a rhyme" {
   expect not rhymes("LY-un", "LYN") and not rhymes("FOR-in", "BORN")
   expect not rhymes("myoo-ZEE-um", "SEEM") and not rhymes("LAY-er", "LAY")
@@ -69,6 +76,8 @@ test "a rhyme doesn't depend on how a sound was respelled" {
   expect rhymes("HEV-un", "SEH-vin") and rhymes("BURD", "WERD") and rhymes("EYE", "SKY")
   expect rhymes("BET-ter", "LET-er") and not rhymes("RICH", "SIK")
 }
+
+test "KH is taken for CH" { expect rhymes("LOKH", "WOCH") and not rhymes("LOKH", "LOK") }
 
 test "finger doesn't rhyme with singer" {
   expect not rhymes("FING-ger", "SING-er") and rhymes("FING-ger", "LING-ger")

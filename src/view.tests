@@ -1,6 +1,8 @@
 import extra/tui
 import ./desk { Desk }
-import ./keyboard { ctrl_q, down, escape, f1, left, page_down, page_up, to_each_screen, up }
+import ./keyboard {
+  ctrl_n, ctrl_p, ctrl_q, down, escape, f1, left, page_down, page_up, to_each_screen, up,
+}
 
 test "only the guessed words are underlined" {
   var editor = Desk("Twas brillig, and the slithy toves\n")
@@ -11,6 +13,12 @@ test "Up and Down keep their column across a short line" {
   var editor = Desk("silver moon\n\ngolden sun")
   _ = editor.press("{left}{left}{left}{up}{up}X{down}{down}{down}Y")
   expect editor.state.poem.text == "silver Xmoon\n\ngolden sYun"
+}
+
+test "Ctrl-P and Ctrl-N are Up and Down" {
+  var editor = Desk("the day is long\nthe night is cold\nbeside the fire")
+  _ = editor.press("{ctrl_p}{ctrl_p}!{ctrl_n}?")
+  expect editor.state.poem.text == "the day is long!\nthe night is col?d\nbeside the fire"
 }
 
 test "Up moves through the rows of a line that wraps" {
