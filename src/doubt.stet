@@ -1,36 +1,31 @@
 // Works out which rhyme letters rest on a guess. A letter is a comparison of lines, so it can rest
 // on a guess that's in another line.
-
-// How a line ends. `rhymes` has the `chosen` one, and any others that it could have taken.
-// `is_guessed` says whether they rest on a guess in the line itself.
-pub data Ending {
-  chosen: Text,
-  rhymes: List<Text>,
-  is_guessed: Bool,
-  wanted: Int?,
-  stanza: Int? = 0,
-}
+import ./form { Slot }
+import ./rhyme { LineEnd }
 
 // A rhyme in one stanza, which has no say in how the same rhyme fares in another.
 type Rhyme = (Int?, Text)
 
-fn Ending.taken(self) -> Rhyme { (@stanza, @chosen) }
-fn Ending.options(self) -> List<Rhyme> { @rhymes.map(rhyme => (@stanza, rhyme)) }
+fn chosen_rhyme(end: LineEnd) -> Rhyme { (end.slot.stanza, end.rhyme()) }
+
+fn possible_rhymes(end: LineEnd) -> List<Rhyme> {
+  (end.rhymes + end.ruled_out).map(sound => (end.slot.stanza, sound))
+}
 
 // Whether the first line to want this letter ends in a guess.
-pub spec fn is_set_by_guess(ends: [Ending], letter: Int) -> Bool {
-  ends.first_where(end => end.wanted == letter) is some(first) and first.is_guessed
+pub spec fn is_set_by_guess(ends: [LineEnd], letter: Int) -> Bool {
+  ends.first_where(end => end.slot.letter == letter) is some(first) and first.is_guessed
 }
 
 // No line is plainly passed or failed against a guess. It can still be plain that it has the rhyme
 // of a known word in its stanza that the form doesn't pair it with.
-pub spec fn covers_partners(ends: [Ending], doubts: [Bool]) -> Bool {
+pub spec fn covers_partners(ends: [LineEnd], doubts: [Bool]) -> Bool {
   doubts.size == ends.size and every at, end in ends {
-    if end.wanted is some(letter) and is_set_by_guess(ends, letter) and not doubts[at] {
+    if end.slot.letter is some(letter) and is_set_by_guess(ends, letter) and not doubts[at] {
       any other in ends {
-        other.chosen == end.chosen
-          and other.stanza == end.stanza
-          and other.wanted != letter
+        other.rhyme() == end.rhyme()
+          and other.slot.stanza == end.slot.stanza
+          and other.slot.letter != letter
           and not other.is_guessed
       }
     }
@@ -39,7 +34,7 @@ pub spec fn covers_partners(ends: [Ending], doubts: [Bool]) -> Bool {
 
 // A letter is in doubt if a guess had a say in whether its line misses, or in what its rhyme is
 // called.
-pub fn of_letters(ends: [Ending]) -> List<Bool> {
+pub fn of_letters(ends: [LineEnd]) -> List<Bool> {
   claim result.size == ends.size
   claim every at, end in ends { result[at] or not end.is_guessed }
   claim if not ends.any(end => end.is_guessed) { not result.has(true) }
@@ -50,14 +45,14 @@ pub fn of_letters(ends: [Ending]) -> List<Bool> {
   verdicts = settle(ends, unsure).verdicts
 
   // Rhymes get their letters as if the poem were one stanza.
-  whole = ends.map(end => Ending { ..end, stanza: 0 })
+  whole = ends.map(end => LineEnd { ..end, slot: Slot { ..end.slot, stanza: 0 } })
   var by_rhyme = settle(whole, unsure).by_rhyme
   for at, end in whole {
-    if unsure[at] { doubt_new(edit by_rhyme, end.options()) }
-    if not by_rhyme.has(end.taken()) { by_rhyme[end.taken()] = unsure[at] }
+    if unsure[at] { doubt_new(edit by_rhyme, possible_rhymes(end)) }
+    if not by_rhyme.has(chosen_rhyme(end)) { by_rhyme[chosen_rhyme(end)] = unsure[at] }
   }
 
-  List.filled_by(ends.size, at => unsure[at] or verdicts[at] or by_rhyme[whole[at].taken()])
+  List.filled_by(ends.size, at => unsure[at] or verdicts[at] or by_rhyme[chosen_rhyme(whole[at])])
 }
 
 // Whether it was by way of a guess that each line was passed or failed, and that each rhyme took
@@ -66,7 +61,7 @@ data Settled { verdicts: List<Bool>, by_rhyme: Map<Rhyme, Bool> }
 
 // This goes through the lines as `rhyme.misses` and `rhyme.letters` do, and notes whether each
 // rhyme and each of the form's letters was first taken by way of a guess.
-fn settle(ends: [Ending], unsure: [Bool]) -> Settled {
+fn settle(ends: [LineEnd], unsure: [Bool]) -> Settled {
   proved require unsure.size == ends.size
   proved require every at, end in ends { unsure[at] or not end.is_guessed }
   claim covers_partners(ends, result.verdicts)
@@ -79,32 +74,34 @@ fn settle(ends: [Ending], unsure: [Bool]) -> Settled {
     }
 
     invariant every line in 0..at {
-      if ends[line].wanted is some(letter) and is_set_by_guess(ends, letter) {
-        by_letter.has(letter) and (verdicts[line] or by_rhyme.get(ends[line].taken()) == false)
+      if ends[line].slot.letter is some(letter) and is_set_by_guess(ends, letter) {
+        by_letter.has(letter)
+          and (verdicts[line] or by_rhyme.get(chosen_rhyme(ends[line])) == false)
       }
     }
 
     invariant every rhyme, is_doubtful in by_rhyme {
       is_doubtful or any other in ends {
-        other.taken() == rhyme
+        chosen_rhyme(other) == rhyme
           and not other.is_guessed
-          and other.wanted is some(letter)
+          and other.slot.letter is some(letter)
           and not is_set_by_guess(ends, letter)
       }
     }
 
-    letter = end.wanted else continue
+    letter = end.slot.letter else continue
 
     // If either is taken for sure, this line settles nothing, however the guesses turn out.
-    if by_letter.get(letter) == false or (not unsure[at] and by_rhyme.get(end.taken()) == false) {
+    if by_letter.get(letter) == false
+        or (not unsure[at] and by_rhyme.get(chosen_rhyme(end)) == false) {
       continue
     }
 
-    is_doubtful = unsure[at] or by_letter.has(letter) or by_rhyme.has(end.taken())
+    is_doubtful = unsure[at] or by_letter.has(letter) or by_rhyme.has(chosen_rhyme(end))
     verdicts[at] = is_doubtful
     by_letter[letter] = is_doubtful
-    if unsure[at] { doubt_new(edit by_rhyme, end.options()) }
-    if not by_rhyme.has(end.taken()) { by_rhyme[end.taken()] = is_doubtful }
+    if unsure[at] { doubt_new(edit by_rhyme, possible_rhymes(end)) }
+    if not by_rhyme.has(chosen_rhyme(end)) { by_rhyme[chosen_rhyme(end)] = is_doubtful }
   }
 
   Settled { verdicts, by_rhyme }
@@ -121,7 +118,7 @@ fn doubt_new(edit by_rhyme: Map<Rhyme, Bool>, rhymes: [Rhyme]) {
 }
 
 // A line's sound is in doubt if it's guessed, or if a guess had a say in choosing it.
-fn of_sounds(ends: [Ending]) -> List<Bool> {
+fn of_sounds(ends: [LineEnd]) -> List<Bool> {
   claim result.size == ends.size
   claim every at, end in ends { result[at] or not end.is_guessed }
   claim if not ends.any(end => end.is_guessed) { not result.has(true) }
@@ -132,8 +129,8 @@ fn of_sounds(ends: [Ending]) -> List<Bool> {
   var guessed_rhymes = Set<Rhyme>(), guessed_letters = Set<Int>()
   for end in ends {
     if not end.is_guessed { continue }
-    guessed_rhymes.extend(end.options())
-    if end.wanted is some(letter) { guessed_letters.add(letter) }
+    guessed_rhymes.extend(possible_rhymes(end))
+    if end.slot.letter is some(letter) { guessed_letters.add(letter) }
   }
 
   // Whichever sound a line takes, others may have to make room for it, above it or below.
@@ -142,10 +139,10 @@ fn of_sounds(ends: [Ending]) -> List<Bool> {
     has_spread = false
     for at, end in ends {
       if unsure[at] or end.rhymes.size < 2 { continue }
-      if end.options().any(rhyme => guessed_rhymes.has(rhyme))
-          or (end.wanted is some(letter) and guessed_letters.has(letter)) {
+      if possible_rhymes(end).any(rhyme => guessed_rhymes.has(rhyme))
+          or (end.slot.letter is some(letter) and guessed_letters.has(letter)) {
         (unsure[at], has_spread) = (true, true)
-        guessed_rhymes.extend(end.options())
+        guessed_rhymes.extend(possible_rhymes(end))
       }
     }
   }

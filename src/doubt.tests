@@ -1,33 +1,24 @@
 // These tests try every small poem. A line's ending is written as its rhymes, a letter for each.
-import ./form { Slot }
-import ./rhyme { LineEnd }
 
 const first_spare = 9
 
 // Its rhyme is chosen later, with the rest of the poem.
-fn line_end(rhymes: Str, is_guessed: Bool, wanted: Int?) -> Ending {
-  Ending { chosen: "", rhymes: rhymes.chars.map(char => "{char}"), is_guessed, wanted }
+fn line_end(rhymes: Str, is_guessed: Bool, letter: Int?) -> LineEnd {
+  LineEnd { slot: Slot { letter }, rhymes: rhymes.chars.map(char => "{char}"), is_guessed }
 }
 
-fn chosen(ends: [Ending]) -> List<Text> {
-  picks = rhyme.choose(ends.map(end => LineEnd {
-    rhymes: end.rhymes,
-    wanted: end.wanted,
-    stanza: end.stanza,
-  }))
-
-  List.filled_by(ends.size, at => ends[at].rhymes[picks[at]])
+fn settled(take ends: List<LineEnd>) -> List<LineEnd> {
+  rhyme.choose(edit ends)
+  ends
 }
 
 // One of the form's letters, or else a spare one. Which spare letter it is says nothing, so that's
 // told by the first line that has it and ends in a known word.
 type Verdict = of_form(Int) | spare(Int?)
 
-fn letters_of(ends: [Ending]) -> List<Int> {
-  rhyme.letters(chosen(ends), ends.map(end => end.wanted), first_spare)
-}
+fn letters_of(ends: [LineEnd]) -> List<Int> { rhyme.letters(settled(ends), first_spare) }
 
-fn verdicts(ends: [Ending]) -> List<Verdict> {
+fn verdicts(ends: [LineEnd]) -> List<Verdict> {
   letters = letters_of(ends)
   known = List.filled_by(ends.size, at => at).filter(at => not ends[at].is_guessed)
   letters.map(letter => if letter < first_spare {
@@ -38,8 +29,8 @@ fn verdicts(ends: [Ending]) -> List<Verdict> {
 }
 
 // Every way that the guesses could turn out, short of making a rhyme that the form doesn't ask for.
-fn outcomes(ends: [Ending]) -> List<List<Ending>> {
-  var all: List<List<Ending>> = [copy ends]
+fn outcomes(ends: [LineEnd]) -> List<List<LineEnd>> {
+  var all: List<List<LineEnd>> = [copy ends]
   for at, end in ends {
     if not end.is_guessed { continue }
     var next = copy all
@@ -58,14 +49,13 @@ fn outcomes(ends: [Ending]) -> List<List<Ending>> {
   all
 }
 
-fn are_paired(a: Ending, b: Ending) -> Bool { a.wanted is not none and a.wanted == b.wanted }
-
-fn doubts_of(ends: [Ending]) -> List<Bool> {
-  rhymes = chosen(ends)
-  of_letters(List.filled_by(ends.size, at => Ending { ..ends[at], chosen: rhymes[at] }))
+fn are_paired(a: LineEnd, b: LineEnd) -> Bool {
+  a.slot.letter is not none and a.slot.letter == b.slot.letter
 }
 
-fn check_plain_letters_stand(ends: [Ending]) {
+fn doubts_of(ends: [LineEnd]) -> List<Bool> { of_letters(settled(ends)) }
+
+fn check_plain_letters_stand(ends: [LineEnd]) {
   doubts = doubts_of(ends)
   letters = letters_of(ends)
   for at, letter in letters {
@@ -99,7 +89,7 @@ type Sounds = a | b | c | ab | bc | ca
 type Wanted = Int where 0 <= it < 3
 type SmallPoem = List<(Sounds, Bool, Wanted?)> where it.size <= 6
 
-fn ends_of(poem: SmallPoem) -> List<Ending> {
+fn ends_of(poem: SmallPoem) -> List<LineEnd> {
   poem.map(((sounds, is_guessed, wanted)) => line_end(sounds.name, is_guessed, wanted))
 }
 
@@ -120,7 +110,7 @@ test "a guess can sway one word's sound by way of another's" {
 test "a guess can sway a word above it, which makes room for another" {
   ends =
     ends_of([(:bc, false, 0), (:ab, false, 1), (:a, true, 2), (:c, false, none), (:c, false, none)])
-  expect chosen(ends) == ["c", "b", "a", "c", "c"]
+  expect settled(ends).map(end => end.rhymes[end.chosen]) == ["c", "b", "a", "c", "c"]
   expect doubts_of(ends) == List.filled(5, true)
 }
 
@@ -130,8 +120,11 @@ test "in a later stanza, a line with no question mark stays missed or met" (
   second: SmallPoem,
 ) {
   before = ends_of(first)
-  stanza = ends_of(second)
-    .map(end => Ending { ..end, wanted: end.wanted.map(letter => letter + 3), stanza: 1 })
+  stanza = ends_of(second).map(end => LineEnd {
+    ..end,
+    slot: Slot { letter: end.slot.letter.map(letter => letter + 3), stanza: 1 },
+  })
+
   doubts = doubts_of(before + stanza)
   shown = misses_of(before + stanza)
   for outcome in outcomes(stanza) {
@@ -141,6 +134,4 @@ test "in a later stanza, a line with no question mark stays missed or met" (
   }
 }
 
-fn misses_of(ends: [Ending]) -> List<Bool> {
-  rhyme.misses(chosen(ends), ends.map(end => Slot { letter: end.wanted, stanza: end.stanza }))
-}
+fn misses_of(ends: [LineEnd]) -> List<Bool> { rhyme.misses(settled(ends)) }

@@ -3,18 +3,29 @@
 // A miss is a matter of one stanza.
 import ./form { Slot }
 
-// The rhymes that a line could end on, and the letter that the form wants there.
-pub data LineEnd { rhymes: List<Text>, wanted: Int?, stanza: Int? = 0 } where rhymes.size > 0
+// How a line ends, and its place in the form. It could end on any of its `rhymes`, and `chosen` is
+// the position of the one that it does. `is_guessed` says whether they rest on a guess in the line
+// itself. If so, it might yet have one of those that the guess has `ruled_out`.
+pub data LineEnd {
+  slot: Slot,
+  rhymes: List<Text>,
+  chosen: Size = 0,
+  is_guessed: Bool = false,
+  ruled_out: List<Text> = [],
+} where chosen < rhymes.size
 
-// Returns the position of the rhyme that each line should end on. Each stanza chooses by itself,
-// or else a word in one could cause a miss in another.
-pub fn choose(ends: [LineEnd]) -> List<Size> {
-  var picks = List.filled(ends.size, Size(0))
-  for _, lines in List.filled_by(ends.size, at => at).group_by(at => ends[at].stanza) {
-    for index, pick in choose_in_stanza(lines.map(at => ends[at])) { picks[lines[index]] = pick }
+pub fn LineEnd.rhyme(self) -> Str { @rhymes[@chosen] }
+
+// Settles which rhyme each line ends on. Each stanza chooses by itself, or else a word in one could
+// cause a miss in another.
+pub fn choose(edit ends: List<LineEnd>) {
+  claim ends.size == (old ends).size
+  claim every at, end in ends { end == LineEnd { ..(old ends)[at], chosen: end.chosen } }
+
+  for _, lines in List.filled_by(ends.size, at => at).group_by(at => ends[at].slot.stanza) {
+    picks = choose_in_stanza(lines.map(at => ends[at]))
+    for index, at in lines { ends[at].chosen = picks[index] }
   }
-
-  picks
 }
 
 // A line takes the rhyme that most lines with the same wanted letter could share, then the one
@@ -24,7 +35,7 @@ fn choose_in_stanza(ends: [LineEnd]) -> List<Size> {
   var by_letter = Map<(Int?, Text), Tally>(), in_stanza = Map<Text, Int>()
   for end in ends {
     for rhyme in end.rhymes {
-      by_letter.get_or_insert((end.wanted, rhyme), Tally { order: by_letter.size }).lines += 1
+      by_letter.get_or_insert((end.slot.letter, rhyme), Tally { order: by_letter.size }).lines += 1
       in_stanza.increment(rhyme)
     }
   }
@@ -32,10 +43,10 @@ fn choose_in_stanza(ends: [LineEnd]) -> List<Size> {
   // A letter's options are the most shared rhymes of the first line that wants it.
   var options = Map<Int, List<Text>>()
   for end in ends {
-    if end.wanted is some(letter) and not options.has(letter) {
-      most = end.rhymes.map(rhyme => by_letter[(end.wanted, rhyme)].lines).max()
+    if end.slot.letter is some(letter) and not options.has(letter) {
+      most = end.rhymes.map(rhyme => by_letter[(end.slot.letter, rhyme)].lines).max()
       options[letter] = end.rhymes
-        .filter(rhyme => most == by_letter[(end.wanted, rhyme)].lines)
+        .filter(rhyme => most == by_letter[(end.slot.letter, rhyme)].lines)
         .sorted_by(rhyme => in_stanza[rhyme])
     }
   }
@@ -48,9 +59,9 @@ fn choose_in_stanza(ends: [LineEnd]) -> List<Size> {
 
   ends.map(
     end => end.rhymes.find_min_by(rhyme => {
-      tally = by_letter[(end.wanted, rhyme)]
-      holder = if end.wanted is none { none } else { kept_for.get(rhyme) }
-      (-tally.lines, holder != end.wanted, holder is not none, in_stanza[rhyme], tally.order)
+      tally = by_letter[(end.slot.letter, rhyme)]
+      holder = if end.slot.letter is none { none } else { kept_for.get(rhyme) }
+      (-tally.lines, holder != end.slot.letter, holder is not none, in_stanza[rhyme], tally.order)
     }) else panic("a line has no rhyme")
   )
 }
@@ -89,58 +100,60 @@ pub spec fn clash(a: Slot, b: Slot, do_rhyme: Bool) -> Bool {
     and (a.letter == b.letter) != do_rhyme
 }
 
-// Says of each line whether it misses its rhyme. The first line that can sets each of the form's
-// letters, and the rest are judged against it.
-pub fn misses(rhymes: [Text], slots: [Slot]) -> List<Bool> {
-  require slots.size == rhymes.size
-  claim result.size == slots.size
-  claim every at, slot in slots {
-    result[at] == any above in 0..at {
-      not result[above] and clash(slots[above], slot, rhymes[above] == rhymes[at])
+// Each line that's been judged is missed exactly when it clashes with one above it that isn't.
+pub spec fn blames_clashes(ends: [LineEnd], missed: [Bool]) -> Bool {
+  missed.size <= ends.size and every at in 0..missed.size {
+    missed[at] == any above in 0..at {
+      not missed[above]
+        and clash(ends[above].slot, ends[at].slot, ends[above].rhyme() == ends[at].rhyme())
     }
   }
+}
+
+// Says of each line whether it misses its rhyme. The first line that can sets each of the form's
+// letters, and the rest are judged against it.
+pub fn misses(ends: [LineEnd]) -> List<Bool> {
+  claim result.size == ends.size
+  claim blames_clashes(ends, result)
 
   // The lines that have met their rhymes, by their stanzas and their letters or rhymes.
   var by_letter = Map<(Int?, Int), Size>(), by_rhyme = Map<(Int?, Text), Size>()
   var missed = List<Bool>()
-  for at, slot in slots {
-    invariant missed.size == at
+  for at, end in ends {
+    invariant missed.size == at and blames_clashes(ends, missed)
     invariant every key, line in by_letter {
-      line < at and not missed[line] and slots[line].stanza == key.0 and slots[line].letter == key.1
+      line < at
+        and not missed[line]
+        and ends[line].slot.stanza == key.0
+        and ends[line].slot.letter == key.1
     }
 
     invariant every key, line in by_rhyme {
       line < at
         and not missed[line]
-        and slots[line].letter is not none
-        and slots[line].stanza == key.0
-        and rhymes[line] == key.1
+        and ends[line].slot.letter is not none
+        and ends[line].slot.stanza == key.0
+        and ends[line].rhyme() == key.1
     }
 
     invariant every line in 0..at {
-      if slots[line].letter is some(letter) and not missed[line] {
-        by_letter.get((slots[line].stanza, letter)) is some(a)
-          and rhymes[a] == rhymes[line]
-          and by_rhyme.get((slots[line].stanza, rhymes[line])) is some(b)
-          and slots[b].letter == letter
+      if ends[line].slot.letter is some(letter) and not missed[line] {
+        by_letter.get((ends[line].slot.stanza, letter)) is some(a)
+          and ends[a].rhyme() == ends[line].rhyme()
+          and by_rhyme.get((ends[line].slot.stanza, ends[line].rhyme())) is some(b)
+          and ends[b].slot.letter == letter
       }
     }
 
-    invariant every line in 0..at {
-      missed[line] == any above in 0..line {
-        not missed[above] and clash(slots[above], slots[line], rhymes[above] == rhymes[line])
-      }
-    }
-
-    letter = slot.letter else {
+    letter = end.slot.letter else {
       missed.push(false)
       continue
     }
 
-    place = (slot.stanza, letter)
-    sound = (slot.stanza, rhymes[at])
-    is_missed = (by_letter.get(place) is some(partner) and rhymes[partner] != rhymes[at])
-      or (by_rhyme.get(sound) is some(rival) and slots[rival].letter != letter)
+    place = (end.slot.stanza, letter)
+    sound = (end.slot.stanza, end.rhyme())
+    is_missed = (by_letter.get(place) is some(partner) and ends[partner].rhyme() != end.rhyme())
+      or (by_rhyme.get(sound) is some(rival) and ends[rival].slot.letter != letter)
     missed.push(is_missed)
     if not is_missed { (by_letter[place], by_rhyme[sound]) = (at, at) }
   }
@@ -165,53 +178,59 @@ fn Lettering.offer(edit self, rhyme: Str, letter: Int) {
 }
 
 // Of the lines that the pattern covers, two rhyme exactly when it gives them the same letter.
-pub spec fn follows_pattern(rhymes: [Text], wanted: [Int?]) -> Bool {
-  rhymes.size == wanted.size and every a in 0..rhymes.size {
-    every b in 0..rhymes.size {
-      wanted[a] is none or wanted[b] is none or (wanted[a] == wanted[b]) == (rhymes[a] == rhymes[b])
+pub spec fn follows_pattern(ends: [LineEnd]) -> Bool {
+  every a in ends {
+    every b in ends {
+      a.slot.letter is none
+        or b.slot.letter is none
+        or (a.slot.letter == b.slot.letter) == (a.rhyme() == b.rhyme())
     }
   }
 }
 
 // Each of the form's letters goes to the first new rhyme on a line that wants it. Other rhymes get
 // spare letters, from `first_spare` or after the form's.
-pub fn letters(rhymes: [Text], wanted: [Int?], first_spare: Int) -> List<Int> {
-  require wanted.size == rhymes.size
-  claim result.size == rhymes.size
-  claim every a in 0..rhymes.size {
-    every b in 0..rhymes.size { (result[a] == result[b]) == (rhymes[a] == rhymes[b]) }
+pub fn letters(ends: [LineEnd], first_spare: Int) -> List<Int> {
+  claim result.size == ends.size
+  claim every a in 0..ends.size {
+    every b in 0..ends.size {
+      (result[a] == result[b]) == (ends[a].rhyme() == ends[b].rhyme())
+    }
   }
 
   // A poem that rhymes just as the form asks, with new rhymes throughout, gets the form's letters.
-  claim if follows_pattern(rhymes, wanted) {
-    every at in 0..rhymes.size { wanted[at] is none or wanted[at] == result[at] }
+  claim if follows_pattern(ends) {
+    every at, end in ends { end.slot.letter is none or end.slot.letter == result[at] }
   }
 
   var lettering = Lettering { next_spare: first_spare }
-  for at, rhyme in rhymes {
+  for at, end in ends {
     invariant every given, letter in lettering.letters {
-      any line in 0..at { rhymes[line] == given and wanted[line] == letter }
-    }
-
-    invariant every letter in lettering.used {
-      any line in 0..at { wanted[line] == letter }
-    }
-
-    invariant if follows_pattern(rhymes, wanted) {
-      every line in 0..at {
-        wanted[line] is none or lettering.letters.get(rhymes[line]) == wanted[line]
+      any line in 0..at {
+        ends[line].rhyme() == given and ends[line].slot.letter == letter
       }
     }
 
-    if wanted[at] is some(letter) { lettering.offer(rhyme, letter) }
+    invariant every letter in lettering.used {
+      any line in 0..at { ends[line].slot.letter == letter }
+    }
+
+    invariant if follows_pattern(ends) {
+      every line in 0..at {
+        ends[line].slot.letter is none
+          or lettering.letters.get(ends[line].rhyme()) == ends[line].slot.letter
+      }
+    }
+
+    if end.slot.letter is some(letter) { lettering.offer(end.rhyme(), letter) }
   }
 
   spec of_form = lettering.letters
-  for rhyme in rhymes {
+  for end in ends {
     invariant every given, letter in of_form { lettering.letters.get(given) == letter }
 
-    lettering.offer(rhyme, lettering.next_spare)
+    lettering.offer(end.rhyme(), lettering.next_spare)
   }
 
-  rhymes.map(rhyme => lettering.letters[rhyme])
+  ends.map(end => lettering.letters[end.rhyme()])
 }

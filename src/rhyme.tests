@@ -3,27 +3,27 @@ type Sounds = a | b | c | ab | ba | bc | ca | cd | abc
 type Wanted = Int where 0 <= it < 4
 type SmallPoem = List<(Sounds, Wanted?)> where it.size <= 7
 
-fn is_met(rhymes: [Text], ends: [LineEnd]) -> Bool {
-  wanted = ends.map(end => end.wanted)
-  given = letters(rhymes, wanted, 9)
-  every at, letter in wanted { letter is none or letter == given[at] }
+fn is_met(ends: [LineEnd]) -> Bool {
+  given = letters(ends, 9)
+  every at, end in ends { end.slot.letter is none or end.slot.letter == given[at] }
 }
 
 // Tries every combination of the lines' sounds.
 fn check_pattern_is_met_if_it_can_be(poem: SmallPoem) {
-  ends = poem.map(((sounds, wanted)) => LineEnd {
+  var ends = poem.map(((sounds, letter)) => LineEnd {
+    slot: Slot { letter },
     rhymes: sounds.name.chars.map(char => "{char}"),
-    wanted,
   })
 
-  var all: List<List<Text>> = [[]]
+  var all: List<List<LineEnd>> = [[]]
   for end in ends {
-    all = all.flat_map(start => end.rhymes.map(rhyme => start + [rhyme]))
+    all = all.flat_map(
+      start => end.rhymes.map(rhyme => start + [LineEnd { ..end, rhymes: [rhyme] }])
+    )
   }
 
-  picks = choose(ends)
-  chosen = List.filled_by(ends.size, at => ends[at].rhymes[picks[at]])
-  expect (poem, is_met(chosen, ends)) == (poem, all.any(rhymes => is_met(rhymes, ends)))
+  choose(edit ends)
+  expect (poem, is_met(ends)) == (poem, all.any(combination => is_met(combination)))
 }
 
 test "four lines meet their pattern whenever some choice of their sounds would" {

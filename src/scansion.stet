@@ -1,6 +1,6 @@
 // Measures a whole poem against its form.
 import ./beat { Beats }
-import ./doubt { Ending }
+import ./doubt
 import ./fit { Reading, is_reading, total }
 import ./form { Form, Slot }
 import ./lexicon { Corrections }
@@ -144,43 +144,69 @@ pub fn scan(poem: Str, shape: Form, corrections: Corrections) -> Scansion {
 
   claim doubts_guesses(result.verses) and doubts_partners(result.verses)
 
-  var lines = List<TextLine>(), slots = List<Slot>(), choices = List<List<Line>>(), start: Size = 0
+  var lines = List<TextLine>(), unrhymed = List<Unrhymed>(), start: Size = 0
   for text in poem.split('\n') {
-    invariant choices.size == slots.size and is_numbered(lines, slots.size)
-    invariant every at, slot in slots { slot == shape.slot(at) }
-    invariant every at, ways in choices {
-      every way in ways {
-        way.target == slots[at].length and way.meter == slots[at].meter
+    invariant is_numbered(lines, unrhymed.size)
+    invariant every at, verse in unrhymed {
+      verse.slot == shape.slot(at) and every way in verse.choices {
+        way.target == verse.slot.length and way.meter == verse.slot.meter
       }
     }
 
     invariant every each in lines {
       if each.is_verse {
-        every way in choices[each.verses_before] {
+        every way in unrhymed[each.verses_before].choices {
           way.words == lexicon.words_in(corrections, each.text)
         }
       }
     }
 
     words = if is_note(text) { [] } else { lexicon.words_in(corrections, text) }
-    lines.push(TextLine { text, start, verses_before: slots.size, is_verse: words.size > 0 })
+    lines.push(TextLine { text, start, verses_before: unrhymed.size, is_verse: words.size > 0 })
     start += text.size + 1
     if words.size > 0 {
-      slot = shape.slot(slots.size)
-      slots.push(slot)
-      choices.push(Line(words, slot.length, slot.meter).rhyme_choices())
+      slot = shape.slot(unrhymed.size)
+      unrhymed.push(Unrhymed {
+        slot,
+        choices: Line(words, slot.length, slot.meter).rhyme_choices(),
+      })
     }
   }
 
-  (verses, cues) = with_rhymes(choices, slots, shape)
+  (verses, cues) = with_rhymes(unrhymed, shape)
   Scansion { lines, verses, cues }
 }
 
+// A line of verse before its rhyme is settled, with a reading for each rhyme that it could end on.
+data Unrhymed { slot: Slot, choices: List<Line> }
+
+fn Unrhymed.end(self) -> LineEnd {
+  claim result.slot == @slot and result.rhymes == @choices.map(choice => choice.rhyme())
+  claim result.is_guessed == @choices[0].is_rhyme_guessed()
+
+  // The choices have the same words, so any of them can say what rests on a guess.
+  usual = @choices[0]
+  var end = LineEnd { slot: @slot, rhymes: @choices.map(choice => choice.rhyme()) }
+  if usual.is_rhyme_guessed() {
+    all = usual.last_word().entry.pronunciations.map(way => way.rhyme())
+    end.ruled_out = all.filter(sound => not end.rhymes.has(sound))
+    end.is_guessed = true
+  }
+
+  end
+}
+
 // Settles on one reading of each line, and letters them.
-fn with_rhymes(choices: [List<Line>], slots: [Slot], shape: Form) -> (List<Verse>, Cues) {
-  proved require choices.size == slots.size
-  claim result.0.size == slots.size
-  claim every at, verse in result.0 { verse.slot == slots[at] and choices[at].has(verse.line) }
+fn with_rhymes(lines: [Unrhymed], shape: Form) -> (List<Verse>, Cues) {
+  proved require every each in lines {
+    every choice in each.choices { choice.words == each.choices[0].words }
+  }
+
+  claim result.0.size == lines.size
+  claim every at, verse in result.0 {
+    verse.slot == lines[at].slot and lines[at].choices.has(verse.line)
+  }
+
   claim every a in result.0 {
     every b in result.0 { (a.letter == b.letter) == (a.line.rhyme() == b.line.rhyme()) }
   }
@@ -195,30 +221,17 @@ fn with_rhymes(choices: [List<Line>], slots: [Slot], shape: Form) -> (List<Verse
   claim doubts_guesses(result.0)
   claim doubts_partners(result.0)
 
-  wanted = slots.map(slot => slot.letter)
-  ends = List.filled_by(slots.size, at => LineEnd {
-    rhymes: choices[at].map(choice => choice.rhyme()),
-    wanted: wanted[at],
-    stanza: slots[at].stanza,
-  })
-
-  picks = rhyme.choose(ends)
-  chosen = List.filled_by(slots.size, at => choices[at][picks[at]])
-  rhymes = chosen.map(choice => choice.rhyme())
-
-  // A stray rhyme mustn't take a letter that the form has a use for.
-  reserved = (shape.letters() + wanted).filter_map(letter => letter)
-  first_spare = reserved.max().map(last => last + 1) else 0
-  letters = rhyme.letters(rhymes, wanted, first_spare)
-  endings = List.filled_by(slots.size, at => ending(chosen[at], ends[at], rhymes[at]))
-  doubts = doubt.of_letters(endings)
-  missed = rhyme.misses(rhymes, slots)
-  cues = cues_of(wanted, letters, missed, doubts)
-  verses = List.filled_by(slots.size, at => {
-    arrow = if missed[at] { cue_in(cues, slots[at]) } else { none }
+  var ends = lines.map(each => each.end())
+  rhyme.choose(edit ends)
+  letters = rhyme.letters(ends, first_spare_letter(ends, shape))
+  missed = rhyme.misses(ends)
+  doubts = doubt.of_letters(ends)
+  cues = cues_of(ends, letters, missed, doubts)
+  verses = List.filled_by(ends.size, at => {
+    arrow = if missed[at] { cue_in(cues, ends[at].slot) } else { none }
     Verse {
-      line: chosen[at],
-      slot: slots[at],
+      line: lines[at].choices[ends[at].chosen],
+      slot: ends[at].slot,
       letter: letters[at],
       letter_is_guessed: doubts[at] or arrow?.is_guessed == true,
       missed_letter: arrow?.letter,
@@ -226,30 +239,36 @@ fn with_rhymes(choices: [List<Line>], slots: [Slot], shape: Form) -> (List<Verse
   })
 
   prove every at, verse in verses {
-    endings[at].wanted == verse.slot.letter
-      and endings[at].stanza == verse.slot.stanza
-      and endings[at].chosen == rhymes[at]
-      and (endings[at].is_guessed or not ends_in_guess(verse))
+    ends[at].rhyme() == verse.line.rhyme() and (ends[at].is_guessed or not ends_in_guess(verse))
   }
 
   prove every verse in verses {
     if verse.slot.letter is some(letter)
         and verses.first_where(each => each.slot.letter == verse.slot.letter) is some(first)
         and ends_in_guess(first) {
-      doubt.is_set_by_guess(endings, letter)
+      doubt.is_set_by_guess(ends, letter)
     }
   }
 
   (verses, cues)
 }
 
+// A stray rhyme mustn't take a letter that the form has a use for.
+fn first_spare_letter(ends: [LineEnd], shape: Form) -> Int {
+  reserved = (shape.letters() + ends.map(end => end.slot.letter)).filter_map(letter => letter)
+  reserved.max().map(last => last + 1) else 0
+}
+
 // Each stanza has letters of its own in the form, so the first line to meet one has set it.
-fn cues_of(wanted: [Int?], letters: [Int], missed: [Bool], doubts: [Bool]) -> Cues {
+fn cues_of(ends: [LineEnd], letters: [Int], missed: [Bool], doubts: [Bool]) -> Cues {
   claim every _, cue in result { doubts.has(true) or not cue.is_guessed }
 
   var cues = Map<Int, Cue>()
   for at, letter in letters {
-    if wanted[at] is some(own) and own != letter and not missed[at] and not cues.has(own) {
+    if ends[at].slot.letter is some(own)
+        and own != letter
+        and not missed[at]
+        and not cues.has(own) {
       cues[own] = Cue { letter, is_guessed: doubts[at] }
     }
   }
@@ -262,15 +281,6 @@ fn cue_in(cues: Cues, slot: Slot) -> Cue? {
 }
 
 pub fn Scansion.cue_for(self, slot: Slot) -> Cue? { cue_in(@cues, slot) }
-
-fn ending(measured: Line, end: LineEnd, chosen: Str) -> Ending {
-  is_guessed = measured.is_rhyme_guessed()
-
-  // A rhyme that's ruled out by a guessed count or stress isn't ruled out for sure.
-  ways = measured.last_word().entry.pronunciations
-  rhymes = if is_guessed { ways.map(way => way.rhyme()) } else { end.rhymes }
-  Ending { chosen, rhymes, is_guessed, wanted: end.wanted, stanza: end.stanza }
-}
 
 pub fn Verse.breaks_pattern(self) -> Bool { @missed_letter is not none }
 
