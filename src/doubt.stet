@@ -17,6 +17,11 @@ pub spec fn is_set_by_guess(ends: [LineEnd], letter: Int) -> Bool {
   ends.first_where(end => end.slot.letter == letter) is some(first) and first.is_guessed
 }
 
+// Each line that ends in a guess is in doubt.
+pub spec fn covers_guesses(ends: [LineEnd], doubts: [Bool]) -> Bool {
+  doubts.size == ends.size and every at, end in ends { doubts[at] or not end.is_guessed }
+}
+
 // No line is plainly passed or failed against a guess. It can still be plain that it has the rhyme
 // of a known word in its stanza that the form doesn't pair it with.
 pub spec fn covers_partners(ends: [LineEnd], doubts: [Bool]) -> Bool {
@@ -32,57 +37,65 @@ pub spec fn covers_partners(ends: [LineEnd], doubts: [Bool]) -> Bool {
   }
 }
 
-// A letter is in doubt if a guess had a say in whether its line misses, or in what its rhyme is
-// called.
+// A letter is in doubt if a guess had a say in its line's sound, in whether that line misses, or in
+// what its rhyme is called.
 pub fn of_letters(ends: [LineEnd]) -> List<Bool> {
-  claim result.size == ends.size
-  claim every at, end in ends { result[at] or not end.is_guessed }
+  claim covers_guesses(ends, result)
   claim if not ends.any(end => end.is_guessed) { not result.has(true) }
   claim covers_partners(ends, result)
 
-  unsure = of_sounds(ends)
-  if not unsure.has(true) { return unsure }
-  verdicts = settle(ends, unsure).verdicts
-
-  // Rhymes get their letters as if the poem were one stanza.
-  whole = ends.map(end => LineEnd { ..end, slot: Slot { ..end.slot, stanza: 0 } })
-  var by_rhyme = settle(whole, unsure).by_rhyme
-  for at, end in whole {
-    if unsure[at] { doubt_new(edit by_rhyme, possible_rhymes(end)) }
-    if not by_rhyme.has(chosen_rhyme(end)) { by_rhyme[chosen_rhyme(end)] = unsure[at] }
-  }
-
-  List.filled_by(ends.size, at => unsure[at] or verdicts[at] or by_rhyme[chosen_rhyme(whole[at])])
+  sound_doubts = of_sounds(ends)
+  if not sound_doubts.has(true) { return sound_doubts }
+  miss_doubts = follow_pattern(ends, sound_doubts).miss_doubts
+  name_doubts = of_names(ends, sound_doubts)
+  List.filled_by(ends.size, at => sound_doubts[at] or miss_doubts[at] or name_doubts[at])
 }
 
-// Whether it was by way of a guess that each line was passed or failed, and that each rhyme took
-// one of the form's letters.
-data Settled { verdicts: List<Bool>, by_rhyme: Map<Rhyme, Bool> }
+// Says of each line whether a guess had a say in which letter its rhyme is called by.
+fn of_names(ends: [LineEnd], sound_doubts: [Bool]) -> List<Bool> {
+  proved require covers_guesses(ends, sound_doubts)
 
-// This goes through the lines as `rhyme.misses` and `rhyme.letters` do, and notes whether each
-// rhyme and each of the form's letters was first taken by way of a guess.
-fn settle(ends: [LineEnd], unsure: [Bool]) -> Settled {
-  proved require unsure.size == ends.size
-  proved require every at, end in ends { unsure[at] or not end.is_guessed }
-  claim covers_partners(ends, result.verdicts)
+  // Rhymes get their letters as if the poem were one stanza: first the form's, and then spare ones.
+  whole = ends.map(end => LineEnd { ..end, slot: Slot { ..end.slot, stanza: 0 } })
+  var taken_rhymes = follow_pattern(whole, sound_doubts).taken_rhymes
+  for at, end in whole {
+    take_rhymes(edit taken_rhymes, end, sound_doubts[at], :for_sure)
+  }
 
-  var verdicts = copy unsure, by_rhyme = Map<Rhyme, Bool>(), by_letter = Map<Int, Bool>()
+  whole.map(end => taken_rhymes[chosen_rhyme(end)] is :by_guess)
+}
+
+// How a rhyme got its letter, or one of the form's letters got its rhyme. One that's still free
+// isn't in the map.
+type Taken = for_sure | by_guess
+
+// `miss_doubts` says of each line whether a guess had a say in whether it misses.
+data Followed { miss_doubts: List<Bool>, taken_rhymes: Map<Rhyme, Taken> }
+
+// This goes through the lines as `rhyme.misses` and `rhyme.letters` do, and notes how each rhyme
+// and each of the form's letters was first taken.
+fn follow_pattern(ends: [LineEnd], sound_doubts: [Bool]) -> Followed {
+  proved require covers_guesses(ends, sound_doubts)
+  claim covers_partners(ends, result.miss_doubts)
+
+  var miss_doubts = copy sound_doubts
+  var taken_rhymes = Map<Rhyme, Taken>(), taken_letters = Map<Int, Taken>()
   for at, end in ends {
-    invariant verdicts.size == ends.size
-    invariant every letter, is_doubtful in by_letter {
-      is_doubtful or not is_set_by_guess(ends, letter)
+    invariant miss_doubts.size == ends.size
+    invariant every letter, how in taken_letters {
+      how is :by_guess or not is_set_by_guess(ends, letter)
     }
 
     invariant every line in 0..at {
       if ends[line].slot.letter is some(letter) and is_set_by_guess(ends, letter) {
-        by_letter.has(letter)
-          and (verdicts[line] or by_rhyme.get(chosen_rhyme(ends[line])) == false)
+        taken_letters.has(letter)
+          and (miss_doubts[line] or taken_rhymes.get(chosen_rhyme(ends[line])) is some(:for_sure))
       }
     }
 
-    invariant every rhyme, is_doubtful in by_rhyme {
-      is_doubtful or any other in ends {
-        chosen_rhyme(other) == rhyme
+    invariant every sound, how in taken_rhymes {
+      how is :by_guess or any other in ends {
+        chosen_rhyme(other) == sound
           and not other.is_guessed
           and other.slot.letter is some(letter)
           and not is_set_by_guess(ends, letter)
@@ -90,41 +103,45 @@ fn settle(ends: [LineEnd], unsure: [Bool]) -> Settled {
     }
 
     letter = end.slot.letter else continue
+    (letter_taken, rhyme_taken) = (taken_letters.get(letter), taken_rhymes.get(chosen_rhyme(end)))
 
     // If either is taken for sure, this line settles nothing, however the guesses turn out.
-    if by_letter.get(letter) == false
-        or (not unsure[at] and by_rhyme.get(chosen_rhyme(end)) == false) {
-      continue
-    }
+    if letter_taken is some(:for_sure) { continue }
+    if rhyme_taken is some(:for_sure) and not sound_doubts[at] { continue }
 
-    is_doubtful = unsure[at] or by_letter.has(letter) or by_rhyme.has(chosen_rhyme(end))
-    verdicts[at] = is_doubtful
-    by_letter[letter] = is_doubtful
-    if unsure[at] { doubt_new(edit by_rhyme, possible_rhymes(end)) }
-    if not by_rhyme.has(chosen_rhyme(end)) { by_rhyme[chosen_rhyme(end)] = is_doubtful }
+    miss_doubts[at] = sound_doubts[at] or letter_taken is not none or rhyme_taken is not none
+    how: Taken = if miss_doubts[at] { :by_guess } else { :for_sure }
+    taken_letters[letter] = how
+    take_rhymes(edit taken_rhymes, end, sound_doubts[at], how)
   }
 
-  Settled { verdicts, by_rhyme }
+  Followed { miss_doubts, taken_rhymes }
 }
 
-// A line whose sound is in doubt might take any of its rhymes, and not just the chosen one.
-fn doubt_new(edit by_rhyme: Map<Rhyme, Bool>, rhymes: [Rhyme]) {
-  claim every rhyme, was in old by_rhyme { by_rhyme.get(rhyme) == was }
-  claim every rhyme, is_doubtful in by_rhyme { is_doubtful or (old by_rhyme).has(rhyme) }
+// Takes the line's rhyme, if it's free. A line whose sound is in doubt might take any of its
+// rhymes, and so takes them all by a guess.
+fn take_rhymes(edit taken: Map<Rhyme, Taken>, end: LineEnd, is_sound_doubted: Bool, how: Taken) {
+  claim every sound, was in old taken { taken.get(sound) == was }
+  claim every sound, now in taken {
+    now is :by_guess
+      or (old taken).has(sound)
+      or (sound == chosen_rhyme(end) and how is :for_sure and not is_sound_doubted)
+  }
 
-  for rhyme in rhymes {
-    if not by_rhyme.has(rhyme) { by_rhyme[rhyme] = true }
+  if is_sound_doubted {
+    for sound in possible_rhymes(end) { _ = taken.get_or_insert(sound, :by_guess) }
+  } else {
+    _ = taken.get_or_insert(chosen_rhyme(end), how)
   }
 }
 
 // A line's sound is in doubt if it's guessed, or if a guess had a say in choosing it.
 fn of_sounds(ends: [LineEnd]) -> List<Bool> {
-  claim result.size == ends.size
-  claim every at, end in ends { result[at] or not end.is_guessed }
+  claim covers_guesses(ends, result)
   claim if not ends.any(end => end.is_guessed) { not result.has(true) }
 
-  var unsure = ends.map(end => end.is_guessed)
-  if not unsure.has(true) { return unsure }
+  var doubts = ends.map(end => end.is_guessed)
+  if not doubts.has(true) { return doubts }
 
   var guessed_rhymes = Set<Rhyme>(), guessed_letters = Set<Int>()
   for end in ends {
@@ -138,14 +155,14 @@ fn of_sounds(ends: [LineEnd]) -> List<Bool> {
   while has_spread {
     has_spread = false
     for at, end in ends {
-      if unsure[at] or end.rhymes.size < 2 { continue }
-      if possible_rhymes(end).any(rhyme => guessed_rhymes.has(rhyme))
+      if doubts[at] or end.rhymes.size < 2 { continue }
+      if possible_rhymes(end).any(sound => guessed_rhymes.has(sound))
           or (end.slot.letter is some(letter) and guessed_letters.has(letter)) {
-        (unsure[at], has_spread) = (true, true)
+        (doubts[at], has_spread) = (true, true)
         guessed_rhymes.extend(possible_rhymes(end))
       }
     }
   }
 
-  unsure
+  doubts
 }
