@@ -6,13 +6,15 @@ import ./lexicon { Source }
 import ./notebook { Change, Notebook }
 import ./sheet { Sheet }
 
-// `warnings` say what couldn't be saved, and `unsaved` has the changes that aren't yet in the
-// notebook's file. `kept_forms` are those that the poem has had while nothing else had them.
+// `warnings` say what the last save couldn't do, and it `has_conflict` if it found that something
+// else had changed the poem's file. `unsaved` has the changes that aren't yet in the notebook's
+// file. `kept_forms` are those that the poem has had while nothing else had them.
 pub type App {
   pub readonly poem: Draft,
   pub page: Sheet = Sheet(),
   pub dialog: Dialog? = none,
   pub warnings: List<Text> = [],
+  pub has_conflict: Bool = false,
   pub readonly book: Notebook,
   pub readonly unsaved: List<Change> = [],
   kept_forms: List<Form> = [],

@@ -12,7 +12,7 @@ const time_to_read = 1s
 // A shorter wait than this may time out even though there are keys to read.
 const lull = 20ms
 
-pub shared port Consent = Warning {
+pub shared port Consent = ReadingTimer {
   set_in_frame,
   is_in_frame,
   note_drawn,
@@ -21,35 +21,36 @@ pub shared port Consent = Warning {
   press,
 }
 
-// `in_frame` says whether the view's latest frame shows the warning.
-pub type Warning { in_frame: Bool = false, stage: Stage = :unseen }
+// Times how long she has had to read the warning. `in_frame` says whether the view's latest frame
+// shows it.
+pub type ReadingTimer { in_frame: Bool = false, stage: Stage = :unseen }
 
 type Stage = unseen | shown(since: MonotonicTime) | read
 
-pub fn Warning.new() -> Warning { Warning {} }
+pub fn ReadingTimer.new() -> ReadingTimer { ReadingTimer {} }
 
-pub fn Warning.set_in_frame(edit self, in_frame: Bool) { @in_frame = in_frame }
+pub fn ReadingTimer.set_in_frame(edit self, in_frame: Bool) { @in_frame = in_frame }
 
-fn Warning.is_in_frame(self) -> Bool { @in_frame }
+fn ReadingTimer.is_in_frame(self) -> Bool { @in_frame }
 
 // The terminal has taken a whole frame.
-fn Warning.note_drawn(edit self, has_warning: Bool, now: MonotonicTime) {
+fn ReadingTimer.note_drawn(edit self, has_warning: Bool, now: MonotonicTime) {
   if not has_warning { @stage = :unseen } else if @stage is :unseen { @stage = :shown(now) }
 }
 
 // This is none unless the second is being timed.
-fn Warning.time_left(self, now: MonotonicTime) -> Duration? {
+fn ReadingTimer.time_left(self, now: MonotonicTime) -> Duration? {
   :shown(since) = @stage else return none
   time_to_read - (now - since)
 }
 
 // Every key so far has been handled, so the next is one that she hasn't typed yet.
-fn Warning.note_idle(edit self, now: MonotonicTime) {
+fn ReadingTimer.note_idle(edit self, now: MonotonicTime) {
   if @time_left(now) is some(left) and left <= 0s { @stage = :read }
 }
 
 // Returns whether this Ctrl-S may overwrite. Either way, the next has to wait its own second.
-pub fn Warning.press(edit self, now: MonotonicTime) -> Bool {
+pub fn ReadingTimer.press(edit self, now: MonotonicTime) -> Bool {
   if @stage is :unseen { return false }
   replace(edit @stage, :shown(now)) is :read
 }

@@ -7,7 +7,7 @@ import screen_io { ScreenIo }
 import system
 import terminal
 import extra/term_ui as ui
-import ./consent { Consent, Warning, WatchedScreen }
+import ./consent { Consent, ReadingTimer, WatchedScreen }
 import ./notebook
 import ./printout
 import ./saving { Paths, Workspace }
@@ -28,10 +28,9 @@ const time_to_stop = 5s
 pub fn run_view(edit work: Workspace, paths: Paths) -> ui.Ending {
   // With the mouse off, the terminal can still select text to copy.
   options = ui.Options { uses_mouse: false }
-  with Consent = Warning(), ScreenIo = WatchedScreen {} {
+  with Consent = ReadingTimer(), ScreenIo = WatchedScreen {} {
     ui.run(edit work, options, (edit current, edit provider) => with ui.View = edit provider {
-      view.show(edit current.state)
-      current.autosave(paths)
+      view.show_and_save(edit current, paths)
     })
   }
 }
@@ -54,10 +53,11 @@ fn edit_poem(paths: Paths) -> u8 {
   }
 
   // The poet's work is saved however the screen ended.
-  problems = work.save(paths).join(" ")
+  work.save(paths)
   unsaved = work.unsaved_work(paths)
   if unsaved.is_empty() { return code }
   for text in unsaved { Console.print(text) }
+  problems = work.state.warnings.join(" ")
   io.report(1, "verse: {system.unquoted_line(problems)} What wasn't saved is printed above.")
 }
 

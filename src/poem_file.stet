@@ -35,7 +35,7 @@ pub fn Poem.contents(self) -> Text {
 // too. It `is_hers` once she has saved it or asked to. Until then, others are free to change it.
 pub type PoemFile {
   pub readonly saved: Poem = Poem {},
-  pub is_hers: Bool = false,
+  is_hers: Bool = false,
   seen: List<u8> = [],
   attempted: List<u8>? = none,
 }
@@ -59,6 +59,8 @@ pub fn load(path: Path) -> Poem { decode(path, io.read(path)) }
 fn decode(path: Path, bytes: [u8]) -> Poem {
   parse(bytes.utf8() else fail io.error(path, :not_utf8))
 }
+
+pub fn PoemFile.make_hers(edit self) { @is_hers = true }
 
 pub fn PoemFile.is_saved(self, path: Path, text: Str, shape: Form) -> Bool {
   @attempted is none

@@ -2,19 +2,15 @@
 import error
 import io
 import json
-import extra/term_ui as ui
 import ./app { App }
-import ./consent { Consent }
 import ./draft { Draft }
 import ./notebook { Notebook }
 import ./poem_file { Conflict, Poem, PoemFile }
 
-const save_interval = 1s
-
 pub data Paths { poem: Path, notebook_folder: Path }
 
 // The editor's state, and what we know of its files.
-pub type Workspace { pub state: App, file: PoemFile, has_conflict: Bool = false }
+pub type Workspace { pub state: App, file: PoemFile }
 
 pub fn open(paths: Paths) -> Workspace {
   file = poem_file.open(paths.poem)
@@ -34,33 +30,23 @@ fn load_notebook(folder: Path) -> Notebook {
   }
 }
 
-// This is part of the view. After a failure the poet goes on writing, and the save is tried again.
-pub fn Workspace.autosave(edit self, paths: Paths) {
-  // A dialog may cover the warning.
-  Consent.set_in_frame(@has_conflict and @state.dialog is none)
-  is_asked = ui.is_pressed(:char('s'), mods: :ctrl)
-  if not ui.every("save", save_interval) and not is_asked { return }
-  if is_asked { @file.is_hers = true }
+// Saves whatever has changed, and leaves a warning for each thing that went wrong.
+pub fn Workspace.save(edit self, paths: Paths, may_overwrite: Bool = false) {
+  (@state.warnings, @state.has_conflict) = ([], false)
+  @sync_notebook(paths.notebook_folder) catch e {
+    @state.warnings.push("Your notebook can't be kept up to date: {e}.")
+  }
 
-  may_overwrite = is_asked and Consent.press(Clock.monotonic()) and @has_conflict
-  @state.warnings = @save(paths, may_overwrite)
-  if @has_conflict { @state.warnings.push("Ctrl-S overwrites it.") }
+  @save_poem(paths.poem, may_overwrite) catch e {
+    @state.has_conflict = e is Conflict(_)
+    @state.warnings.push("The poem isn't saved: {e}.")
+  }
 }
 
-// Saves whatever has changed, and returns what went wrong.
-pub fn Workspace.save(edit self, paths: Paths, may_overwrite: Bool = false) -> List<Text> {
-  var problems = List<Text>()
-  @sync_notebook(paths.notebook_folder) catch e {
-    problems.push("Your notebook can't be kept up to date: {e}.")
-  }
-
-  @has_conflict = false
-  @save_poem(paths.poem, may_overwrite) catch e {
-    @has_conflict = e is Conflict(_)
-    problems.push("The poem isn't saved: {e}.")
-  }
-
-  problems
+// When she asks, even a poem that she has only read is saved.
+pub fn Workspace.save_on_request(edit self, paths: Paths, may_overwrite: Bool) {
+  @file.make_hers()
+  @save(paths, may_overwrite)
 }
 
 // This also picks up what she has corrected in another window.

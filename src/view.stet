@@ -1,18 +1,40 @@
 // What the screen shows, and what each key does.
 import extra/term_ui as ui
 import ./app { App }
+import ./consent { Consent }
 import ./form_dialog
 import ./help
 import ./looks
+import ./saving { Paths, Workspace }
 import ./status
 import ./word_dialog
 
+const save_interval = 1s
+
+// After a save that fails, the poet goes on writing, and it's tried again.
+pub fn show_and_save(edit work: Workspace, paths: Paths) {
+  show(edit work.state)
+
+  // A dialog may cover the warning.
+  Consent.set_in_frame(work.state.has_conflict and work.state.dialog is none)
+
+  is_due = ui.every("save", save_interval)
+  if ui.is_pressed(:char('s'), mods: :ctrl) {
+    has_read_warning = Consent.press(Clock.monotonic())
+    work.save_on_request(paths, may_overwrite: has_read_warning and work.state.has_conflict)
+  } else if is_due {
+    work.save(paths)
+  }
+}
+
+// All of the view that needs no disk or clock.
 pub fn show(edit state: App) {
   ui.with_size(height: :fixed(1), (columns, _) => {
     ui.label(status.about_poem(state.poem, columns), style: looks.strong)
   })
 
   for warning in state.warnings { ui.text(warning, style: looks.bad) }
+  if state.has_conflict { ui.text("Ctrl-S overwrites it.", style: looks.bad) }
   ui.with_size((columns, rows) => {
     state.page.arrange(state.poem, columns, rows)
     ui.canvas((edit frame) => state.page.draw(state.poem, edit frame))
