@@ -50,18 +50,8 @@ pub fn show(edit state: App) {
   if ui.is_pressed(:char('q'), mods: :ctrl, help: "quit") { ui.quit() }
   ui.on_event(event => state.handle_event(event))
 
-  // This sees every key, and gets ahead of a dialog, which would take them all.
-  ui.intercept_keys(event => {
-    state.note_key(event)
-    if state.dialog is none { return false }
-    match event {
-      :key(:char('q'), :ctrl) => ui.quit()
-      :key(:char('z'), :ctrl) => {}  // She means undo, but it would suspend the program.
-      else => return false
-    }
-
-    true
-  })
+  end_cuts_at_other_keys(edit state)
+  if state.dialog is not none { guard_dialog() }
 
   match state.dialog {
     none => ui.key_help()
@@ -70,4 +60,25 @@ pub fn show(edit state: App) {
     some(:forms(selected)) => form_dialog.show_list(edit state, selected)
     some(:definition(fields)) => form_dialog.show_definition(edit state, fields)
   }
+}
+
+// Any other key ends a run of cuts, even one that a shortcut or a dialog takes.
+fn end_cuts_at_other_keys(edit state: App) {
+  ui.intercept_keys(event => {
+    state.note_key(event)
+    false
+  })
+}
+
+// These keys have to get ahead of a dialog, which would take them all.
+fn guard_dialog() {
+  ui.intercept_keys(event => {
+    match event {
+      :key(:char('q'), :ctrl) => ui.quit()
+      :key(:char('z'), :ctrl) => {}  // She means undo, but it would suspend the program.
+      else => return false
+    }
+
+    true
+  })
 }
