@@ -128,29 +128,53 @@ pub fn Pronunciation.rhyme(self) -> Text {
     return plain_sound(last.usual_vowel(), last.coda)
   }
 
-  stressed = @syllables[@count() - 2]
-  var strong = plain_sound(stressed.usual_vowel(), stressed.coda + last.onset)
-
-  // TH and DH are one sound between two vowels, but "GOD-hed" has no DH.
-  if strong.strip_suffix("dh") is some(before) and is_vowel(before) and last.onset != "h" {
-    strong = "{before}th"
-  }
-
-  var weak = last.usual_vowel()
-
-  // Short vowels sound alike when they have no stress.
-  if weak == "a" or weak == "e" or weak == "i" or weak == "o" { weak = "u" }
-  ending = plain_sound(weak, last.coda)
-  both = "{strong}-{ending}"
-  is_run_together = (ending.starts_with("ul") and is_vowel(strong))
-    or run_together.words().any(start => both.starts_with(start))
-  if is_run_together { both.replace("-er", "r").replace("-u", "") } else { both }
+  strong = strong_part(@syllables[@count() - 2], last)
+  weak = plain_sound(weak_vowel(last), last.coda)
+  run_together(strong, weak) else "{strong}-{weak}"
 }
 
-// These can be said as one syllable, as can any vowel and "ul", and rhyme as if they were. So
-// "higher" rhymes with "fire", "smile" with "while" and "heaven" with "seven", however they're
-// counted.
-const run_together = "y-er ow-er oh-um ee-ung ar-unt ev-un iv-un eev-un"
+// The stressed vowel and all that stands between it and the next one, wherever the hyphen is.
+fn strong_part(stressed: Syllable, next: Syllable) -> Text {
+  strong = plain_sound(stressed.usual_vowel(), stressed.coda + next.onset)
+
+  // TH and DH are one sound between two vowels, but "GOD-hed" has no DH.
+  if strong.strip_suffix("dh") is some(before) and is_vowel(before) and next.onset != "h" {
+    return "{before}th"
+  }
+
+  strong
+}
+
+// Short vowels sound alike when they have no stress.
+fn weak_vowel(unstressed: Syllable) -> Text {
+  vowel = unstressed.usual_vowel()
+  if vowel is "a" | "e" | "i" | "o" { "u" } else { vowel }
+}
+
+// A weak syllable that `begins` so can lose its vowel `after` one of these strong parts, and then
+// only the consonants that it `leaves` are said.
+data Contraction { after: List<Str>, begins: Str, leaves: Str }
+
+const contractions: List<Contraction> = [
+  Contraction { after: vowels.map(vowel => vowel.spelling), begins: "ul", leaves: "l" },  // smile
+  Contraction { after: ["y", "ow"], begins: "er", leaves: "r" },  // higher, flower
+  Contraction { after: ["oh"], begins: "um", leaves: "m" },  // poem
+  Contraction { after: ["ee"], begins: "ung", leaves: "ng" },  // being
+  Contraction { after: ["ar"], begins: "unt", leaves: "nt" },  // aren't
+  Contraction { after: ["ev", "iv", "eev"], begins: "un", leaves: "n" },  // heaven, given, even
+]
+
+// Returns the two parts as one syllable, if they can be said as one. They then rhyme as if they
+// were, so "higher" rhymes with "fire" however it's counted.
+fn run_together(strong: Str, weak: Str) -> Text? {
+  for contraction in contractions {
+    if weak.strip_prefix(contraction.begins) is some(rest) and contraction.after.has(strong) {
+      return "{strong}{contraction.leaves}{rest}"
+    }
+  }
+
+  none
+}
 
 fn is_vowel(spelling: Str) -> Bool { vowels.any(vowel => vowel.spelling == spelling) }
 
@@ -173,12 +197,25 @@ fn plain_sound(vowel: Str, consonants: Str) -> Text {
   vowel + plain
 }
 
+// Other ways to write a consonant, each with its plain one. They're replaced in this order.
+const consonant_spellings = [
+  ("tch", "ch"),
+  ("c", "k"),
+  ("kh", "ch"),  // The row above made this of every CH. So a KH that she types is taken for CH too.
+  ("x", "ks"),
+  ("ngk", "nk"),
+]
+
 // Spells each consonant sound in one way, so that "BACK" rhymes with "LAK".
 fn plain_consonants(consonants: Str) -> Text {
   if consonants.size <= 1 and consonants != "c" and consonants != "x" { return consonants }
-  respelled = consonants.replace("tch", "ch").replace("c", "k").replace("kh", "ch")
+  var respelled = "{consonants}"
+  for (other, usual) in consonant_spellings {
+    if respelled.contains(other) { respelled = respelled.replace(other, usual) }
+  }
+
   var plain = ""
-  for letter in respelled.replace("x", "ks").replace("ngk", "nk").chars {
+  for letter in respelled.chars {
     // A doubled letter is one sound, but "FING-ger" has a g that "SING-er" hasn't.
     is_doubled = plain.ends_with("{letter}") and not plain.ends_with("ng")
     if not is_doubled { plain.push_char(letter) }
