@@ -1,14 +1,12 @@
-// The poem with its margin, as plain text. It's drawn by the code that draws the screen, so that
-// the two agree.
+// The poem with its margin, as plain text. It's typeset as the screen is, and adds only a row that
+// stands for the underlines.
 import unicode
 import extra/tui { Frame }
 import ./draft { Draft }
-import ./form { Slot }
 import ./layout { Row }
 import ./looks
-import ./margin { Margin }
-import ./sheet
 import ./status
+import ./typeset { Typesetter }
 
 // A window so wide that nothing wraps or is shortened.
 const any_width = Size.largest()
@@ -18,51 +16,43 @@ pub fn text(poem: Draft) -> Text {
   var printed = "{status.about_poem(poem, any_width)}\n"
   last =
     poem.scanned.lines.find_last_where(line => unicode.trim(line.text) != "") else return printed
-  gutter = Margin(poem)
+  setter = Typesetter(poem)
   for line in 0..=last {
-    drawn = draw_line(gutter, poem, line).text()
+    drawn = draw_line(setter, line).text()
     for row in drawn.lines() { printed.add("{without_end_spaces(row)}\n") }
   }
 
   printed
 }
 
-// Returns a frame that's just large enough for the line, with its marks above it if it's verse, and
-// its underlines below it if it has a guess.
-fn draw_line(gutter: Margin, poem: Draft, line: Size) -> Frame {
-  verse = poem.scanned.verse_on(line)
-  [row] =
-    layout.rows(poem.scanned.lines[line].text, verse, any_width) else panic("the line wrapped")
-  y = if verse is none { 0 } else { 1 }
-  has_guess = verse is some(measured) and measured.line.has_guess()
-  var frame =
-    Frame.new((gutter.width() + row.sum(cell => cell.width), y + if has_guess { 2 } else { 1 }))
-  frame.put_row(0, 0, gutter.beside_blank(Slot {}))
-  if verse is some(measured) { frame.put_row(0, y, gutter.beside_verse(measured)) }
-  sheet.draw_row(poem, line, row, gutter.width(), y, edit frame)
-  if has_guess {
-    frame.put_row(0, y + 1, gutter.beside_blank(Slot {}))
-    frame.put(gutter.width(), y + 1, underlines(poem, line, row), looks.plain)
-  }
-
+// Returns a frame that's just large enough for the line, with any underlines in a row below it.
+fn draw_line(setter: Typesetter, line: Size) -> Frame {
+  [row] = typeset.rows(setter.poem, line, any_width) else panic("the line wrapped")
+  height = typeset.row_height(setter.poem, line)
+  below = underlines(setter.poem, line, row)
+  width = setter.left + row.sum(cell => cell.width)
+  var frame = Frame.new((width, if below is none { height } else { height + 1 }))
+  setter.draw_rule(edit frame)
+  setter.draw_row(line, 0, row, height - 1, edit frame)
+  if below is some(tildes) { frame.put(setter.left, height, tildes, looks.plain) }
   frame
 }
 
-// Plain text can't be underlined, so this has a tilde for each column that would be.
-fn underlines(poem: Draft, line: Size, row: Row) -> Text {
-  var tildes = ""
+// Plain text can't be underlined, so this has a tilde for each column that would be. It's none if
+// the row has nothing underlined.
+fn underlines(poem: Draft, line: Size, row: Row) -> Text? {
+  var tildes = "", column: Size = 0, has_underline = false
   for cell in row {
-    // A character with no width has a cell, but nothing is drawn in it.
-    count = if sheet.style_of(poem, line, cell).underline {
-      tui.display_width(cell.text)
-    } else {
-      0
+    if typeset.style_of(poem, line, cell).underline {
+      // A character with no width has a cell, but nothing is drawn in it.
+      tildes.add(" ".repeat(column - tildes.size) + "~".repeat(tui.display_width(cell.text)))
+      has_underline = true
     }
 
-    tildes.add("~".repeat(count).pad_end(cell.width))
+    column += cell.width
   }
 
-  tildes
+  if has_underline { tildes } else { none }
 }
 
 // A no-break space counts too.

@@ -1,11 +1,9 @@
-// The part of the screen that shows the poem, with the stresses above it and the margin beside it.
-import extra/tui { Frame, Run, Style }
+// The part of the screen that shows the poem. It scrolls, and moves the cursor from row to row.
+import extra/tui { Frame }
 import ./draft { Cursor, Draft }
-import ./form { Slot }
-import ./layout { Cell, Row }
-import ./looks
+import ./layout { Row }
 import ./margin { Margin }
-import ./scansion
+import ./typeset { Typesetter }
 
 // A line of the text, and one of the rows that it wraps to.
 type Place = (Size, Size)
@@ -20,13 +18,15 @@ pub type Sheet {
 
 pub fn Sheet.new() -> Sheet { Sheet {} }
 
-fn Sheet.rows_of(self, poem: Draft, line: Size) -> List<Row> {
-  layout.rows(poem.scanned.lines[line].text, poem.scanned.verse_on(line), @columns)
-}
+fn Sheet.rows_of(self, poem: Draft, line: Size) -> List<Row> { typeset.rows(poem, line, @columns) }
 
-// Verse has its marks above it. So does the last line, so that it doesn't jump at its first letter.
+// The last line always has room for marks, so that it doesn't jump at its first letter.
 fn row_height(poem: Draft, line: Size) -> Size {
-  if poem.scanned.lines[line].is_verse or line == poem.scanned.lines.size - 1 { 2 } else { 1 }
+  if line == poem.scanned.lines.size - 1 {
+    typeset.verse_height
+  } else {
+    typeset.row_height(poem, line)
+  }
 }
 
 // Returns the cursor's row, and its column.
@@ -99,9 +99,8 @@ fn Sheet.move_cursor(edit self, edit poem: Draft, distance: Int) {
 }
 
 pub fn Sheet.draw(self, poem: Draft, edit frame: Frame) {
-  gutter = Margin(poem)
-  left = gutter.width()
-  for y in 0..frame.rows { frame.put_row(0, y, gutter.beside_blank(Slot {})) }
+  setter = Typesetter(poem)
+  setter.draw_rule(edit frame)
 
   (cursor, cursor_column) = @locate_cursor(poem)
   var y = -1
@@ -110,43 +109,9 @@ pub fn Sheet.draw(self, poem: Draft, edit frame: Frame) {
       if (line, index) < @top { continue }
       y += row_height(poem, line)
       if y >= frame.rows { return }
-      if index == 0 { frame.put_row(0, y, margin_runs(gutter, poem, line)) }
-      draw_row(poem, line, row, left, y, edit frame)
-      if (line, index) == cursor { frame.cursor = (left + cursor_column, y) }
+      if (line, index) == (cursor.0, 0) { setter.draw_cue(line, y, edit frame) }
+      setter.draw_row(line, index, row, y, edit frame)
+      if (line, index) == cursor { frame.cursor = (setter.left + cursor_column, y) }
     }
-  }
-}
-
-fn margin_runs(gutter: Margin, poem: Draft, line: Size) -> List<Run> {
-  if poem.scanned.verse_on(line) is some(verse) { return gutter.beside_verse(verse) }
-  text_line = poem.scanned.lines[line]
-  is_being_written = line == poem.cursor().line and not scansion.is_note(text_line.text)
-  slot = if is_being_written { poem.shape.slot(text_line.verses_before) } else { Slot {} }
-  gutter.beside_blank(slot, poem.scanned.cue_for(slot))
-}
-
-pub fn style_of(poem: Draft, line: Size, cell: Cell) -> Style {
-  if cell.word is some(word) and poem.scanned.verse_on(line) is some(verse) {
-    return looks.of_source(verse.line.words[word].entry.source)
-  }
-
-  if scansion.is_note(poem.scanned.lines[line].text) { looks.quiet } else { looks.plain }
-}
-
-// Draws the row at `y`, and its marks in the row above.
-pub fn draw_row(poem: Draft, line: Size, row: Row, left: Int, y: Int, edit frame: Frame) {
-  var x = left
-  for cell in row {
-    style = style_of(poem, line, cell)
-    frame.put(x, y, cell.text, style)
-    if cell.mark is some(mark) {
-      frame.put(x, y - 1, mark.symbol, Style {
-        color: style.color,
-        bold: mark is :stressed | :off_beat,
-        dim: mark is :unstressed,
-      })
-    }
-
-    x += cell.width
   }
 }
