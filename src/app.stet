@@ -2,13 +2,14 @@
 import extra/tui
 import ./draft { Draft }
 import ./form { Form }
+import ./kept_forms { KeptForms, is_poem_only }
 import ./lexicon { Source }
 import ./notebook { Change, Notebook }
 import ./sheet { Sheet }
 
 // `warnings` say what the last save couldn't do, and it `has_conflict` if it found that something
 // else had changed the poem's file. `unsaved` has the changes that aren't yet in the notebook's
-// file. `kept_forms` are those that the poem has had while nothing else had them.
+// file.
 pub type App {
   pub readonly poem: Draft,
   pub page: Sheet = Sheet(),
@@ -17,10 +18,12 @@ pub type App {
   pub has_conflict: Bool = false,
   pub readonly book: Notebook,
   pub readonly unsaved: List<Change> = [],
-  kept_forms: List<Form> = [],
+  kept_forms: KeptForms,
 }
   // The poem is always measured by the corrections that are in her notebook.
   claim @poem.corrections == @book.corrections
+  // The poem's form is always among those that she can pick.
+  claim @kept_forms.listed_with(@book).has(@poem.shape)
 
 pub type Dialog = correction(WordFields) | forms(selected: Size) | definition(FormFields) | help
 
@@ -35,7 +38,9 @@ pub data FormFields {
 }
 
 pub fn App.new(text: Str, take shape: Form, take book: Notebook) -> App {
-  App { poem: Draft(text, shape, book.corrections), book }
+  var kept_forms = KeptForms()
+  kept_forms.note(shape, book)
+  App { poem: Draft(text, shape, book.corrections), book, kept_forms }
 }
 
 pub fn App.note_key(edit self, event: tui.Event) { @poem.note_key(event) }
@@ -45,32 +50,37 @@ pub fn App.handle_event(edit self, event: tui.Event) -> Bool {
   @page.handle_event(edit @poem, event)
 }
 
-// Whether only this poem has the form, which is neither built in nor in her notebook.
-pub fn App.is_poem_only(self, shape: Form) -> Bool {
-  not form.built_in.has(shape) and not @book.forms.has(shape)
-}
-
 // The forms that she can pick from.
 pub fn App.forms(self) -> List<Form> {
   claim result.has(@poem.shape)
   claim every shape: Form {
-    if not @is_poem_only(shape) or @kept_forms.has(shape) { result.has(shape) }
+    if not is_poem_only(shape, @book) or @kept_forms.has(shape) { result.has(shape) }
   }
 
-  var kept = @kept_forms
-  kept.push_unique(@poem.shape)
-  form.built_in + @book.forms + kept.filter(shape => @is_poem_only(shape))
-}
-
-fn App.keep_form(edit self) {
-  if @is_poem_only(@poem.shape) { @kept_forms.push_unique(@poem.shape) }
+  @kept_forms.listed_with(@book)
 }
 
 pub fn App.set_form(edit self, take shape: Form) {
   // She can go back to the form that the poem had.
   claim @forms().has(old @poem.shape)
 
-  @keep_form()
+  @poem.set_form(shape)
+  @kept_forms.note(@poem.shape, @book)
+}
+
+// Adds the form to her notebook and gives it to the poem, in one step. So neither it nor one that
+// it replaces is ever a form that only the poem has.
+pub fn App.define_form(edit self, take shape: Form) {
+  claim @poem.shape == old shape and @book.forms.has(old shape)
+  claim @unsaved == old @unsaved + [Change.define_form(old shape)]
+
+  // She can go back to the form that the poem had, unless she has just replaced it.
+  claim @forms().has(old @poem.shape)
+    or ((old @book).forms.has(old @poem.shape) and old @poem.shape.name == (old shape).name)
+
+  change = Change.define_form(shape)
+  @book.apply(change)
+  @unsaved.push(change)
   @poem.set_form(shape)
 }
 
@@ -83,6 +93,7 @@ pub fn App.change_notebook(edit self, take change: Change) {
   @book.apply(change)
   @poem.set_corrections(@book.corrections)
   @unsaved.push(change)
+  @kept_forms.note(@poem.shape, @book)
 }
 
 // For when the notebook has no file, so that what's here is the only copy.
@@ -90,8 +101,8 @@ pub fn App.mark_notebook_unsaved(edit self) { @unsaved = @book.as_changes() }
 
 // Takes the notebook from its file, which has to have all of our changes in it by now.
 pub fn App.adopt_saved(edit self, take saved: Notebook) {
-  @keep_form()
   if saved.corrections != @book.corrections { @poem.set_corrections(saved.corrections) }
   @book = saved
   @unsaved.clear()
+  @kept_forms.note(@poem.shape, @book)
 }

@@ -2,6 +2,7 @@
 import extra/term_ui as ui
 import ./app { App, FormFields }
 import ./form { Form }
+import ./kept_forms { is_poem_only }
 import ./looks
 import ./meter { Meter }
 
@@ -22,13 +23,17 @@ pub fn show_list(edit state: App, was_selected: Size) {
   ui.dialog("forms", "Choose a form", width: :fixed(80), height: :fixed(18), () => {
     selected = ui.table_list("list", form_columns, forms.size, was_selected, (row, column) => {
       ui.label(cells(forms[row])[column])
-      if column == 0 and state.is_poem_only(forms[row]) { ui.label("  only in this poem") }
+      if column == 0 and is_poem_only(forms[row], state.book) { ui.label("  only in this poem") }
     })
 
     state.dialog = :forms(selected)
 
     chosen = forms[selected]
-    if ui.is_pressed(:enter, help: "choose") { use_form(edit state, chosen) }
+    if ui.is_pressed(:enter, help: "choose") {
+      state.set_form(chosen)
+      state.dialog = none
+    }
+
     if ui.is_pressed(:char('n'), help: "new") { state.dialog = :definition(FormFields {}) }
     if ui.is_pressed(:char('e'), help: "adapt") { state.dialog = :definition(fields_of(chosen)) }
     if state.book.forms.has(chosen) and ui.is_pressed(:delete, help: "remove") {
@@ -54,11 +59,6 @@ fn fields_of(shape: Form) -> FormFields {
   FormFields { name, lengths: shape.lengths_text(), pattern: shape.pattern, repeats: shape.repeats }
 }
 
-fn use_form(edit state: App, take shape: Form) {
-  state.set_form(shape)
-  state.dialog = none
-}
-
 pub fn show_definition(edit state: App, take fields: FormFields) {
   ui.dialog("definition", "Define a form", width: :fixed(66), () => {
     entered = [
@@ -73,9 +73,8 @@ pub fn show_definition(edit state: App, take fields: FormFields) {
     state.dialog = :definition(fields)
     if check_and_preview(fields, state.book.forms) is some(shape)
         and (entered.has(true) or ui.is_pressed(:enter)) {
-      // In this order, a form that she replaces isn't taken for one that only the poem has.
-      use_form(edit state, shape)
-      state.change_notebook(:define_form(shape))
+      state.define_form(shape)
+      state.dialog = none
     }
 
     if ui.is_pressed(:escape) { state.dialog = none }
