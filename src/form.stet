@@ -129,12 +129,18 @@ pub fn Form.letters(self) -> List<Int?> {
     .map(letter => if letter == 'X' { none } else { Int(letter) - Int('A') })
 }
 
+fn Form.pattern_size(self) -> Size {
+  claim result == @letters().size
+
+  @pattern.bytes.count(byte => byte != ' ')
+}
+
 // The lines in one round of the form. It's 0 for a form that asks nothing.
-pub fn Form.line_count(self) -> Size { max(@lengths.size, @letters().size) }
+pub fn Form.line_count(self) -> Size { max(@lengths.size, @pattern_size()) }
 
 // Whether it starts again after each round. One length with no rhymes does, even if it isn't set
 // to.
-pub fn Form.goes_on(self) -> Bool { @repeats or (@lengths.size == 1 and @letters().is_empty()) }
+pub fn Form.goes_on(self) -> Bool { @repeats or (@lengths.size == 1 and @pattern_size() == 0) }
 
 // `index` counts the lines of verse from 0.
 pub fn Form.slot(self, index: Size) -> Slot {
@@ -143,10 +149,6 @@ pub fn Form.slot(self, index: Size) -> Slot {
     == (not @repeats
       and (@lengths.size > 1 or @letters().size > 0)
       and max(@lengths.size, @letters().size) <= index)
-  claim if @lengths.size == 1 and @letters().is_empty() {
-    result.length == @in_syllables(@lengths[0])
-  }
-
   claim result.length
     == if result.is_extra or @lengths.is_empty() {
       none
@@ -162,27 +164,40 @@ pub fn Form.slot(self, index: Size) -> Slot {
     result.stanza == if @repeats { index / @line_count() } else { 0 }
   }
 
-  count = @line_count()
-  if count == 0 { return Slot {} }
-  if index >= count and not @goes_on() { return Slot { is_extra: true } }
-
-  length: Int? = if @lengths.is_empty() {
-    none
-  } else {
-    @in_syllables(@lengths[index % @lengths.size])
+  if @has_ended_by(index) { return Slot { is_extra: true } }
+  length = @length_at(index)
+  letter = @letter_at(index)
+  is_under_x = letter is none and @pattern_size() > 0
+  Slot {
+    length,
+    meter: if length is none { none } else { @meter },
+    letter,
+    stanza: if is_under_x { none } else { @stanza_at(index) },
   }
+}
 
-  meter: Meter? = if length is none { none } else { @meter }
+fn Form.has_ended_by(self, index: Size) -> Bool { not @goes_on() and 0 < @line_count() <= index }
+
+fn Form.length_at(self, index: Size) -> Int? {
+  if @lengths.is_empty() { none } else { @in_syllables(@lengths[index % @lengths.size]) }
+}
+
+// With no pattern, the whole poem is one stanza.
+fn Form.stanza_at(self, index: Size) -> Size {
+  if @pattern_size() == 0 { 0 } else { index / @line_count() }
+}
+
+// Each stanza's letters begin after the last of the one before.
+fn Form.letter_at(self, index: Size) -> Int? {
   letters = @letters()
-  if letters.is_empty() { return Slot { length, meter } }
-  letter = letters[index % letters.size] else return Slot { length, meter, stanza: none }
-
+  if letters.is_empty() { return none }
+  letter = try letters[index % letters.size]
   var last = letter
   for other in letters {
     if other is some(later) and later > last { last = later }
   }
 
-  Slot { length, meter, letter: index / count * (last + 1) + letter, stanza: index / count }
+  @stanza_at(index) * (last + 1) + letter
 }
 
 // After Z come A2, B2 and so on.
