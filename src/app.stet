@@ -22,8 +22,8 @@ pub type App {
 }
   // The poem is always measured by the corrections that are in her notebook.
   claim @poem.corrections == @book.corrections
-  // The poem's form is always among those that she can pick.
-  claim @kept_forms.listed_with(@book).has(@poem.shape)
+  // A form that only the poem has is already kept, so picking another can't lose it.
+  claim not is_poem_only(@poem.shape, @book) or @kept_forms.has(@poem.shape)
 
 pub type Dialog = correction(WordFields) | forms(selected: Size) | definition(FormFields) | help
 

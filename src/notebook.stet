@@ -29,6 +29,10 @@ pub fn Change.describe(self) -> Text {
 pub fn Notebook.apply(edit self, change: Change) {
   claim if change is :correct(word, hers) { @corrections.get(lexicon.key(word)) == hers }
 
+  claim if change is :define_form(shape) {
+    @forms.has(shape) and every own in old @forms { own.name == shape.name or @forms.has(own) }
+  }
+
   // No other word's correction is ever disturbed.
   claim every other: Text {
     (change is :correct(word, _) | :forget(word) and other == lexicon.key(word))
