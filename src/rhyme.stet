@@ -205,6 +205,7 @@ pub fn letters(ends: [LineEnd], first_spare: Int) -> List<Int> {
 
   var lettering = Lettering { next_spare: first_spare }
   for at, end in ends {
+    // So far, a rhyme has a letter only because a line with that rhyme wants it.
     invariant every given, letter in lettering.letters {
       any line in 0..at {
         ends[line].rhyme() == given and ends[line].slot.letter == letter
