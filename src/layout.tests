@@ -58,6 +58,7 @@ test "the marks of a compound, or of a word that drops an e, stand over vowels t
 
 test "the rule for a silent e has the limits that README.md gives" {
   expect marked("someone") == "sOmEone" and marked("wavelength") == "wAvElEngth"
+  expect marked("create") == "crEatE"
 }
 
 test "the marks follow the reading that fits" {
